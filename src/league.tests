@@ -1,0 +1,66 @@
+import ./fixtures { league_json }
+
+fn league_after(rows: Str) -> League {
+  var league = League.parse(league_json)
+  league.record_results("series,game,winner\n{rows}")
+  league
+}
+
+fn league_problem(from: Str, to: Str) -> Text {
+  _ = League.parse(league_json.replace(from, to)) catch e { return e.message }
+  "accepted"
+}
+
+fn results_problem(rows: Str) -> Text {
+  _ = league_after(rows) catch e { return e.message }
+  "accepted"
+}
+
+test "results in any order decide each series by itself" {
+  league = league_after("east,2,Owls\nwest,1,Bears\neast,1,Owls\n")
+  expect league.status(GameId { series: "east", number: 3 }) == :canceled
+  expect league.status(GameId { series: "west", number: 2 }) == :certain
+  expect league.status(GameId { series: "west", number: 3 }) == :possible
+}
+
+test "a game outside the league has no status" {
+  expect league_after("").status(GameId { series: "east", number: each(0, 4) }) is none
+  expect league_after("").status(GameId { series: "final", number: 1 }) is none
+}
+
+test "a game may use its own channel, and then that channel's overflow" {
+  league = league_after("")
+  expect league.permitted_channels("one") == ["one", "two"]
+  expect league.permitted_channels("two") == ["two"]
+  expect league.permitted_channels("three") is none
+}
+
+test "results that don't add up are refused" {
+  expect results_problem("final,1,Owls") == "final game 1: the league has no such series"
+  expect results_problem("east,1,Bears") == `east game 1: "Bears" isn't Hawks or Owls`
+  expect results_problem("east,0,Owls") == "east game 0: games are numbered from 1"
+  expect results_problem("east,1,Owls\neast,1,Owls") == "east game 1 has two results"
+  expect results_problem("east,2,Owls") == "east game 2 has a result, but game 1 has none"
+  expect results_problem("east,1,Owls\neast,2,Owls\neast,3,Hawks")
+    == "east game 3 has a result, but the series was already over"
+  expect results_problem("east,first,Owls").contains("line 2")
+}
+
+// An empty file may be a failed export, and taking it for no results would bring games back.
+test "a results file needs its header" {
+  var league = League.parse(league_json)
+  expect league.record_results(each("", "east,1,Owls\n")) fails Problem { .. }
+}
+
+test "a league file that doesn't add up is refused" {
+  expect league_problem(`"west"`, `"east"`) == "two series have the id east"
+  expect league_problem("Owls", "Hawks") == "the series east needs two different teams"
+  expect league_problem(`, "Owls"`, "") == "the series east needs two different teams"
+  expect league_problem(`"south"`, `"north"`) == "two broadcasters have the id north"
+  expect league_problem(`"solo"`, `"two"`) == "the channel two is listed twice"
+  expect league_problem(`["two"]`, `["six"]`)
+    == "one overflows to six, which belongs to no broadcaster"
+  expect league_problem("3", "4").contains("must be a positive odd number")
+  expect league_problem(`"south"`, `"../south"`).contains("must be lower-case letters")
+  expect league_problem("overflow", "overflows").contains("overflows")
+}
