@@ -16,3 +16,27 @@ pub const league_json = """
     ]
   }
   """
+
+pub fn tv(elements: [Text]) -> Text { "<tv>{elements.join("")}</tv>" }
+
+// `times` are on 18 May 2027 in UTC, as in "1900-2130", or "1900" with no stop.
+pub fn programme(channel: Str, times: Str, title: Str, more: Str = "") -> Text {
+  (start, stop) = times.cut('-')
+  stop_attribute = if stop is some(clock) { " stop=\"20270518{clock}00 +0000\"" } else { "" }
+  "<programme start=\"20270518{start}00 +0000\"{stop_attribute} channel=\"{channel}\">"
+    + "<title>{title}</title>{more}</programme>"
+}
+
+// `id` is a series and a number, as in "east/3".
+pub fn game(channel: Str, times: Str, id: Str) -> Text {
+  programme(channel, times, "Game {id}", "<episode-num system=\"playoff-game\">{id}</episode-num>")
+}
+
+pub fn pregame(channel: Str, times: Str, id: Str) -> Text {
+  programme(
+    channel,
+    times,
+    "Pre {id}",
+    "<episode-num system=\"playoff-pregame\">{id}</episode-num>",
+  )
+}

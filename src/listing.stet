@@ -1,0 +1,49 @@
+// One program, on one channel, at one time.
+import ./league { GameId }
+
+// A slot doesn't include its stop, so one program may start as another stops.
+pub data Slot { start: Moment, stop: Moment } where start < stop
+
+pub fn Slot.overlaps(self, other: Slot) -> Bool { @start < other.stop and other.start < @stop }
+
+pub table Part | system: Str {
+  game         | "playoff-game"
+  pregame      | "playoff-pregame"
+}
+
+// What a playoff listing is, from <episode-num system="playoff-game">east/5</episode-num>.
+pub data Tag { game: GameId, part: Part }
+
+pub Tag is Shown {
+  fn text(self) -> Text {
+    match @part {
+      :game => "{@game}"
+      :pregame => "{@game} pregame"
+    }
+  }
+}
+
+// In XMLTV, a program with no stop time runs until the next one on its channel. `implied` has that
+// one's start, as it was written. If there's none, the slot is just the program's first second.
+pub type Ending = stated | implied(Text) | unknown
+
+pub data Listing {
+  channel: Text,
+  slot: Slot,
+  tag: Tag?,  // A regular program has none.
+  titles: List<Text>,
+  offset: Duration,  // The zone that its start was written in.
+  ending: Ending,
+  position: Size,  // Its place among the <programme> elements of its file.
+}
+
+pub fn Listing.title(self) -> Str { @titles[0] }
+
+pub fn Listing.clashes(self, other: Listing) -> Bool {
+  @slot.overlaps(other.slot) and @channel == other.channel
+}
+
+// Names a listing so that it can be found in its file.
+pub Listing is Shown {
+  fn text(self) -> Text { "programme {@position + 1} (\"{@title()}\" on {@channel})" }
+}

@@ -1,0 +1,80 @@
+// Turns XMLTV into listings.
+import ./element_tree { ElementTree, Programme }
+import ./league { GameId }
+import ./listing { Ending, Listing, Part, Slot, Tag }
+import ./problem { Problem }
+import ./xmltv_time { Stamp }
+
+// `channels` has each channel that the file declares, or has a listing on.
+pub data File { channels: Set<Text>, listings: List<Listing> }
+
+pub fn read(source: [u8]) -> File {
+  document = ElementTree.parse(source) catch e { fail Problem("it isn't XMLTV: {e}") }
+  var channels = Set.of(document.channel_ids), listings = List<Listing>()
+  for position, programme in document.programmes {
+    listing = to_listing(programme, position) catch e {
+      fail Problem("programme {position + 1} {e.message}")
+    }
+
+    channels.add(listing.channel)
+    listings.push(listing)
+  }
+
+  imply_stops(edit listings, document.programmes)
+  File { channels, listings }
+}
+
+fn to_listing(programme: Programme, position: Size) -> Listing {
+  channel = programme.channel else fail Problem("has no channel")
+  if programme.titles.is_empty() { fail Problem("has no title") }
+
+  start = to_stamp(programme.start else fail Problem("has no start"))
+  stop = if programme.stop is some(text) { to_stamp(text).moment } else { start.moment + 1s }
+  if stop <= start.moment { fail Problem("doesn't stop after it starts") }
+
+  Listing {
+    channel,
+    slot: Slot { start: start.moment, stop },
+    tag: to_tag(programme),
+    titles: programme.titles,
+    offset: start.offset,
+    ending: if programme.stop is none { Ending.unknown } else { Ending.stated },
+    position,
+  }
+}
+
+fn to_stamp(text: Str) -> Stamp {
+  xmltv_time.parse(text) else fail Problem("has \"{text}\" for a time like 20270518193000 -0400")
+}
+
+fn to_tag(programme: Programme) -> Tag? {
+  var tag: Tag? = none
+  for episode in programme.episode_numbers {
+    part = Part.all.first_where(part => part.system == episode.system) else continue
+    if tag is not none { fail Problem("has two playoff episode numbers") }
+    game =
+      parse_game(episode.text) else fail Problem("has \"{episode.text}\" for a game like east/5")
+    tag = Tag { game, part }
+  }
+
+  tag
+}
+
+fn parse_game(text: Str) -> GameId? {
+  (series, number) = text.cut('/')
+  GameId { series, number: try (try number).to_int() }
+}
+
+fn imply_stops(edit listings: [Listing], programmes: [Programme]) {
+  var in_order = listings.map(listing => listing.position)
+  in_order.sort_by(at => (listings[at].channel[..], listings[at].slot.start))
+  for rank in 1..in_order.size {
+    next = copy listings[in_order[rank]]
+    edit listing = listings[in_order[rank - 1]]
+    if listing.ending != :unknown or listing.channel != next.channel { continue }
+    if next.slot.start == listing.slot.start { continue }  // They overlap, whenever it stops.
+
+    listing.slot = Slot { start: listing.slot.start, stop: next.slot.start }
+    listing.ending = :implied(programmes[next.position].start else panic("it was read above"))
+  }
+}

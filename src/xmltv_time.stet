@@ -1,0 +1,35 @@
+// XMLTV's times, such as 20270518193000 -0400.
+import time
+
+// `offset` is how far the written time is ahead of UTC.
+pub data Stamp { moment: Moment, offset: Duration }
+
+// As XMLTV allows, the later fields may be left off, and a time with no zone is in UTC.
+pub fn parse(text: Str) -> Stamp? {
+  trimmed = text.trim()
+  size = trimmed.bytes.find_where(byte => not byte.is_digit()) else trimmed.size
+  if size is not 4 | 6 | 8 | 10 | 12 | 14 { return none }
+
+  digits = trimmed[..size] + "00000101000000"[size..]
+  date = try time.Date.of(number(digits, 0, 4), number(digits, 4, 6), number(digits, 6, 8))
+  clock =
+    try time.TimeOfDay.of(number(digits, 8, 10), number(digits, 10, 12), number(digits, 12, 14))
+  offset = try parse_offset(trimmed[size..].trim())
+  Stamp { moment: date.at(clock) - offset, offset }
+}
+
+// Other names, such as BST and IST, mean different things in different countries.
+fn parse_offset(zone: Str) -> Duration? {
+  if zone is "" | "UTC" | "GMT" | "Z" { return 0s }
+  if zone.size != 5 or zone[0] is not '+' | '-' { return none }
+  if not zone.bytes[1..].all(byte => byte.is_digit()) { return none }
+
+  hours = number(zone, 1, 3)
+  minutes = number(zone, 3, 5)
+  if hours > 23 or minutes > 59 { return none }
+  1m * (hours * 60 + minutes) * if zone[0] == '-' { -1 } else { 1 }
+}
+
+fn number(text: Str, from: Size, to: Size) -> Int {
+  text[from..to].to_int() else panic("the caller has checked that these are digits")
+}

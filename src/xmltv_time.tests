@@ -1,0 +1,16 @@
+fn utc(text: Str) -> Text? { parse(text).map(stamp => time.format(stamp.moment)) }
+
+expect utc("20270518193015 -0400") == "2027-05-18T23:30:15.000Z"
+expect utc("20270518003000+0530") == "2027-05-17T19:00:00.000Z"
+expect utc("202705181930") == "2027-05-18T19:30:00.000Z"
+expect utc("202705 UTC") == "2027-05-01T00:00:00.000Z"
+
+test "a time that's malformed or doesn't exist is refused" {
+  expect parse(each("", "tonight", "2027051", "20270229", "2027051824", "202705181930001")) is none
+  expect parse("20270518193000 " + each("BST", "0400", "-04", "+2400", "+0060", "+-400", "+é00"))
+    is none
+}
+
+test "any text is read or refused without a panic" (text: Text) {
+  _ = parse(each("", "2027", "20270518193000 +") + text)
+}
