@@ -47,3 +47,5 @@ pub fn Listing.clashes(self, other: Listing) -> Bool {
 pub Listing is Shown {
   fn text(self) -> Text { "programme {@position + 1} (\"{@title()}\" on {@channel})" }
 }
+
+pub fn Listing.on(self, channel: Str) -> Listing { Listing { ..self, channel } }

@@ -1,0 +1,71 @@
+import ./booking { book_all }
+import ./fixtures { game, league_json, pregame, programme, tv }
+import ./league { League }
+import ./lineup { in_guide_order }
+import ./xmltv
+
+// Gives each listing of the guide as "channel: title", and then what has no room.
+fn planned(games: [Text], regular: [Text] = [], results: Str = "") -> List<Text> {
+  var league = League.parse(league_json)
+  league.record_results("series,game,winner\n{results}")
+  bookings = book_all(xmltv.read(tv(games)).listings, league)
+  plan = make(Lineup.of(xmltv.read(tv(regular)).listings), bookings)
+  in_guide_order(plan.guide.listings).map(listing => "{listing.channel}: {listing.title()}")
+    + plan.unplaced.map(listing => "no room: {listing.title()}")
+}
+
+test "a canceled game takes its pregame show with it, and the regular programs come back" {
+  games = [pregame("one", "1830-1900", "east/3"), game("one", "1900-2100", "east/3")]
+  regular = [
+    programme("one", "1800-1830", "News"),
+    programme("one", "1830-1900", "Quiz"),
+    programme("one", "2059-2300", "Film"),
+  ]
+
+  expect planned(games, regular, each("east,1,Owls", "east,1,Owls\neast,2,Hawks"))
+    == ["one: News", "one: Pre east/3", "one: Game east/3"]
+  expect planned(games, regular, "east,1,Owls\neast,2,Owls")
+    == ["one: News", "one: Quiz", "one: Film"]
+}
+
+test "a possible game moves for a certain one, and back when that's no longer needed" {
+  games = [
+    pregame("one", "1830-1900", "east/3"),
+    game("one", "1900-2100", "east/3"),
+    game("one", "2000-2200", "west/3"),
+  ]
+
+  regular = [programme("two", "1800-2300", "Film")]
+  expect planned(games, regular, "west,1,Bears\nwest,2,Wolves")
+    == ["one: Game west/3", "two: Pre east/3", "two: Game east/3"]
+  expect planned(games, regular, "west,1,Bears\nwest,2,Bears")
+    == ["one: Pre east/3", "one: Game east/3", "two: Film"]
+}
+
+test "a game with no room is reported with its pregame show, and displaces nothing" {
+  games = [
+    game("solo", "1900-2100", "east/1"),
+    pregame("solo", "1800-1830", "west/1"),
+    game("solo", "2059-2300", "west/1"),
+  ]
+
+  expect planned(games, [programme("solo", "2100-2300", "Film")])
+    == ["solo: Game east/1", "solo: Film", "no room: Game west/1", "no room: Pre west/1"]
+}
+
+test "a pregame show gives way even to a possible game" {
+  games = [
+    game("solo", "1900-2100", "east/3"),
+    pregame("solo", "2030-2100", "west/1"),
+    game("solo", "2100-2300", "west/1"),
+  ]
+
+  expect planned(games) == ["solo: Game east/3", "solo: Game west/1", "no room: Pre west/1"]
+}
+
+test "of two games that tie, the first in the file wins" {
+  expect planned([game("one", "1900-2100", "west/1"), game("one", "1900-2100", "east/1")])
+    == ["one: Game west/1", "two: Game east/1"]
+}
+
+expect planned([]).is_empty()
