@@ -35,7 +35,13 @@ fn book(game: Listing, id: GameId, listings: [Listing], league: League) -> Booki
     fail Problem("{show} is a pregame show, but doesn't stop by the time that its game starts")
   }
 
-  Booking { game, pregame, status, channels }
+  is_possible = status == :possible
+  Booking {
+    game: game.marked_if_necessary(is_possible),
+    pregame: pregame.map(show => show.marked_if_necessary(is_possible)),
+    status,
+    channels,
+  }
 }
 
 fn check(listing: Listing, listings: [Listing]) {

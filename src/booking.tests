@@ -38,3 +38,17 @@ test "a provisional listing that can't be booked is refused" {
   expect problem_with([opener, pregame("one", "1830-1901", "east/1")])
     .ends_with("doesn't stop by the time that its game starts")
 }
+
+test "only a possible game and its pregame show say (if necessary), and they say it once" {
+  mark = each("", " (if necessary)")
+  elements = [
+    pregame("one", "1830-1900", "east/3"),
+    game("one", "1900-2100", "east/3"),
+    game("two", "1900-2100", "east/1").replace("</title>", " (If Necessary)</title>"),
+  ]
+
+  bookings = booked([elements[0], elements[1].replace("</title>", "{mark}</title>"), elements[2]])
+  expect bookings.map(booking => booking.game.titles[0])
+    == ["Game east/3 (if necessary)", "Game east/1"]
+  expect bookings[0].pregame?.titles == ["Pre east/3 (if necessary)"]
+}

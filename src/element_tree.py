@@ -3,6 +3,8 @@ import xml.etree.ElementTree as ET
 
 from stet import Document, EpisodeNumber, Programme
 
+PROLOG = '<?xml version="1.0" encoding="UTF-8"?>\n<!DOCTYPE tv SYSTEM "xmltv.dtd">\n'
+
 
 def parse(source):
     root = ET.fromstring(source)
@@ -26,4 +28,35 @@ def describe(element):
 
 
 def text_of(element):
-    return "".join(element.itertext()).strip()
+    return "".join(element.itertext()).strip(" \t\r\n")
+
+
+def merge(sources, entries):
+    roots = [ET.fromstring(source) for source in sources]
+    channels = {}
+    for root in roots:
+        for channel in root.findall("channel"):
+            channels.setdefault(channel.get("id"), channel)
+
+    programmes = [root.findall("programme") for root in roots]
+    guide = ET.Element("tv", roots[0].attrib)
+    guide.extend(channels.values())
+    guide.extend([edited(programmes[entry.source][entry.position], entry) for entry in entries])
+
+    guide.text = "\n  "
+    for rank, element in enumerate(guide, 1):
+        element.tail = "\n  " if rank < len(guide) else "\n"
+
+    # ElementTree leaves a carriage return bare, and a reader would take that for a line feed.
+    return (PROLOG + ET.tostring(guide, encoding="unicode").replace("\r", "&#13;") + "\n").encode()
+
+
+def edited(element, entry):
+    element.set("channel", entry.channel)
+    if entry.stop is not None:
+        element.set("stop", entry.stop)
+    for title, text in zip(element.findall("title"), entry.titles, strict=True):
+        if text_of(title) != text:
+            title.text = text
+            del title[:]
+    return element

@@ -15,6 +15,12 @@ pub data Programme {
 
 pub data Document { channel_ids: List<Text>, programmes: List<Programme> }
 
+// A <programme> to copy from one of the sources, with what to change in it.
+pub data Entry { source: Size, position: Size, channel: Text, stop: Text?, titles: List<Text> }
+
 pub port ElementTree {
   parse(source: [u8]) readonly -> Document fails glue.LibraryError
+
+  // Writes a document that has the channels of all the sources, and then the entries.
+  merge(sources: [List<u8>], entries: [Entry]) readonly -> List<u8> fails glue.LibraryError
 }

@@ -49,3 +49,25 @@ pub Listing is Shown {
 }
 
 pub fn Listing.on(self, channel: Str) -> Listing { Listing { ..self, channel } }
+
+const if_necessary = "(if necessary)"
+
+pub fn Listing.is_marked_if_necessary(self) -> Bool { is_marked(@title()) }
+
+// Ends each title with "(if necessary)", or takes that off.
+pub fn Listing.marked_if_necessary(self, is_wanted: Bool) -> Listing {
+  Listing { ..self, titles: @titles.map(title => with_mark(title, is_wanted)) }
+}
+
+fn is_marked(title: Str) -> Bool {
+  title.last_bytes(if_necessary.size).equals_no_case_ascii(if_necessary)
+}
+
+fn with_mark(title: Str, is_wanted: Bool) -> Text {
+  if is_marked(title) == is_wanted { return title }
+  if is_wanted {
+    "{title} {if_necessary}".trim()
+  } else {
+    title[..title.size - if_necessary.size].trim()
+  }
+}

@@ -10,9 +10,11 @@ fn planned(games: [Text], regular: [Text] = [], results: Str = "") -> List<Text>
   league.record_results("series,game,winner\n{results}")
   bookings = book_all(xmltv.read(tv(games)).listings, league)
   plan = make(Lineup.of(xmltv.read(tv(regular)).listings), bookings)
-  in_guide_order(plan.guide.listings).map(listing => "{listing.channel}: {listing.title()}")
-    + plan.unplaced.map(listing => "no room: {listing.title()}")
+  in_guide_order(plan.guide.listings).map(listing => "{listing.channel}: {plain_title(listing)}")
+    + plan.unplaced.map(listing => "no room: {plain_title(listing)}")
 }
+
+fn plain_title(listing: Listing) -> Text { listing.title().trim_suffix(" (if necessary)") }
 
 test "a canceled game takes its pregame show with it, and the regular programs come back" {
   games = [pregame("one", "1830-1900", "east/3"), game("one", "1900-2100", "east/3")]

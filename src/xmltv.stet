@@ -1,12 +1,12 @@
-// Turns XMLTV into listings.
-import ./element_tree { ElementTree, Programme }
+// Turns XMLTV into listings, and listings back into XMLTV.
+import ./element_tree { ElementTree, Entry, Programme }
 import ./league { GameId }
 import ./listing { Ending, Listing, Part, Slot, Tag }
 import ./problem { Problem }
 import ./xmltv_time { Stamp }
 
 // `channels` has each channel that the file declares, or has a listing on.
-pub data File { channels: Set<Text>, listings: List<Listing> }
+pub data File { source: List<u8>, channels: Set<Text>, listings: List<Listing> }
 
 pub fn read(source: [u8]) -> File {
   document = ElementTree.parse(source) catch e { fail Problem("it isn't XMLTV: {e}") }
@@ -21,7 +21,7 @@ pub fn read(source: [u8]) -> File {
   }
 
   imply_stops(edit listings, document.programmes)
-  File { channels, listings }
+  File { source, channels, listings }
 }
 
 fn to_listing(programme: Programme, position: Size) -> Listing {
@@ -77,4 +77,36 @@ fn imply_stops(edit listings: [Listing], programmes: [Programme]) {
     listing.slot = Slot { start: listing.slot.start, stop: next.slot.start }
     listing.ending = :implied(programmes[next.position].start else panic("it was read above"))
   }
+}
+
+// Writes the listings, each with all that its <programme> held. Those with a tag come from `games`.
+// Nothing is proved about the Python, so what it writes is read back and compared.
+pub fn write(listings: [Listing], regular: File, games: File) -> List<u8> {
+  entries = listings.map(listing => Entry {
+    source: if listing.tag is none { 0 } else { 1 },
+    position: listing.position,
+    channel: listing.channel,
+    stop: if listing.ending is :implied(stop) { stop } else { none },
+    titles: listing.titles,
+  })
+
+  guide = ElementTree.merge([regular.source, games.source], entries) catch e {
+    fail Problem("the listings can't be written as XML: {e}")
+  }
+
+  written = read(guide).listings
+  if written.size != listings.size
+      or any at, listing in listings { not is_copy(written[at], listing) } {
+    panic("the guide that Python wrote isn't the one that was planned")
+  }
+
+  guide
+}
+
+fn is_copy(written: Listing, planned: Listing) -> Bool {
+  written.channel == planned.channel
+    and written.tag == planned.tag
+    and written.titles == planned.titles
+    and written.slot.start == planned.slot.start
+    and (planned.ending == :unknown or written.slot.stop == planned.slot.stop)
 }

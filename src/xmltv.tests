@@ -1,4 +1,6 @@
 // These tests call the real Python.
+import sim
+import tasks
 import ./fixtures { game, pregame, programme, tv }
 
 fn problem_with(source: [u8]) -> Text {
@@ -67,4 +69,49 @@ test "a programme that can't be understood is refused" {
   for (from, to, message) in problems {
     expect problem_with(valid.replace(from, to)) == "programme 1 {message}"
   }
+}
+
+test "a written guide keeps all that its listings held" {
+  details = `<desc lang="fr">Café &lt;3&#13;</desc><icon src="news.png" />`
+  regular = read(tv([
+    `<channel id="one"><display-name>One</display-name></channel>`,
+    programme("one", "1800", "News", details),
+    programme("one", "1900", "Quiz"),
+  ]))
+
+  games = read(tv([`<channel id="one"/><channel id="two"/>`, game("one", "1900-2100", "east/3")]))
+  listings = [regular.listings[0], games.listings[0].on("two").marked_if_necessary(true)]
+  expect write(listings, regular, games).utf8_lossy().lines() == [
+    `<?xml version="1.0" encoding="UTF-8"?>`,
+    `<!DOCTYPE tv SYSTEM "xmltv.dtd">`,
+    "<tv>",
+    `  <channel id="one"><display-name>One</display-name></channel>`,
+    `  <channel id="two" />`,
+    `  <programme start="20270518180000 +0000" channel="one" stop="20270518190000 +0000">`
+      + "<title>News</title>{details}</programme>",
+    "  " + game("two", "1900-2100", "east/3").replace("</title>", " (if necessary)</title>"),
+    "</tv>",
+  ]
+}
+
+test "an odd title survives being marked and written" {
+  title = each(
+    "",
+    " a&#13;b ",
+    "a\u{a0}(if necessary)",
+    "(if necessary)",
+    "a <b>bold</b> one",
+    "ééééééééx",
+  )
+  games = read(tv([game("one", "1900-2100", "east/3").replace("Game east/3", title)]))
+  listing = games.listings[0].marked_if_necessary(each(true, false))
+  expect read(write([listing], read("<tv/>"), games)).listings == [listing]
+}
+
+test "a guide that differs from the plan is never returned" {
+  games = read(tv([game("one", "1900-2100", "east/3")]))
+  wrong = each("", game("one", "1900-2059", "east/3"), game("two", "1900-2100", "east/3"))
+  ElementTree.merge.answer_next(tv([wrong]).into_bytes())
+  sim.allow_panics(1)
+  expect tasks.isolated(() => write(games.listings, games, games)) fails tasks.StopReport { .. }
 }
