@@ -122,3 +122,14 @@ pub fn League.permitted_channels(self, channel: Str) -> List<Text>? {
   for target in try @overflow.get(channel) { channels.push_unique(target) }
   channels
 }
+
+// Whether this game will be played whoever wins, or has been.
+pub fn League.requires(self, game: GameId) -> Bool { @status(game) == :certain }
+
+// A line for each series, such as "east: Hawks 2, Owls 1; certain 1-5; possible 6-7".
+pub fn League.standings(self) -> List<Text> {
+  @matchups.map((id, matchup) => {
+    Matchup { teams, series } = matchup
+    "{id}: {teams[0]} {series.first_wins}, {teams[1]} {series.second_wins}; {series.outlook()}"
+  })
+}

@@ -64,3 +64,8 @@ test "a league file that doesn't add up is refused" {
   expect league_problem(`"south"`, `"../south"`).contains("must be lower-case letters")
   expect league_problem("overflow", "overflows").contains("overflows")
 }
+
+test "the standings give each series' score and statuses" {
+  expect league_after("east,1,Owls\neast,2,Hawks\nwest,1,Bears").standings()
+    == ["east: Hawks 1, Owls 1; certain 1-3", "west: Bears 1, Wolves 0; certain 1-2; possible 3"]
+}

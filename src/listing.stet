@@ -1,5 +1,6 @@
 // One program, on one channel, at one time.
 import ./league { GameId }
+import ./xmltv_time
 
 // A slot doesn't include its stop, so one program may start as another stops.
 pub data Slot { start: Moment, stop: Moment } where start < stop
@@ -38,6 +39,10 @@ pub data Listing {
 }
 
 pub fn Listing.title(self) -> Str { @titles[0] }
+
+pub fn Listing.when(self) -> Text {
+  xmltv_time.describe(@slot.start, if @ending == :unknown { none } else { @slot.stop }, @offset)
+}
 
 pub fn Listing.clashes(self, other: Listing) -> Bool {
   @slot.overlaps(other.slot) and @channel == other.channel

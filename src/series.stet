@@ -45,6 +45,18 @@ pub fn Series.status(self, game: Int) -> Status {
   if @wins_to_go() == 0 or game > @best_of { :canceled } else { :possible }
 }
 
+// Sums up the statuses, as in "certain 1-5; possible 6-7".
+pub fn Series.outlook(self) -> Text {
+  last_certain = @games_played() + @wins_to_go()
+  certain = "certain {numbers(1, last_certain)}"
+  if last_certain == @best_of { return certain }
+  "{certain}; {@status(@best_of).name} {numbers(last_certain + 1, @best_of)}"
+}
+
+fn numbers(first: Int, last: Int) -> Text {
+  if first == last { "{first}" } else { "{first}-{last}" }
+}
+
 // Whether the series is still open as `game` comes up, if the first team wins `first_more` of the
 // games until then, and the second team wins the rest.
 spec fn is_needed(series: Series, game: Int, first_more: Int) -> Bool {

@@ -1,5 +1,6 @@
 // XMLTV's times, such as 20270518193000 -0400.
 import time
+import zone
 
 // `offset` is how far the written time is ahead of UTC.
 pub data Stamp { moment: Moment, offset: Duration }
@@ -19,17 +20,30 @@ pub fn parse(text: Str) -> Stamp? {
 }
 
 // Other names, such as BST and IST, mean different things in different countries.
-fn parse_offset(zone: Str) -> Duration? {
-  if zone is "" | "UTC" | "GMT" | "Z" { return 0s }
-  if zone.size != 5 or zone[0] is not '+' | '-' { return none }
-  if not zone.bytes[1..].all(byte => byte.is_digit()) { return none }
+fn parse_offset(text: Str) -> Duration? {
+  if text is "" | "UTC" | "GMT" | "Z" { return 0s }
+  if text.size != 5 or text[0] is not '+' | '-' { return none }
+  if not text.bytes[1..].all(byte => byte.is_digit()) { return none }
 
-  hours = number(zone, 1, 3)
-  minutes = number(zone, 3, 5)
+  hours = number(text, 1, 3)
+  minutes = number(text, 3, 5)
   if hours > 23 or minutes > 59 { return none }
-  1m * (hours * 60 + minutes) * if zone[0] == '-' { -1 } else { 1 }
+  1m * (hours * 60 + minutes) * if text[0] == '-' { -1 } else { 1 }
 }
 
 fn number(text: Str, from: Size, to: Size) -> Int {
   text[from..to].to_int() else panic("the caller has checked that these are digits")
+}
+
+// Words a stretch of time for people, as in "Tue 2027-05-18 19:30 to 22:00 -0400". The stop's day
+// is given only if it's a day or more later.
+pub fn describe(start: Moment, stop: Moment?, offset: Duration) -> Text {
+  var text = zone.format("%a %F %R", start + offset)
+  if stop is some(end) {
+    text.add(zone.format(if end - start < 24h { " to %R" } else { " to %a %F %R" }, end + offset))
+  }
+
+  minutes = offset.seconds().abs() / 60
+  sign = if offset < 0s { "-" } else { "+" }
+  "{text} {sign}{(minutes / 60).zero_pad(2)}{(minutes % 60).zero_pad(2)}"
 }

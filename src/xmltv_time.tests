@@ -14,3 +14,10 @@ test "a time that's malformed or doesn't exist is refused" {
 test "any text is read or refused without a panic" (text: Text) {
   _ = parse(each("", "2027", "20270518193000 +") + text)
 }
+
+test "a time is described in the zone that it was written in" {
+  Stamp { moment, offset } = parse("202705182230 -0330") else panic("that's a time")
+  expect describe(moment, none, offset) == "Tue 2027-05-18 22:30 -0330"
+  expect describe(moment, moment + 2h, offset) == "Tue 2027-05-18 22:30 to 00:30 -0330"
+  expect describe(moment, moment + 24h, 0s) == "Wed 2027-05-19 02:00 to Thu 2027-05-20 02:00 +0000"
+}

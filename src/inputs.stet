@@ -1,0 +1,62 @@
+// Reads the desk's files, and says which of them a problem is in.
+import cli
+import io
+import ./booking { Booking, book_all }
+import ./league { League }
+import ./lineup { Lineup }
+import ./problem { Problem }
+import ./xmltv
+
+pub data Regular { file: xmltv.File, lineup: Lineup }
+pub data Games { file: xmltv.File, bookings: List<Booking> }
+
+pub fn read_league(file: cli.File) -> League {
+  League.parse(io.read(file.path())) catch Problem(problem) { fail in_file(file, problem) }
+}
+
+pub fn with_results(take league: League, file: cli.File) -> League {
+  league.record_results(io.read_text(file.path())) catch Problem(problem) {
+    fail in_file(file, problem)
+  }
+
+  league
+}
+
+pub fn read_regular(file: cli.File) -> Regular {
+  to_regular(xmltv.read(io.read(file.path()))) catch Problem(problem) {
+    fail in_file(file, problem)
+  }
+}
+
+pub fn read_games(file: cli.File, league: League, regular: Regular) -> Games {
+  to_games(xmltv.read(io.read(file.path())), league, regular) catch Problem(problem) {
+    fail in_file(file, problem)
+  }
+}
+
+fn to_regular(take file: xmltv.File) -> Regular {
+  // A merged guide can't stand in for the regular listings, since it lacks what was displaced.
+  if file.listings.first_where(listing => listing.tag is not none) is some(listing) {
+    fail Problem("{listing} is a playoff listing, and these should be the regular ones")
+  }
+
+  lineup = Lineup.of(file.listings)
+  Regular { file, lineup }
+}
+
+fn to_games(take file: xmltv.File, league: League, regular: Regular) -> Games {
+  bookings = book_all(file.listings, league)
+
+  // A misspelled overflow channel would always look free, and nobody could watch it.
+  for booking in bookings {
+    for channel in booking.channels {
+      if not file.channels.has(channel) and not regular.file.channels.has(channel) {
+        fail Problem("{booking.game} may overflow to {channel}, which neither XMLTV file has")
+      }
+    }
+  }
+
+  Games { file, bookings }
+}
+
+fn in_file(file: cli.File, problem: Problem) -> Problem { Problem("{file}: {problem.message}") }

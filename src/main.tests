@@ -1,0 +1,117 @@
+// These tests run the real main, and the real Python, on a simulated machine.
+import server/scenarios { CommandResult, read_file, run_command, write_file }
+import ./fixtures { game, league_json, pregame, programme, tv }
+
+const command = "--regular regular.xml --games games.xml --league league.json --results results.csv"
+
+fn with_desk(scene: fn()) {
+  regular = tv([
+    programme("one", "1800-1830", "News"),
+    programme("one", "1830-2200", "Film"),
+    programme("two", "2000-2300", "Darts"),
+  ])
+
+  games = tv([
+    pregame("one", "1830-1900", "east/3"),
+    game("one", "1900-2100", "east/3"),
+    game("one", "2000-2200", "west/3"),
+  ])
+
+  files: List<(Str, [u8])> = [
+    ("regular.xml", regular),
+    ("games.xml", games),
+    ("league.json", league_json),
+    ("results.csv", "series,game,winner\n"),
+  ]
+
+  scenarios.run(main, autostart: false, files: files, scene)
+}
+
+fn set_results(rows: Str) { write_file("results.csv", "series,game,winner\n{rows}") }
+
+fn text_of(path: Str) -> Text { read_file(path) else panic("{path} wasn't written") }
+
+fn guide_in(folder: Str) -> List<Text> {
+  listings = xmltv.read(text_of("{folder}/guide.xml")).listings
+  listings.map(listing => "{listing.channel}: {listing.title()}")
+}
+
+test "the guide follows the results" with scenarios {
+  with_desk(() => {
+    expect run_command("{command} --out out").exit_code == 0
+    expect guide_in("out") == [
+      "one: News",
+      "one: Pre east/3 (if necessary)",
+      "one: Game east/3 (if necessary)",
+      "two: Game west/3 (if necessary)",
+    ]
+
+    set_results("east,1,Owls\neast,2,Owls\nwest,1,Bears\nwest,2,Wolves\n")
+    expect run_command("{command} --out out") == CommandResult {
+      stdout: "east: Hawks 0, Owls 2; certain 1-2; canceled 3\nwest: Bears 1, Wolves 1; certain 1-3\n",
+    }
+
+    expect guide_in("out") == ["one: News", "one: Game west/3", "two: Darts"]
+  })
+}
+
+test "what has no room is reported, and only a required game fails the run" with scenarios {
+  with_desk(() => {
+    write_file("games.xml", tv([
+      game("solo", "1900-2100", "east/1"),
+      game("solo", "2000-2200", "west/3"),
+    ]))
+    unplaced = "west game 3, on solo, Tue 2027-05-18 20:00 to 22:00 +0000\n"
+    while_possible = run_command("{command} --out out")
+    expect while_possible.exit_code == 0 and while_possible.stderr == "not placed: {unplaced}"
+
+    set_results("west,1,Bears\nwest,2,Wolves\n")
+    once_required = run_command("{command} --out later")
+    expect once_required.exit_code == 1
+    expect once_required.stderr == "REQUIRED GAME NOT PLACED: {unplaced}"
+    expect guide_in("later") == ["one: News", "one: Film", "solo: Game east/1", "two: Darts"]
+  })
+}
+
+test "a bad input is named, and nothing is written" with scenarios {
+  (path, contents, message) = each(
+    (
+      "results.csv",
+      "series,game,winner\neast,2,Owls",
+      "results.csv: east game 2 has a result, but",
+    ),
+    ("league.json", "[]", "league.json: "),
+    ("games.xml", "<tv>", "games.xml: it isn't XMLTV: "),
+    (
+      "regular.xml",
+      "<tv/>",
+      "games.xml: programme 2 (\"Game east/3 (if necessary)\" on one) may overflow",
+    ),
+  )
+
+  with_desk(() => {
+    write_file(path, contents)
+    run = run_command("{command} --out out")
+    expect run.exit_code == 2 and run.stderr.starts_with("reconcile: {message}")
+    expect read_file("out/guide.xml") is none
+  })
+}
+
+test "a merged guide is neither taken for regular listings nor overwritten as an input"
+    with scenarios {
+  with_desk(() => {
+    expect run_command("{command} --out out").exit_code == 0
+    from_guide = command.replace("regular.xml", "out/guide.xml")
+    expect run_command("{from_guide} --out later").stderr.contains("is a playoff listing")
+    expect run_command("{from_guide} --out out").stderr.contains("would be overwritten")
+  })
+}
+
+test "a missing input and an output that can't be written have their own exit codes"
+    with scenarios {
+  with_desk(() => {
+    expect run_command("{command.replace("games.xml", "none.xml")} --out out")
+      == CommandResult { exit_code: 2, stderr: "reconcile: \"none.xml\": no such file or folder\n" }
+    expect run_command("{command} --out league.json").exit_code == 3
+  })
+}
