@@ -5,8 +5,7 @@ import system
 import ./inputs
 import ./league { League }
 import ./lineup { in_guide_order }
-import ./listing { Listing, Tag }
-import ./plan
+import ./plan { Plan }
 import ./problem { Problem }
 import ./xmltv
 
@@ -28,7 +27,7 @@ table Exit          | code: u8 {
 }
 
 // All that a run has to say. It's worked out in full before anything is written.
-data Outcome { guide: List<u8>, league: League, unplaced: List<Listing> }
+data Outcome { guide: List<u8>, league: League, plan: Plan }
 
 fn reconcile(options: Options) -> Outcome {
   check_inputs_are_safe(options)
@@ -38,7 +37,7 @@ fn reconcile(options: Options) -> Outcome {
 
   schedule = plan.make(regular.lineup, games.bookings)
   guide = xmltv.write(in_guide_order(schedule.guide.listings), regular.file, games.file)
-  Outcome { guide, league, unplaced: schedule.unplaced }
+  Outcome { guide, league, plan: schedule }
 }
 
 fn check_inputs_are_safe(options: Options) {
@@ -56,12 +55,16 @@ fn save(outcome: Outcome, folder: Path) {
 
 fn report(outcome: Outcome) -> u8 {
   var code: u8 = 0
-  for listing in outcome.unplaced {
+  for listing in outcome.plan.unplaced {
     tag = listing.tag else panic("only playoff listings are ever unplaced")
     is_required = tag.part == :game and outcome.league.requires(tag.game)
     if is_required { code = Exit.required_unplaced.code }
     severity = if is_required { "REQUIRED GAME NOT PLACED" } else { "not placed" }
     Log.line(system.unquoted_line("{severity}: {tag}, on {listing.channel}, {listing.when()}"))
+  }
+
+  if outcome.plan.was_cut_short {
+    Log.line("warning: the clashes were too tangled to search in full, so a better plan may exist")
   }
 
   for line in outcome.league.standings() { Console.print(printf.replace_control_chars(line)) }

@@ -70,4 +70,27 @@ test "of two games that tie, the first in the file wins" {
     == ["one: Game west/1", "two: Game east/1"]
 }
 
+test "an earlier game moves if that's the only way for a later one to air" {
+  games = [
+    game("one", "1800-2000", "east/1"),
+    game("two", "1800-1900", "west/1"),
+    game("one", "1930-2200", "east/2"),
+    game("two", "2100-2300", "west/2"),
+  ]
+
+  expect planned(games[..3]) == ["one: Game east/1", "two: Game west/1", "two: Game east/2"]
+  expect planned([games[0], games[2], games[3]])
+    == ["one: Game east/2", "two: Game east/1", "two: Game west/2"]
+}
+
+test "a game moves with its pregame show if only the show clashes" {
+  games = [
+    game("one", "1900-2100", "east/1"),
+    pregame("one", "2030-2100", "west/1"),
+    game("one", "2100-2300", "west/1"),
+  ]
+
+  expect planned(games) == ["one: Game east/1", "two: Pre west/1", "two: Game west/1"]
+}
+
 expect planned([]).is_empty()

@@ -1,0 +1,164 @@
+// Looks for the best channel for each game. Taking the first free one isn't enough, since it may be
+// the only one that a later game can use.
+//
+// The search grants these wishes in order, each if there's an arrangement that also keeps all those
+// granted so far: each game airs, each pregame show airs with its game, each game stays on its own
+// channel, and each game that moves gets its best overflow channel.
+//
+// It only proposes. plan.stet keeps the rules, whatever it's given.
+import ./booking { Booking }
+import ./listing { Slot }
+
+// The problem is NP-hard, so the search for one wish has to stop somewhere.
+pub const default_max_steps = 2_000
+
+pub data Proposal {
+  choices: List<Size?>,  // For each booking, a position in its `channels`.
+  was_cut_short: Bool,   // If so, there may be a better arrangement.
+}
+
+// Channels are numbered here.
+type Broadcast {
+  slots: List<Slot>,
+  options: List<Size>,
+  rivals: List<Size>,  // The other broadcasts whose times might overlap this one's.
+  channel: Size? = none,
+  is_held: Bool = false,  // The current attempt has seated it, and so can't move it again.
+}
+
+type Search {
+  broadcasts: List<Broadcast>,
+  max_steps: Size,
+  steps_left: Size = 0,
+  was_cut_short: Bool = false,
+}
+
+// `queue` has the most important booking first.
+pub fn propose(queue: [Booking], max_steps: Size) -> Proposal {
+  listed = to_broadcasts(queue)
+  var search = Search { broadcasts: listed, max_steps }
+  for at, broadcast in listed { _ = search.grant(at, broadcast.slots, broadcast.options) }
+
+  seated = range_of(queue.size).filter(at => search.broadcasts[at].channel is not none)
+  for at in seated {
+    show = queue[at].pregame else continue
+    _ = search.grant(at, listed[at].slots + [show.slot], listed[at].options)
+  }
+
+  displaced = seated.filter(at => not search.pin(at, listed[at].options[0]))
+  for at in displaced {
+    for channel in listed[at].options[1..] {
+      if search.pin(at, channel) { break }
+    }
+  }
+
+  Proposal {
+    choices: range_of(queue.size)
+      .map(at => listed[at].options.find(try search.broadcasts[at].channel)),
+    was_cut_short: search.was_cut_short,
+  }
+}
+
+fn range_of(size: Size) -> List<Size> { List.filled_by(size, at => at) }
+
+fn to_broadcasts(queue: [Booking]) -> List<Broadcast> {
+  spans = queue.map(booking => Slot {
+    start: booking.pregame?.slot.start else booking.game.slot.start,
+    stop: booking.game.slot.stop,
+  })
+
+  var numbers = Map<Text, Size>(), broadcasts = List<Broadcast>()
+  for at, booking in queue {
+    var options = List<Size>(), rivals = List<Size>()
+    for channel in booking.channels { options.push(numbers.get_or_insert(channel, numbers.size)) }
+    for other, span in spans {
+      if other != at and span.overlaps(spans[at]) { rivals.push(other) }
+    }
+
+    broadcasts.push(Broadcast { slots: [booking.game.slot], options, rivals })
+  }
+
+  broadcasts
+}
+
+fn Search.pin(edit self, at: Size, channel: Size) -> Bool {
+  @grant(at, @broadcasts[at].slots, [channel])
+}
+
+// From now on, keeps all of these slots on one of these channels. If there's no way to, it returns
+// false and moves nothing.
+fn Search.grant(edit self, at: Size, slots: [Slot], options: [Size]) -> Bool {
+  wish = Broadcast { slots, options, rivals: @broadcasts[at].rivals }
+  before = replace(edit @broadcasts[at], wish)
+  @steps_left = @max_steps
+  if @seat([at]) { return true }
+  @broadcasts[at] = before
+  false
+}
+
+// Seats all that are waiting, by trying each channel for the last of them. Any that it unseats wait
+// in their turn.
+fn Search.seat(edit self, waiting: [Size]) -> Bool {
+  at = waiting.last() else return true
+  if waiting.any(other => @is_crowded_out(other)) { return false }
+  if @steps_left == 0 {
+    @was_cut_short = true
+    return false
+  }
+
+  @steps_left -= 1
+  moves = @broadcasts[at].options.map(channel => (channel, @blockers(at, channel)))
+  for (channel, blockers) in moves.sorted_by(((_, blockers)) => blockers.size) {
+    if blockers.any(other => @broadcasts[other].is_held) { continue }
+    for other in blockers { @broadcasts[other].channel = none }
+    @broadcasts[at].channel = channel
+
+    @broadcasts[at].is_held = true
+    are_all_seated = @seat(waiting[..waiting.size - 1] + blockers)
+    @broadcasts[at].is_held = false
+    if are_all_seated { return true }
+
+    @broadcasts[at].channel = none
+    for other in blockers { @broadcasts[other].channel = channel }
+  }
+
+  false
+}
+
+fn Search.blockers(self, at: Size, channel: Size) -> List<Size> {
+  broadcast = @broadcasts[at]
+  broadcast.rivals.filter(other => {
+    rival = @broadcasts[other]
+    rival.channel == channel
+      and rival.slots.any(slot => broadcast.slots.any(own => own.overlaps(slot)))
+  })
+}
+
+// Whether there's a moment at which every channel that could make room is in use. Without this
+// shortcut, a full evening would be found to be full only by trying its games in every order.
+fn Search.is_crowded_out(self, at: Size) -> Bool {
+  broadcast = @broadcasts[at]
+  seated = broadcast.rivals.filter(other => @broadcasts[other].channel is not none)
+  slots = broadcast.slots + seated.flat_map(other => @broadcasts[other].slots)
+  slots.any(
+    slot => broadcast.is_on_at(slot.start) and @is_full_at(slot.start, broadcast.options, seated)
+  )
+}
+
+fn Search.is_full_at(self, moment: Moment, options: [Size], seated: [Size]) -> Bool {
+  on_air = seated.filter(other => @broadcasts[other].is_on_at(moment))
+  var channels = copy options, done = 0
+  while done < channels.size {
+    holder =
+      on_air.first_where(other => @broadcasts[other].channel == channels[done]) else return false
+    done += 1
+    if @broadcasts[holder].is_held { continue }
+    for channel in @broadcasts[holder].options { channels.push_unique(channel) }
+  }
+
+  true
+}
+
+fn Broadcast.is_on_at(self, moment: Moment) -> Bool {
+  @slots.any(slot => slot.start <= moment < slot.stop)
+}

@@ -1,0 +1,86 @@
+import random
+import ./listing { Listing }
+
+fn listing_at(start: Int, stop: Int) -> Listing {
+  slot = Slot { start: Moment.epoch() + 30m * start, stop: Moment.epoch() + 30m * stop }
+  Listing {
+    channel: "",
+    slot,
+    tag: none,
+    titles: ["Game"],
+    offset: 0s,
+    ending: :stated,
+    position: 0,
+  }
+}
+
+// Times are in half hours.
+fn booking_at(start: Int, stop: Int, channels: [Text], pregame: Listing? = none) -> Booking {
+  Booking { game: listing_at(start, stop), pregame, status: :certain, channels }
+}
+
+fn random_booking(edit rng: random.Rng) -> Booking {
+  var channels: List<Text> = ["a", "b", "c"]
+  rng.shuffle(edit channels)
+  start = rng.below(8)
+  gap = rng.below(2)
+  pregame = if rng.below(2) == 0 { listing_at(start - gap - 1, start - gap) } else { none }
+  booking_at(start, start + 1 + rng.below(5), channels[..1 + rng.below(3)], pregame)
+}
+
+// The model tries every arrangement, and keeps the one that meets the earliest wishes.
+data Pick { choice: Size?, slots: List<Slot> }
+
+fn arrangements(queue: [Booking]) -> List<List<Pick>> {
+  booking = queue.last() else return [[]]
+  var picks: List<Pick> = [Pick { choice: none, slots: [] }]
+  for choice in 0..booking.channels.size {
+    picks.push(Pick { choice, slots: [booking.game.slot] })
+    if booking.pregame is some(show) {
+      picks.push(Pick { choice, slots: [booking.game.slot, show.slot] })
+    }
+  }
+
+  arrangements(queue[..queue.size - 1]).flat_map(
+    earlier => picks.filter(pick => fits(queue, earlier, pick)).map(pick => earlier + [pick])
+  )
+}
+
+fn fits(queue: [Booking], earlier: [Pick], pick: Pick) -> Bool {
+  channel = queue[earlier.size].channels[pick.choice else return true]
+  for at, other in earlier {
+    if queue[at].channels[other.choice else continue] != channel { continue }
+    if other.slots.any(a => pick.slots.any(b => max(a.start, b.start) < min(a.stop, b.stop))) {
+      return false
+    }
+  }
+
+  true
+}
+
+fn regret(picks: [Pick]) -> List<Int> {
+  picks.map(pick => if pick.choice is none { 1 } else { 0 })
+    + picks.map(pick => 2 - pick.slots.size)
+    + picks.map(pick => if pick.choice == 0 { 0 } else { 1 })
+    + picks.map(pick => pick.choice else 0)
+}
+
+test "the search finds the best of all arrangements" {
+  var rng = random.new(each(0..400))
+  queue = List.filled_by(2 + rng.below(6), _ => random_booking(edit rng))
+  best = arrangements(queue).min_by(picks => regret(picks)) else panic("nothing has to air")
+  expect propose(queue, default_max_steps)
+    == Proposal { choices: best.map(pick => pick.choice), was_cut_short: false }
+}
+
+test "a full evening on many channels is seen to be full" {
+  channels = List.filled_by(20, number => "feed {number}")
+  proposal = propose(List.filled_by(25, at => booking_at(at, at + 30, channels)), default_max_steps)
+  expect proposal.choices.count(choice => choice is none) == 5 and not proposal.was_cut_short
+}
+
+test "a search that runs out of steps says so" {
+  queue = [booking_at(0, 4, ["a", "b"]), booking_at(0, 4, ["a"])]
+  expect propose(queue, 2) == Proposal { choices: [1, 0], was_cut_short: false }
+  expect propose(queue, 1) == Proposal { choices: [0, none], was_cut_short: true }
+}
