@@ -40,6 +40,8 @@ pub data Listing {
 
 pub fn Listing.title(self) -> Str { @titles[0] }
 
+pub fn Listing.playoff_tag(self) -> read Tag { @tag else panic("this is a playoff listing") }
+
 pub fn Listing.when(self) -> Text {
   xmltv_time.describe(@slot.start, if @ending == :unknown { none } else { @slot.stop }, @offset)
 }

@@ -56,7 +56,7 @@ fn save(outcome: Outcome, folder: Path) {
 fn report(outcome: Outcome) -> u8 {
   var code: u8 = 0
   for listing in outcome.plan.unplaced {
-    tag = listing.tag else panic("only playoff listings are ever unplaced")
+    tag = listing.playoff_tag()
     is_required = tag.part == :game and outcome.league.requires(tag.game)
     if is_required { code = Exit.required_unplaced.code }
     severity = if is_required { "REQUIRED GAME NOT PLACED" } else { "not placed" }
