@@ -2,9 +2,12 @@ import cli
 import io
 import printf
 import system
+import ./changes
 import ./inputs
 import ./league { League }
 import ./lineup { in_guide_order }
+import ./listing { Listing }
+import ./notice
 import ./plan { Plan }
 import ./problem { Problem }
 import ./xmltv
@@ -26,41 +29,57 @@ table Exit          | code: u8 {
   not_written       | 3
 }
 
+data Output { name: Text, contents: List<u8> }
+
 // All that a run has to say. It's worked out in full before anything is written.
-data Outcome { guide: List<u8>, league: League, plan: Plan }
+data Outcome { outputs: List<Output>, league: League, plan: Plan }
 
 fn reconcile(options: Options) -> Outcome {
-  check_inputs_are_safe(options)
-  league = inputs.with_results(inputs.read_league(options.league), options.results)
+  unplayed = inputs.read_league(options.league)
+  league = inputs.with_results(unplayed, options.results)
   regular = inputs.read_regular(options.regular)
   games = inputs.read_games(options.games, league, regular)
+  before = regular.file.listings + as_first_listed(games, unplayed)
 
   schedule = plan.make(regular.lineup, games.bookings)
+  news = changes.since(before, schedule, regular.lineup, games.bookings, league)
+  var outputs = league.broadcasters.map(broadcaster => {
+    text = notice.write(broadcaster, "the listings as given", news, schedule.unplaced, league)
+    Output { name: "notice-{broadcaster.id}.txt", contents: text.into_bytes() }
+  })
+
+  // The guide is saved last, so that a new guide means that its notices are there too.
   guide = xmltv.write(in_guide_order(schedule.guide.listings), regular.file, games.file)
-  Outcome { guide, league, plan: schedule }
+  outputs.push(Output { name: "guide.xml", contents: guide })
+  for output in outputs { check_is_not_an_input(output, options) }
+  Outcome { outputs, league, plan: schedule }
 }
 
-fn check_inputs_are_safe(options: Options) {
+// The provisional listings as they stood before any game was played.
+fn as_first_listed(games: inputs.Games, unplayed: League) -> List<Listing> {
+  games.file.listings.map(listing => {
+    listing.marked_if_necessary(not unplayed.requires(listing.playoff_tag().game))
+  })
+}
+
+fn check_is_not_an_input(output: Output, options: Options) {
   for input in [options.regular, options.games, options.league, options.results] {
-    if io.is_same_file(input.path(), "{options.out.path()}/guide.xml") {
+    if io.is_same_file(input.path(), "{options.out.path()}/{output.name}") {
       fail Problem("{input} would be overwritten, so choose another folder for --out")
     }
   }
 }
 
-fn save(outcome: Outcome, folder: Path) {
+fn save(outputs: [Output], folder: Path) {
   io.make_folders(folder)
-  io.save("{folder}/guide.xml", outcome.guide)
+  _lock = io.lock("{folder}/")  // Two runs mustn't leave one's guide with the other's notices.
+  for output in outputs { io.save("{folder}/{output.name}", output.contents) }
 }
 
 fn report(outcome: Outcome) -> u8 {
-  var code: u8 = 0
-  for listing in outcome.plan.unplaced {
-    tag = listing.playoff_tag()
-    is_required = tag.part == :game and outcome.league.requires(tag.game)
-    if is_required { code = Exit.required_unplaced.code }
-    severity = if is_required { "REQUIRED GAME NOT PLACED" } else { "not placed" }
-    Log.line(system.unquoted_line("{severity}: {tag}, on {listing.channel}, {listing.when()}"))
+  unplaced = outcome.plan.unplaced
+  for listing in unplaced {
+    Log.line(system.unquoted_line(notice.alert(listing, outcome.league)))
   }
 
   if outcome.plan.was_cut_short {
@@ -68,13 +87,14 @@ fn report(outcome: Outcome) -> u8 {
   }
 
   for line in outcome.league.standings() { Console.print(printf.replace_control_chars(line)) }
-  code
+  lacks_game = unplaced.any(listing => notice.is_required_game(listing, outcome.league))
+  if lacks_game { Exit.required_unplaced.code } else { 0 }
 }
 
 fn main() -> u8 {
   options = cli.read<Options>("reconcile") catch e { return cli.report(e) }
   outcome = reconcile(options) catch e { return io.report(Exit.bad_input.code, "reconcile: {e}") }
-  save(outcome, options.out.path()) catch e {
+  save(outcome.outputs, options.out.path()) catch e {
     return io.report(Exit.not_written.code, "reconcile: {e}")
   }
 

@@ -1,5 +1,5 @@
 // These tests run the real main, and the real Python, on a simulated machine.
-import server/scenarios { CommandResult, read_file, run_command, write_file }
+import server/scenarios { CommandResult, check_concurrent, read_file, run_command, write_file }
 import ./fixtures { game, league_json, pregame, programme, tv }
 
 const command = "--regular regular.xml --games games.xml --league league.json --results results.csv"
@@ -69,6 +69,8 @@ test "what has no room is reported, and only a required game fails the run" with
     once_required = run_command("{command} --out later")
     expect once_required.exit_code == 1
     expect once_required.stderr == "REQUIRED GAME NOT PLACED: {unplaced}"
+    expect text_of("later/notice-south.txt").contains(once_required.stderr)
+    expect not text_of("later/notice-north.txt").contains("west game 3")
     expect guide_in("later") == ["one: News", "one: Film", "solo: Game east/1", "two: Darts"]
   })
 }
@@ -103,7 +105,10 @@ test "a merged guide is neither taken for regular listings nor overwritten as an
     expect run_command("{command} --out out").exit_code == 0
     from_guide = command.replace("regular.xml", "out/guide.xml")
     expect run_command("{from_guide} --out later").stderr.contains("is a playoff listing")
+
+    write_file("out/guide.xml", text_of("regular.xml"))
     expect run_command("{from_guide} --out out").stderr.contains("would be overwritten")
+    expect text_of("out/guide.xml") == text_of("regular.xml")
   })
 }
 
@@ -113,5 +118,47 @@ test "a missing input and an output that can't be written have their own exit co
     expect run_command("{command.replace("games.xml", "none.xml")} --out out")
       == CommandResult { exit_code: 2, stderr: "reconcile: \"none.xml\": no such file or folder\n" }
     expect run_command("{command} --out league.json").exit_code == 3
+  })
+}
+
+test "each broadcaster is told what differs from the listings as given" with scenarios {
+  with_desk(() => {
+    set_results("east,1,Owls\neast,2,Hawks\n")
+    expect run_command("{command} --out out").exit_code == 0
+    expect text_of("out/notice-north.txt") == """
+      Change notice for North TV
+      Compared with the listings as given
+
+      one
+        Tue 2027-05-18 18:30 to 19:00 +0000  Confirmed  Pre east/3 [east game 3 pregame]
+        Tue 2027-05-18 18:30 to 22:00 +0000  Displaced  Film, by east game 3
+        Tue 2027-05-18 19:00 to 21:00 +0000  Confirmed  Game east/3 [east game 3]
+        Tue 2027-05-18 20:00 to 22:00 +0000  Moved out  Game west/3 (if necessary) [west game 3], to two
+
+      two
+        Tue 2027-05-18 20:00 to 22:00 +0000  Moved in   Game west/3 (if necessary) [west game 3], from one
+        Tue 2027-05-18 20:00 to 23:00 +0000  Displaced  Darts, by west game 3
+
+      """
+    expect text_of("out/notice-south.txt")
+      == "Change notice for South TV\nCompared with the listings as given\n\nsolo\n  No changes.\n"
+  })
+}
+
+test "a title can't add a line to a notice" with scenarios {
+  with_desk(() => {
+    write_file("regular.xml", text_of("regular.xml").replace("Darts", "Darts&#10;Canceled"))
+    expect run_command("{command} --out out").exit_code == 0
+    expect text_of("out/notice-north.txt").contains("Darts\u{fffd}Canceled")
+  })
+}
+
+test "two runs into one folder don't mix their files" with scenarios {
+  with_desk(() => {
+    write_file("swept.csv", "series,game,winner\neast,1,Owls\neast,2,Owls\n")
+    check_concurrent(
+      "{command} --out out",
+      "{command.replace("results.csv", "swept.csv")} --out out",
+    )
   })
 }
