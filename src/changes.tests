@@ -1,18 +1,18 @@
+import random
 import ./booking { book_all }
 import ./fixtures { game, league_json, pregame, programme, tv }
 import ./xmltv
 
 data Day { games: List<Text>, results: Text = "" }
 
+fn regular_lineup() -> Lineup {
+  programs = tv([programme("one", "1830-2200", "Film"), programme("two", "2000-2300", "Darts")])
+  Lineup.of(xmltv.read(programs).listings)
+}
+
 // Gives the changes from one day's guide to the next one's, as "channel title: event".
 fn changes_between(first: Day, second: Day) -> List<Text> {
-  regular = Lineup.of(
-    xmltv.read(tv([
-      programme("one", "1830-2200", "Film"),
-      programme("two", "2000-2300", "Darts"),
-    ])).listings
-  )
-
+  regular = regular_lineup()
   before = plan.make(regular, first.bookings()).guide.listings
   bookings = second.bookings()
   since(before, plan.make(regular, bookings), regular, bookings, second.league()).map(change => {
@@ -77,4 +77,49 @@ test "a game that loses its place isn't said to have moved to a rival that also 
   second = first + [game("solo", "2200-2330", "west/1"), game("one", "2200-2330", "east/3")]
   expect changes_between(Day { games: first }, Day { games: second })
     == ["solo Game east/3: no_room", "solo Game west/1: added", "one Game east/3: added"]
+}
+
+fn random_day(edit rng: random.Rng) -> Day {
+  var day = Day { games: [] }
+  for (series, teams) in [("east", ["Hawks", "Owls"]), ("west", ["Bears", "Wolves"])] {
+    for number in 1..=rng.below(3) { day.results.add("{series},{number},{teams[rng.below(2)]}\n") }
+    for channel in ["one", "two", "solo"] {
+      id = "{series}/{2 + rng.below(2)}"
+      hour = 17 + rng.below(5)
+      if rng.below(4) == 0 { continue }
+      day.games.push(game(channel, "{hour}00-{hour + 2}00", id))
+      if rng.below(2) == 0 {
+        day.games.push(pregame(channel, "{hour - 1}30-{hour}00", id))
+      }
+    }
+  }
+
+  day
+}
+
+fn as_seen(listing: Listing) -> Text { "{listing.channel} {listing.when()} {listing.title()}" }
+
+test "a broadcaster who follows the changes ends up with the new guide" {
+  var rng = random.new(each(0..200))
+  first = random_day(edit rng)
+  other = random_day(edit rng)
+  second = if rng.below(2) == 0 { other } else { Day { ..first, results: other.results } }
+
+  before = plan.make(regular_lineup(), first.bookings()).guide.listings
+  after = plan.make(regular_lineup(), second.bookings())
+  var guide = Set.of(before.map(listing => as_seen(listing)))
+  for change in since(before, after, regular_lineup(), second.bookings(), second.league()) {
+    listing = change.listing
+    (removed, added): (Listing?, Listing?) = match change.event {
+      :canceled | :moved_to(_) | :no_room | :withdrawn | :displaced(_) => (listing, none)
+      :moved_from(_) | :added | :restored => (none, listing)
+      :now_certain => (listing.marked_if_necessary(true), listing)
+      :now_possible => (listing.marked_if_necessary(false), listing)
+    }
+
+    if removed is some(stale) { expect guide.swap_remove(as_seen(stale)) }
+    if added is some(fresh) { expect guide.add(as_seen(fresh)) }
+  }
+
+  expect guide == Set.of(after.guide.listings.map(listing => as_seen(listing)))
 }

@@ -4,6 +4,7 @@ import io
 import ./booking { Booking, book_all }
 import ./league { League }
 import ./lineup { Lineup }
+import ./listing { Listing }
 import ./problem { Problem }
 import ./xmltv
 
@@ -32,6 +33,10 @@ pub fn read_games(file: cli.File, league: League, regular: Regular) -> Games {
   to_games(xmltv.read(io.read(file.path())), league, regular) catch Problem(problem) {
     fail in_file(file, problem)
   }
+}
+
+pub fn read_guide(file: cli.File) -> List<Listing> {
+  xmltv.read(io.read(file.path())).listings catch Problem(problem) { fail in_file(file, problem) }
 }
 
 fn to_regular(take file: xmltv.File) -> Regular {

@@ -14,11 +14,12 @@ import ./xmltv
 
 // Merges playoff games into XMLTV listings, by the results so far.
 data Options {
-  regular: cli.File,  // the regular listings, in XMLTV
-  games: cli.File,    // the provisional games and pregame shows, in XMLTV
-  league: cli.File,   // the series, broadcasters and overflow channels, in JSON
-  results: cli.File,  // the results so far, in CSV
-  out: cli.File,      // the folder to write in
+  regular: cli.File,    // the regular listings, in XMLTV
+  games: cli.File,      // the provisional games and pregame shows, in XMLTV
+  league: cli.File,     // the series, broadcasters and overflow channels, in JSON
+  results: cli.File,    // the results so far, in CSV
+  previous: cli.File?,  // the guide last sent out, so that notices have only what's new
+  out: cli.File,        // the folder to write in
 }
 
 Options is cli.Cli { out as "--out FOLDER" }
@@ -39,12 +40,16 @@ fn reconcile(options: Options) -> Outcome {
   league = inputs.with_results(unplayed, options.results)
   regular = inputs.read_regular(options.regular)
   games = inputs.read_games(options.games, league, regular)
-  before = regular.file.listings + as_first_listed(games, unplayed)
+  (baseline, before) = if options.previous is some(file) {
+    ("the previous guide", inputs.read_guide(file))
+  } else {
+    ("the listings as given", regular.file.listings + as_first_listed(games, unplayed))
+  }
 
   schedule = plan.make(regular.lineup, games.bookings)
   news = changes.since(before, schedule, regular.lineup, games.bookings, league)
   var outputs = league.broadcasters.map(broadcaster => {
-    text = notice.write(broadcaster, "the listings as given", news, schedule.unplaced, league)
+    text = notice.write(broadcaster, baseline, news, schedule.unplaced, league)
     Output { name: "notice-{broadcaster.id}.txt", contents: text.into_bytes() }
   })
 
@@ -63,7 +68,9 @@ fn as_first_listed(games: inputs.Games, unplayed: League) -> List<Listing> {
 }
 
 fn check_is_not_an_input(output: Output, options: Options) {
-  for input in [options.regular, options.games, options.league, options.results] {
+  var files: List<cli.File> = [options.regular, options.games, options.league, options.results]
+  if options.previous is some(file) { files.push(file) }
+  for input in files {
     if io.is_same_file(input.path(), "{options.out.path()}/{output.name}") {
       fail Problem("{input} would be overwritten, so choose another folder for --out")
     }

@@ -162,3 +162,40 @@ test "two runs into one folder don't mix their files" with scenarios {
     )
   })
 }
+
+test "with a previous guide, a notice has only what's new" with scenarios {
+  with_desk(() => {
+    expect run_command("{command} --out monday").exit_code == 0
+    set_results("east,1,Owls\neast,2,Owls\nwest,1,Bears\nwest,2,Bears\n")
+    expect run_command("{command} --previous monday/guide.xml --out tuesday").exit_code == 0
+    expect text_of("tuesday/notice-north.txt") == """
+      Change notice for North TV
+      Compared with the previous guide
+
+      one
+        Tue 2027-05-18 18:30 to 19:00 +0000  Canceled   Pre east/3 (if necessary) [east game 3 pregame]
+        Tue 2027-05-18 18:30 to 22:00 +0000  Restored   Film
+        Tue 2027-05-18 19:00 to 21:00 +0000  Canceled   Game east/3 (if necessary) [east game 3]
+
+      two
+        Tue 2027-05-18 20:00 to 22:00 +0000  Canceled   Game west/3 (if necessary) [west game 3]
+        Tue 2027-05-18 20:00 to 23:00 +0000  Restored   Darts
+
+      """
+
+    expect run_command("{command} --previous tuesday/guide.xml --out wednesday").exit_code == 0
+    expect text_of("wednesday/notice-north.txt").count("No changes.") == 2
+    expect text_of("wednesday/guide.xml") == text_of("tuesday/guide.xml")
+  })
+}
+
+// A second run would otherwise replace notices that nobody had sent with empty ones.
+test "the previous guide is never overwritten" with scenarios {
+  with_desk(() => {
+    expect run_command("{command} --out out").exit_code == 0
+    expect run_command("{command} --previous out/guide.xml --out out") == CommandResult {
+      exit_code: 2,
+      stderr: "reconcile: out/guide.xml would be overwritten, so choose another folder for --out\n",
+    }
+  })
+}
