@@ -1,0 +1,135 @@
+#!/usr/bin/env python3
+"""Runs the built program through a large playoff, and checks the rules on the files that it writes.
+
+An argument sets the number of regular channels.
+"""
+import json
+import os
+import random
+import subprocess
+import sys
+import xml.etree.ElementTree as ET
+from collections import defaultdict
+from datetime import datetime, timedelta, timezone
+
+CHANNELS = int(sys.argv[1]) if len(sys.argv) > 1 else 60
+DAYS, SERIES, BROADCASTERS, FEEDS = 14, 64, 3, 5
+OPENING = datetime(2027, 5, 1, tzinfo=timezone.utc)
+EASTERN = timezone(timedelta(hours=-4))
+FORMAT = "%Y%m%d%H%M%S %z"
+rng = random.Random(1)
+
+
+def programme(channel, start, stop, title, more="", zone=timezone.utc):
+    start, stop = [(OPENING + timedelta(minutes=at)).astimezone(zone).strftime(FORMAT) for at in (start, stop)]
+    return f'<programme start="{start}" stop="{stop}" channel="{channel}"><title>{title}</title>{more}</programme>'
+
+
+def save(path, text):
+    with open(path, "w") as file:
+        file.write(text)
+
+
+def write_inputs():
+    """Returns each channel's permitted channels. A broadcaster's first two overflow to its others."""
+    permitted, broadcasters = {}, []
+    for number in range(BROADCASTERS):
+        own = [f"c{number * FEEDS + feed}" for feed in range(FEEDS)]
+        channels = [{"id": id, "overflow": own[2:] if id in own[:2] else []} for id in own]
+        permitted.update({channel["id"]: [channel["id"], *channel["overflow"]] for channel in channels})
+        broadcasters.append({"id": f"b{number}", "name": f"Network {number}", "channels": channels})
+    series = [{"id": f"s{number}", "best_of": 7, "teams": ["A", "B"]} for number in range(SERIES)]
+    save("league.json", json.dumps({"series": series, "broadcasters": broadcasters}))
+
+    regular = [
+        programme(f"c{channel}", at, at + 30, f"Show {channel}-{at}", "<desc>Something to watch.</desc>")
+        for channel in range(CHANNELS)
+        for at in range(0, DAYS * 1440, 30)
+    ]
+    save("regular.xml", f"<tv>{''.join(regular)}</tv>")
+
+    games = []
+    for entry in series:
+        for number in range(1, 8):
+            channel = f"c{rng.randrange(BROADCASTERS) * FEEDS + rng.randrange(3)}"
+            at = (2 * number - rng.randint(1, 2)) * 1440 + rng.randrange(16 * 60, 21 * 60, 10)
+            for part, start, stop in [("pregame", at - 30, at), ("game", at, at + 150)]:
+                tag = f'<episode-num system="playoff-{part}">{entry["id"]}/{number}</episode-num>'
+                games.append(programme(channel, start, stop, f"{entry['id']} {number} {part}", tag, EASTERN))
+    save("games.xml", f"<tv>{''.join(games)}</tv>")
+    return permitted
+
+
+def read(path):
+    """Maps each title, which is unique, to its channel, start and stop."""
+    elements = ET.parse(path).findall("programme")
+    listings = {
+        element.findtext("title"): (
+            element.get("channel"),
+            *[datetime.strptime(element.get(name), FORMAT) for name in ("start", "stop")],
+        )
+        for element in elements
+    }
+    assert len(listings) == len(elements), f"{path} repeats a program"
+    return listings
+
+
+def outcomes(winners, game):
+    """Plays out the series in every way, and returns whether the game is played in each."""
+    if len(winners) >= game:
+        return {True}
+    if max(winners.count("A"), winners.count("B")) == 4:
+        return {False}
+    return outcomes(winners + "A", game) | outcomes(winners + "B", game)
+
+
+def check(guide, run, results):
+    by_channel = defaultdict(list)
+    for channel, start, stop in guide.values():
+        by_channel[channel].append((start, stop))
+    for channel, slots in by_channel.items():
+        slots.sort()
+        assert all(a[1] <= b[0] for a, b in zip(slots, slots[1:])), f"an overlap on {channel}"
+
+    airings, lacks_game = defaultdict(list), False
+    for title, (channel, start, stop) in games.items():
+        series, number, part = title.split()
+        played = outcomes(results[series], int(number))
+        mark = " (if necessary)" if len(played) == 2 else ""
+        airing = guide.get(title + mark)
+        name = f"{series} game {number}" + (" pregame" if part == "pregame" else "")
+        is_required = played == {True} and part == "game"
+        alert = f"{'REQUIRED GAME NOT PLACED' if is_required else 'not placed'}: {name},"
+        assert (alert in run.stderr) == (True in played and not airing), title
+        lacks_game |= is_required and not airing
+        if airing:
+            assert True in played and airing[0] in permitted[channel] and airing[1:] == (start, stop), title
+            assert guide[f"{series} {number} game{mark}"][0] == airing[0], title
+            airings[airing[0]].append((start, stop))
+    assert run.returncode == int(lacks_game) and "warning" not in run.stderr, run.stderr
+
+    kept = {
+        title: (channel, start, stop)
+        for title, (channel, start, stop) in regular.items()
+        if not any(begin < stop and start < end for begin, end in airings[channel])
+    }
+    assert kept.items() <= guide.items()
+    assert len(guide) == len(kept) + sum(map(len, airings.values()))
+
+
+permitted = write_inputs()
+regular, games = read("regular.xml"), read("games.xml")
+results, previous = {f"s{number}": "" for number in range(SERIES)}, []
+for games_played in (0, 4, 7):
+    for series in results:
+        while len(results[series]) < games_played and True in outcomes(results[series], len(results[series]) + 1):
+            results[series] += rng.choice("AB")
+    rows = [f"{id},{at},{winner}\n" for id, winners in results.items() for at, winner in enumerate(winners, 1)]
+    save("results.csv", "series,game,winner\n" + "".join(rows))
+
+    out = f"after-{games_played}"
+    inputs = "--regular regular.xml --games games.xml --league league.json --results results.csv".split()
+    run = subprocess.run([os.environ["PROGRAM"], *inputs, *previous, "--out", out], capture_output=True, text=True)
+    assert run.returncode in (0, 1), run.stderr
+    check(read(f"{out}/guide.xml"), run, results)
+    previous = ["--previous", f"{out}/guide.xml"]
