@@ -28,6 +28,7 @@ type Broadcast {
 
 type Search {
   broadcasts: List<Broadcast>,
+  channel_count: Size,
   max_steps: Size,
   steps_left: Size = 0,
   was_cut_short: Bool = false,
@@ -35,8 +36,9 @@ type Search {
 
 // `queue` has the most important booking first.
 pub fn propose(queue: [Booking], max_steps: Size) -> Proposal {
-  listed = to_broadcasts(queue)
-  var search = Search { broadcasts: listed, max_steps }
+  channels = Set.of(queue.flat_map(booking => booking.channels)).keys()
+  listed = to_broadcasts(queue, channels)
+  var search = Search { broadcasts: listed, channel_count: channels.size, max_steps }
   for at, broadcast in listed { _ = search.grant(at, broadcast.slots, broadcast.options) }
 
   seated = range_of(queue.size).filter(at => search.broadcasts[at].channel is not none)
@@ -61,16 +63,17 @@ pub fn propose(queue: [Booking], max_steps: Size) -> Proposal {
 
 fn range_of(size: Size) -> List<Size> { List.filled_by(size, at => at) }
 
-fn to_broadcasts(queue: [Booking]) -> List<Broadcast> {
+fn to_broadcasts(queue: [Booking], channels: [Text]) -> List<Broadcast> {
   spans = queue.map(booking => Slot {
     start: booking.pregame?.slot.start else booking.game.slot.start,
     stop: booking.game.slot.stop,
   })
 
-  var numbers = Map<Text, Size>(), broadcasts = List<Broadcast>()
+  var broadcasts = List<Broadcast>()
   for at, booking in queue {
-    var options = List<Size>(), rivals = List<Size>()
-    for channel in booking.channels { options.push(numbers.get_or_insert(channel, numbers.size)) }
+    options: List<Size> =
+      booking.channels.map(channel => channels.find(channel) else panic("all are numbered"))
+    var rivals = List<Size>()
     for other, span in spans {
       if other != at and span.overlaps(spans[at]) { rivals.push(other) }
     }
@@ -96,10 +99,10 @@ fn Search.grant(edit self, at: Size, slots: [Slot], options: [Size]) -> Bool {
   false
 }
 
-// Seats all that are waiting, by trying each channel for the last of them. Any that it unseats wait
-// in their turn.
+// Seats all that are waiting, by trying each channel for the one with the fewest left to try. Any
+// that it unseats wait in their turn.
 fn Search.seat(edit self, waiting: [Size]) -> Bool {
-  at = waiting.last() else return true
+  at = waiting.min_by(other => @open_option_count(other)) else return true
   if waiting.any(other => @is_crowded_out(other)) { return false }
   if @steps_left == 0 {
     @was_cut_short = true
@@ -114,7 +117,7 @@ fn Search.seat(edit self, waiting: [Size]) -> Bool {
     @broadcasts[at].channel = channel
 
     @broadcasts[at].is_held = true
-    are_all_seated = @seat(waiting[..waiting.size - 1] + blockers)
+    are_all_seated = @seat(waiting.filter(other => other != at) + blockers)
     @broadcasts[at].is_held = false
     if are_all_seated { return true }
 
@@ -125,13 +128,20 @@ fn Search.seat(edit self, waiting: [Size]) -> Bool {
   false
 }
 
-fn Search.blockers(self, at: Size, channel: Size) -> List<Size> {
+fn Search.open_option_count(self, at: Size) -> Int {
   broadcast = @broadcasts[at]
-  broadcast.rivals.filter(other => {
-    rival = @broadcasts[other]
-    rival.channel == channel
-      and rival.slots.any(slot => broadcast.slots.any(own => own.overlaps(slot)))
-  })
+  held = broadcast.rivals.filter(other => @broadcasts[other].is_held)
+  broadcast.options.count(
+    channel => not held.any(other => @broadcasts[other].blocks(broadcast, channel))
+  )
+}
+
+fn Search.blockers(self, at: Size, channel: Size) -> List<Size> {
+  @broadcasts[at].rivals.filter(other => @broadcasts[other].blocks(@broadcasts[at], channel))
+}
+
+fn Broadcast.blocks(self, other: Broadcast, channel: Size) -> Bool {
+  @channel == channel and @slots.any(own => other.slots.any(slot => own.overlaps(slot)))
 }
 
 // Whether there's a moment at which every channel that could make room is in use. Without this
@@ -146,14 +156,20 @@ fn Search.is_crowded_out(self, at: Size) -> Bool {
 }
 
 fn Search.is_full_at(self, moment: Moment, options: [Size], seated: [Size]) -> Bool {
-  on_air = seated.filter(other => @broadcasts[other].is_on_at(moment))
-  var channels = copy options, done = 0
-  while done < channels.size {
-    holder =
-      on_air.first_where(other => @broadcasts[other].channel == channels[done]) else return false
-    done += 1
-    if @broadcasts[holder].is_held { continue }
-    for channel in @broadcasts[holder].options { channels.push_unique(channel) }
+  var holders: List<Size?> = List.filled(@channel_count, none)
+  for other in seated {
+    rival = @broadcasts[other]
+    if rival.channel is some(channel) and rival.is_on_at(moment) { holders[channel] = other }
+  }
+
+  var to_visit = copy options, is_reached = List.filled(@channel_count, false)
+  for channel in options { is_reached[channel] = true }
+  while to_visit.pop() is some(channel) {
+    holder = @broadcasts[holders[channel] else return false]
+    if holder.is_held { continue }
+    for next in holder.options {
+      if not replace(edit is_reached[next], true) { to_visit.push(next) }
+    }
   }
 
   true
