@@ -2,14 +2,30 @@
 import ./listing { Listing }
 import ./problem { Problem }
 
+pub spec fn collide(a: Listing, b: Listing) -> Bool {
+  a.channel == b.channel and max(a.slot.start, b.slot.start) < min(a.slot.stop, b.slot.stop)
+}
+
+spec fn are_apart(listings: [Listing]) -> Bool {
+  every j in 0..listings.size {
+    every i in 0..j { not collide(listings[i], listings[j]) }
+  }
+}
+
 pub type Lineup { pub readonly listings: List<Listing> }
+  // Programs never overlap on one channel.
+  claim are_apart(@listings)
 
 pub fn Lineup.empty() -> Lineup { Lineup { listings: [] } }
 
 // Fails if two of the listings overlap, since nothing says which of them is right.
 pub fn Lineup.of(listings: [Listing]) -> Lineup {
+  claim if succeeds { is_permutation(result.listings, listings) }
+
   sorted = in_guide_order(listings)
   for at in 1..sorted.size {
+    invariant are_apart(sorted[..min(at, sorted.size)])
+
     if sorted[at - 1].clashes(sorted[at]) { fail Problem("{sorted[at - 1]} overlaps {sorted[at]}") }
   }
 
@@ -17,15 +33,28 @@ pub fn Lineup.of(listings: [Listing]) -> Lineup {
 }
 
 pub fn in_guide_order(listings: [Listing]) -> List<Listing> {
+  claim is_permutation(result, listings)
+  claim every j in 0..result.size {
+    every i in 0..j {
+      result[i].channel < result[j].channel
+        or (result[i].channel == result[j].channel and result[i].slot.start <= result[j].slot.start)
+    }
+  }
+
   listings.sorted_by(listing => (listing.channel[..], listing.slot.start))
 }
 
 pub fn Lineup.has_room_for(self, listing: Listing) -> Bool {
+  claim result == every other in @listings { not collide(other, listing) }
+
   not @listings.any(other => other.clashes(listing))
 }
 
 // Returns false if there's no room.
 pub fn Lineup.add(edit self, listing: Listing) -> Bool {
+  claim result == every other in old @listings { not collide(other, listing) }
+  claim @listings == if result { old @listings + [listing] } else { old @listings }
+
   if not @has_room_for(listing) { return false }
   @listings.push(listing)
   true
@@ -33,5 +62,14 @@ pub fn Lineup.add(edit self, listing: Listing) -> Bool {
 
 // These listings, and those of `background` that they leave room for.
 pub fn Lineup.over(self, background: Lineup) -> Lineup {
+  claim every listing in @listings { result.listings.has(listing) }
+  claim every listing in result.listings {
+    @listings.has(listing) or background.listings.has(listing)
+  }
+
+  claim every listing in background.listings {
+    result.listings.has(listing) or any other in @listings { collide(other, listing) }
+  }
+
   Lineup { listings: @listings + background.listings.filter(listing => @has_room_for(listing)) }
 }

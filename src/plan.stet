@@ -1,6 +1,6 @@
 // Decides what airs where. Games come first, then their pregame shows, then regular programs.
 import ./booking { Booking }
-import ./lineup { Lineup }
+import ./lineup { Lineup, collide }
 import ./listing { Listing }
 import ./search
 
@@ -10,38 +10,143 @@ pub data Plan {
   was_cut_short: Bool,      // The search gave up somewhere, so there may be a better plan.
 }
 
+// The guide has the game, at its listed times, on a channel that it may use.
+spec fn airs(guide: [Listing], booking: Booking) -> Bool {
+  any channel in booking.channels { guide.has(booking.game.on(channel)) }
+}
+
+// The listing is the booking's game on a channel that it may use, or its pregame show with it.
+spec fn is_part_of(listing: Listing, booking: Booking, guide: [Listing]) -> Bool {
+  game = booking.game.on(listing.channel)
+  booking.channels.has(listing.channel)
+    and guide.has(game)
+    and (listing == game or (booking.pregame is some(show) and listing == show.on(listing.channel)))
+}
+
+// A game that's at least as sure to be played is using the channel at the booking's time.
+spec fn is_taken(channel: Text, booking: Booking, bookings: [Booking], guide: [Listing]) -> Bool {
+  any rival in bookings {
+    (rival.status == :certain or rival.status == booking.status)
+      and guide.has(rival.game.on(channel))
+      and collide(rival.game.on(channel), booking.game.on(channel))
+  }
+}
+
 pub fn make(
   regular: Lineup,
   bookings: [Booking],
   max_steps: Size = search.default_max_steps,
 ) -> Plan {
+  // A game that isn't canceled airs whole, or else is reported.
+  claim every booking in bookings {
+    booking.status == :canceled
+      or airs(result.guide.listings, booking)
+      or result.unplaced.has(booking.game)
+  }
+
+  // It's left out only if other games have all of its channels, and never for a less certain one.
+  claim every booking in bookings {
+    booking.status == :canceled
+      or airs(result.guide.listings, booking)
+      or every channel in booking.channels {
+        is_taken(channel, booking, bookings, result.guide.listings)
+      }
+  }
+
+  // Nothing of a canceled game airs, nor a pregame show without its game, nor anything cut short.
+  claim every listing in result.guide.listings {
+    regular.listings.has(listing) or any booking in bookings {
+      booking.status != :canceled and is_part_of(listing, booking, result.guide.listings)
+    }
+  }
+
+  // A regular program is missing only if something that airs is using its time.
+  claim every listing in regular.listings {
+    result.guide.listings.has(listing)
+      or any other in result.guide.listings { collide(other, listing) }
+  }
+
   queue = by_priority(bookings)
   proposal = search.propose(queue, max_steps)
-  var playoffs = Lineup.empty(), unplaced = List<Listing>(), channels = List<Text?>()
-  for at, booking in queue {
-    channel = place(edit playoffs, booking, proposal.choices[at])
-    if channel is none { unplaced.push(booking.game) }
-    channels.push(channel)
-  }
-
-  for at, booking in queue {
-    show = booking.pregame else continue
-    is_placed = channels[at] is some(channel) and playoffs.add(show.on(channel))
-    if not is_placed { unplaced.push(show) }
-  }
-
+  var playoffs = Lineup.empty()
+  channels = place_games(edit playoffs, queue, proposal.choices)
+  unplaced = games_without(channels, queue) + place_pregames(edit playoffs, queue, channels)
   Plan { guide: playoffs.over(regular), unplaced, was_cut_short: proposal.was_cut_short }
 }
 
 // Certain games come before possible ones, then earlier before later, then in the file's order.
 fn by_priority(bookings: [Booking]) -> List<Booking> {
+  claim every booking in bookings { booking.status == :canceled or result.has(booking) }
+  claim every booking in result { booking.status != :canceled and bookings.has(booking) }
+  claim every j in 0..result.size {
+    every i in 0..j {
+      result[i].status == :certain or result[j].status == :possible
+    }
+  }
+
   in_time_order = bookings.sorted_by(booking => booking.game.slot.start)
   in_time_order.filter(booking => booking.status == :certain)
     + in_time_order.filter(booking => booking.status == :possible)
 }
 
+// Each of the first games is on the channel that `channels` gives it. If that's none, earlier games
+// have all of its channels.
+spec fn are_placed(queue: [Booking], channels: [Text?], listings: [Listing]) -> Bool {
+  channels.size <= queue.size and every at in 0..channels.size {
+    if channels[at] is some(channel) {
+      queue[at].channels.has(channel) and listings.has(queue[at].game.on(channel))
+    } else {
+      every channel in queue[at].channels {
+        any rival in 0..at {
+          channels[rival] == channel and queue[rival].game.slot.overlaps(queue[at].game.slot)
+        }
+      }
+    }
+  }
+}
+
+spec fn is_placed_game(listing: Listing, queue: [Booking], channels: [Text?]) -> Bool {
+  any at in 0..min(queue.size, channels.size) {
+    channels[at] == listing.channel and listing == queue[at].game.on(listing.channel)
+  }
+}
+
+spec fn is_placed_pregame(listing: Listing, queue: [Booking], channels: [Text?]) -> Bool {
+  any at in 0..min(queue.size, channels.size) {
+    channels[at] == listing.channel
+      and queue[at].pregame is some(show)
+      and listing == show.on(listing.channel)
+  }
+}
+
+// Returns each game's channel.
+fn place_games(edit lineup: Lineup, queue: [Booking], choices: [Size?]) -> List<Text?> {
+  require lineup.listings.is_empty()
+  claim result.size == queue.size and are_placed(queue, result, lineup.listings)
+  claim every listing in lineup.listings { is_placed_game(listing, queue, result) }
+
+  var channels = List<Text?>()
+  for at, booking in queue {
+    invariant channels.size == at and are_placed(queue, channels, lineup.listings)
+    invariant every listing in lineup.listings { is_placed_game(listing, queue, channels) }
+
+    channels.push(place(edit lineup, booking, choices[at]))
+  }
+
+  channels
+}
+
 // Adds the game on the proposed channel, or else on the first that has room for all of it.
 fn place(edit lineup: Lineup, booking: Booking, choice: Size?) -> Text? {
+  claim if result is some(channel) {
+    booking.channels.has(channel)
+      and lineup.listings == old lineup.listings + [booking.game.on(channel)]
+  } else {
+    lineup.listings == old lineup.listings and every channel in booking.channels {
+      any other in lineup.listings { collide(other, booking.game.on(channel)) }
+    }
+  }
+
   if choice is some(at) and lineup.add(booking.game.on(booking.channels[at])) {
     return booking.channels[at]
   }
@@ -51,4 +156,34 @@ fn place(edit lineup: Lineup, booking: Booking, choice: Size?) -> Text? {
   }
 
   none
+}
+
+fn games_without(channels: [Text?], queue: [Booking]) -> List<Listing> {
+  require channels.size == queue.size
+  claim every at, booking in queue { channels[at] is not none or result.has(booking.game) }
+
+  var games = List<Listing>()
+  for at, booking in queue {
+    if channels[at] is none { games.push(booking.game) }
+  }
+
+  games
+}
+
+// Returns the shows that have no room.
+fn place_pregames(edit lineup: Lineup, queue: [Booking], channels: [Text?]) -> List<Listing> {
+  require channels.size == queue.size
+  claim every listing in old lineup.listings { lineup.listings.has(listing) }
+  claim every listing in lineup.listings {
+    (old lineup.listings).has(listing) or is_placed_pregame(listing, queue, channels)
+  }
+
+  var unplaced = List<Listing>()
+  for at, booking in queue {
+    show = booking.pregame else continue
+    is_placed = channels[at] is some(channel) and lineup.add(show.on(channel))
+    if not is_placed { unplaced.push(show) }
+  }
+
+  unplaced
 }
