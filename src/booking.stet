@@ -12,7 +12,41 @@ pub data Booking {
   channels: List<Text>,  // The channel that it's listed on, and then that one's overflow.
 }
 
+// Booking may mark a listing's titles, and changes nothing else.
+spec fn is_retitled(booked: Listing, listed: Listing) -> Bool {
+  booked == Listing { ..listed, titles: booked.titles }
+}
+
+// The booking has its own game's status and pregame show, and its own channel's overflow.
+spec fn is_faithful(booking: Booking, listings: [Listing], league: League) -> Bool {
+  tag = booking.game.tag else return false
+  tag.part == :game
+    and league.status(tag.game) == booking.status
+    and (every channel in booking.channels { league.permits(booking.game.channel, channel) })
+    and if booking.pregame is some(show) {
+      show.tag == Tag { game: tag.game, part: :pregame }
+        and any listed in listings { is_retitled(show, listed) }
+    } else {
+      true
+    }
+}
+
 pub fn book_all(listings: [Listing], league: League) -> List<Booking> {
+  claim if succeeds {
+    every listed in listings {
+      if listed.tag?.part == :game {
+        any booking in result { is_retitled(booking.game, listed) }
+      }
+    }
+  }
+
+  claim if succeeds {
+    every booking in result {
+      is_faithful(booking, listings, league)
+        and any listed in listings { is_retitled(booking.game, listed) }
+    }
+  }
+
   for listing in listings { check(listing, listings) }
 
   var bookings = List<Booking>()
@@ -26,6 +60,11 @@ pub fn book_all(listings: [Listing], league: League) -> List<Booking> {
 }
 
 fn book(game: Listing, id: GameId, listings: [Listing], league: League) -> Booking {
+  require game.tag == Tag { game: id, part: :game }
+  claim if succeeds {
+    is_retitled(result.game, game) and is_faithful(result, listings, league)
+  }
+
   status = league.status(id) else fail Problem("{game} is for {id}, which isn't in the league")
   channels = league.permitted_channels(game.channel)
     else fail Problem("{game} is on a channel that belongs to no broadcaster")

@@ -115,9 +115,17 @@ pub fn League.status(self, game: GameId) -> Status? {
   if 1 <= game.number <= matchup.series.best_of { matchup.series.status(game.number) } else { none }
 }
 
+pub spec fn League.permits(self, listed: Text, channel: Text) -> Bool {
+  channel == listed or (@overflow.get(listed) is some(targets) and targets.has(channel))
+}
+
 // The channels that may carry a game that's listed on `channel`, best first. Returns none if the
 // channel belongs to no broadcaster.
 pub fn League.permitted_channels(self, channel: Str) -> List<Text>? {
+  claim if result is some(found) {
+    every other in found { @permits(channel, other) }
+  }
+
   var channels: List<Text> = [channel]
   for target in try @overflow.get(channel) { channels.push_unique(target) }
   channels
