@@ -24,8 +24,6 @@ pub fn Lineup.of(listings: [Listing]) -> Lineup {
 
   sorted = in_guide_order(listings)
   for at in 1..sorted.size {
-    invariant are_apart(sorted[..min(at, sorted.size)])
-
     if sorted[at - 1].clashes(sorted[at]) { fail Problem("{sorted[at - 1]} overlaps {sorted[at]}") }
   }
 

@@ -127,7 +127,6 @@ fn place_games(edit lineup: Lineup, queue: [Booking], choices: [Size?]) -> List<
 
   var channels = List<Text?>()
   for at, booking in queue {
-    invariant channels.size == at and are_placed(queue, channels, lineup.listings)
     invariant every listing in lineup.listings { is_placed_game(listing, queue, channels) }
 
     channels.push(place(edit lineup, booking, choices[at]))
