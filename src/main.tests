@@ -63,7 +63,8 @@ test "what has no room is reported, and only a required game fails the run" with
     ]))
     unplaced = "west game 3, on solo, Tue 2027-05-18 20:00 to 22:00 +0000\n"
     while_possible = run_command("{command} --out out")
-    expect while_possible.exit_code == 0 and while_possible.stderr == "not placed: {unplaced}"
+    expect while_possible.exit_code == 0
+      and while_possible.stderr == "Possible game not placed: {unplaced}"
 
     set_results("west,1,Bears\nwest,2,Wolves\n")
     once_required = run_command("{command} --out later")

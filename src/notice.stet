@@ -41,10 +41,10 @@ pub fn is_required_game(listing: Listing, league: League) -> Bool {
 }
 
 pub fn alert(unplaced: Listing, league: League) -> Text {
-  heading = if is_required_game(unplaced, league) {
-    "REQUIRED GAME NOT PLACED"
-  } else {
-    "not placed"
+  heading = match unplaced.playoff_tag().part {
+    :game if is_required_game(unplaced, league) => "REQUIRED GAME NOT PLACED"
+    :game => "Possible game not placed"
+    :pregame => "Pregame show not placed"
   }
 
   "{heading}: {unplaced.playoff_tag()}, on {unplaced.channel}, {unplaced.when()}"

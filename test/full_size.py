@@ -99,7 +99,8 @@ def check(guide, run, results):
         airing = guide.get(title + mark)
         name = f"{series} game {number}" + (" pregame" if part == "pregame" else "")
         is_required = played == {True} and part == "game"
-        alert = f"{'REQUIRED GAME NOT PLACED' if is_required else 'not placed'}: {name},"
+        heading = "Possible game not placed" if part == "game" else "Pregame show not placed"
+        alert = f"{'REQUIRED GAME NOT PLACED' if is_required else heading}: {name},"
         assert (alert in run.stderr) == (True in played and not airing), title
         lacks_game |= is_required and not airing
         if airing:
