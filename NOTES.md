@@ -13,3 +13,20 @@
 5. A required game never loses its place to a possible game, a pregame show or a regular program.
 6. A regular program is missing only while a game or a pregame show is using its time.
 7. A broadcaster is told of each playoff change on its channels.
+
+## Other rules
+- A series is best of an odd number of games. A game that has been played counts as certain.
+- Results may be in any order. One that skips a game, repeats one, names another team or comes after the series ended is refused.
+- An id of a series or a broadcaster has only lower-case letters, digits, `-` and `_`.
+- Each channel with a game, and each overflow channel, belongs to exactly one broadcaster. An overflow channel may be another broadcaster's, and has to appear in one of the XMLTV files.
+- Overflow isn't passed on: a game may use its own channel's list, and not the lists of the channels on it.
+- A game may be listed on several channels, once on each, with at most one pregame show on each. They're placed separately.
+- A required game that has no provisional listing isn't reported, since the listings may cover only a few days.
+- Carrying everything comes before staying put, so a certain game may move to make room for a possible one or for a pregame show.
+- Regular listings that overlap each other, or a program that doesn't stop after it starts, are refused.
+- Time that a displaced program leaves open isn't filled.
+- A playoff listing needs a stop time. A regular program without one runs until the next regular one on its channel, and the guide says so. If there's no next one, only a game or a show that's on as it starts displaces it.
+- A time with no zone is in UTC. Zones with names other than UTC, GMT and Z are refused.
+- The guide is in UTF-8, by channel and then by time. It keeps all that a `<programme>` or a `<channel>` held, apart from comments. If both files declare a channel, the regular one's is used.
+- Notices cover what the playoffs change, and not new titles or other edits to the listings. Every broadcaster gets one, and what has no room is repeated in each until it's placed.
+- Each file is saved whole, and the guide last. After exit code 3 some notices may be new, so run it again. Other files in the folder are left alone.

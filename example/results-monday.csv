@@ -1,0 +1,5 @@
+series,game,winner
+east,1,Hawks
+east,2,Hawks
+west,1,Bears
+west,2,Bears
