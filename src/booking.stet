@@ -22,7 +22,9 @@ spec fn is_faithful(booking: Booking, listings: [Listing], league: League) -> Bo
   tag = booking.game.tag else return false
   tag.part == :game
     and league.status(tag.game) == booking.status
-    and (every channel in booking.channels { league.permits(booking.game.channel, channel) })
+    and (every channel: Text {
+      booking.channels.has(channel) == league.permits(booking.game.channel, channel)
+    })
     and if booking.pregame is some(show) {
       show.tag == Tag { game: tag.game, part: :pregame }
         and any listed in listings { is_retitled(show, listed) }

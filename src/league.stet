@@ -123,7 +123,7 @@ pub spec fn League.permits(self, listed: Text, channel: Text) -> Bool {
 // channel belongs to no broadcaster.
 pub fn League.permitted_channels(self, channel: Str) -> List<Text>? {
   claim if result is some(found) {
-    every other in found { @permits(channel, other) }
+    every other: Text { found.has(other) == @permits(channel, other) }
   }
 
   var channels: List<Text> = [channel]

@@ -55,7 +55,12 @@ pub Listing is Shown {
   fn text(self) -> Text { "programme {@position + 1} (\"{@title()}\" on {@channel})" }
 }
 
-pub fn Listing.on(self, channel: Str) -> Listing { Listing { ..self, channel } }
+pub fn Listing.on(self, channel: Str) -> Listing {
+  // A move never shortens a listing, or makes it into another.
+  claim result.channel == channel and result.slot == @slot and result.tag == @tag
+
+  Listing { ..self, channel }
+}
 
 const if_necessary = "(if necessary)"
 
