@@ -33,19 +33,72 @@ pub type League {
   pub readonly broadcasters: List<Broadcaster>,
   matchups: Map<Text, Matchup>,
   overflow: Map<Text, List<Text>>,
+  results: ProofOnly<List<GameResult>>,
+}
+  // Each series' score is the count of its own results, and they all name one of its two teams.
+  claim every id, matchup in @matchups { is_score(matchup, id, @results) }
+
+spec fn wins(results: [GameResult], series: Text, team: Text) -> Int {
+  results.count(row => row.series == series and row.winner == team)
+}
+
+spec fn is_score(matchup: Matchup, id: Text, results: [GameResult]) -> Bool {
+  Matchup { teams, series } = matchup
+  teams.size == 2
+    and teams[0] != teams[1]
+    and series.first_wins == wins(results, id, teams[0])
+    and series.second_wins == wins(results, id, teams[1])
+    and every row in results {
+      if row.series == id {
+        teams.has(row.winner) and 1 <= row.game <= series.games_played()
+      }
+    }
+}
+
+// The league has just these series, each with its own teams and length.
+spec fn has_series(matchups: Map<Text, Matchup>, entries: [SeriesEntry]) -> Bool {
+  (every entry in entries {
+    matchups.get(entry.id) is some(matchup)
+      and matchup.teams == entry.teams
+      and matchup.series.best_of == entry.best_of
+  })
+    and every id, _ in matchups {
+      any entry in entries { entry.id == id }
+    }
+}
+
+// The two leagues differ only in their results.
+spec fn League.is_set_up_as(self, other: League) -> Bool {
+  @broadcasters == other.broadcasters and every id: Text {
+    @matchups.get(id)?.teams == other.matchups.get(id)?.teams
+      and @matchups.get(id)?.series.best_of == other.matchups.get(id)?.series.best_of
+  }
 }
 
 // Reads a league in which no game has been played.
 pub fn League.parse(source: [u8]) -> League {
+  claim if succeeds {
+    json.decode_strict<LeagueFile>(source) returns file
+      and result.broadcasters == file.broadcasters
+      and has_series(result.matchups, file.series)
+      and result.results.is_empty()
+  }
+
   file = json.decode_strict<LeagueFile>(source) catch e { fail Problem("{e}") }
   League {
     broadcasters: file.broadcasters,
     matchups: matchups_by_id(file.series),
     overflow: overflow_by_channel(file.broadcasters),
+    results: proof_only([]),
   }
 }
 
 fn matchups_by_id(entries: [SeriesEntry]) -> Map<Text, Matchup> {
+  claim if succeeds { has_series(result, entries) }
+  claim if succeeds {
+    every id, matchup in result { is_score(matchup, id, []) }
+  }
+
   var matchups = Map<Text, Matchup>()
   for entry in entries {
     if matchups.has(entry.id) { fail Problem("two series have the id {entry.id}") }
@@ -86,11 +139,22 @@ fn overflow_by_channel(broadcasters: [Broadcaster]) -> Map<Text, List<Text>> {
 // Records CSV rows of series, game and winner, in any order. A slip here could cancel a game that's
 // still needed, so anything that doesn't add up is refused.
 pub fn League.record_results(edit self, source: Str) {
+  // Each row is counted once, and nothing else is.
+  claim if succeeds {
+    csv.decode<GameResult>(source, ',') returns rows
+      and is_permutation(@results, old @results + rows)
+  }
+
+  claim @is_set_up_as(old self)
+
   results = csv.decode<GameResult>(source, ',') catch e { fail Problem("{e}") }
   for row in results.sorted_by(row => row.game) { @record(row) }
 }
 
 fn League.record(edit self, row: GameResult) {
+  claim if succeeds { @results == old @results + [row] }
+  claim @is_set_up_as(old self)
+
   game = GameId { series: row.series, number: row.game }
   edit matchup =
     @matchups.get(row.series) else fail Problem("{game}: the league has no such series")
@@ -107,10 +171,29 @@ fn League.record(edit self, row: GameResult) {
   if not matchup.series.record(if team == 0 { Side.first } else { Side.second }) {
     fail Problem("{game} has a result, but the series was already over")
   }
+
+  @results = proof_only(@results + [row])
 }
 
 // Returns none if the league has no such game.
 pub fn League.status(self, game: GameId) -> Status? {
+  // The answer comes from the game's own series.
+  claim if @matchups.get(game.series) is some(Matchup { series, .. })
+      and 1 <= game.number <= series.best_of {
+    result == series.status(game.number)
+  } else {
+    result is none
+  }
+
+  // A game is never canceled if it's been played, or before a team has won most of the series.
+  claim if result == :canceled {
+    every row in @results { row.series != game.series or row.game < game.number }
+  }
+
+  claim if result == :canceled and @matchups.get(game.series) is some(Matchup { teams, series }) {
+    any team in teams { 2 * wins(@results, game.series, team) > series.best_of }
+  }
+
   matchup = try @matchups.get(game.series)
   if 1 <= game.number <= matchup.series.best_of { matchup.series.status(game.number) } else { none }
 }

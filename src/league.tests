@@ -69,3 +69,33 @@ test "the standings give each series' score and statuses" {
   expect league_after("east,1,Owls\neast,2,Hawks\nwest,1,Bears").standings()
     == ["east: Hawks 1, Owls 1; certain 1-3", "west: Bears 1, Wolves 0; certain 1-2; possible 3"]
 }
+
+// Whether the game is played, in each way that a best-of-7 series could go on from `winners`.
+fn outcomes(winners: Str, game: Int) -> List<Bool> {
+  if winners.size >= game { return [true] }
+  if winners.count("H") == 4 or winners.count("O") == 4 { return [false] }
+  outcomes("{winners}H", game) + outcomes("{winners}O", game)
+}
+
+test "every run of results in a best of 7 is accepted, and decides its games" {
+  run = each(0..128)
+  var winners = "", rows = ""
+  for number in 1..=7 {
+    if not outcomes(winners, number).has(true) { break }
+    team = if ((run >> (number - 1)) & 1) == 0 { "Hawks" } else { "Owls" }
+    winners.add(team[..1])
+    rows = "east,{number},{team}\n{rows}"
+
+    var league = League.parse(league_json.replace("3", "7"))
+    league.record_results("series,game,winner\n{rows}west,1,Wolves\n")
+    expect league.standings()[0]
+      .starts_with("east: Hawks {winners.count("H")}, Owls {winners.count("O")};")
+    for game in 1..=7 {
+      played = outcomes(winners, game)
+      status = league.status(GameId { series: "east", number: game })
+      expect (status == :certain) == not played.has(false)
+      expect (status == :canceled) == not played.has(true)
+      expect league.requires(GameId { series: "west", number: game }) == (game <= 4)
+    }
+  }
+}
