@@ -14,6 +14,11 @@ fn is_id(text: Str) -> Bool {
 // `overflow` has the channels that this one's games may move to, best first.
 pub data Channel { id: Text, overflow: List<Text> = [] }
 pub data Broadcaster { id: Id, name: Text, channels: List<Channel> }
+
+pub spec fn Broadcaster.has_channel(self, id: Text) -> Bool {
+  any channel in @channels { channel.id == id }
+}
+
 data SeriesEntry { id: Id, best_of: BestOf, teams: List<Text> }
 data LeagueFile { series: List<SeriesEntry>, broadcasters: List<Broadcaster> }
 LeagueFile is Json
@@ -37,6 +42,28 @@ pub type League {
 }
   // Each series' score is the count of its own results, and they all name one of its two teams.
   claim every id, matchup in @matchups { is_score(matchup, id, @results) }
+  // Games may use just the channels that the league file allows, and each has a broadcaster.
+  claim is_overflow_of(@overflow, @broadcasters)
+  claim every _, targets in @overflow {
+    every target in targets { @overflow.has(target) }
+  }
+  // No two broadcasters share an id, which names their notice.
+  claim have_distinct_ids(@broadcasters)
+
+spec fn is_overflow_of(overflow: Map<Text, List<Text>>, broadcasters: [Broadcaster]) -> Bool {
+  (every broadcaster in broadcasters {
+    every channel in broadcaster.channels { overflow.get(channel.id) == channel.overflow }
+  })
+    and every id, _ in overflow {
+      any broadcaster in broadcasters { broadcaster.has_channel(id) }
+    }
+}
+
+spec fn have_distinct_ids(broadcasters: [Broadcaster]) -> Bool {
+  every j in 0..broadcasters.size {
+    every i in 0..j { broadcasters[i].id != broadcasters[j].id }
+  }
+}
 
 spec fn wins(results: [GameResult], series: Text, team: Text) -> Int {
   results.count(row => row.series == series and row.winner == team)
@@ -114,6 +141,16 @@ fn matchups_by_id(entries: [SeriesEntry]) -> Map<Text, Matchup> {
 
 // Each channel has exactly one broadcaster, so that a change to it is in exactly one notice.
 fn overflow_by_channel(broadcasters: [Broadcaster]) -> Map<Text, List<Text>> {
+  claim if succeeds {
+    is_overflow_of(result, broadcasters) and have_distinct_ids(broadcasters)
+  }
+
+  claim if succeeds {
+    every _, targets in result {
+      every target in targets { result.has(target) }
+    }
+  }
+
   var ids = Set<Text>(), overflow = Map<Text, List<Text>>()
   for broadcaster in broadcasters {
     if ids.has(broadcaster.id) {
@@ -207,6 +244,12 @@ pub spec fn League.permits(self, listed: Text, channel: Text) -> Bool {
 pub fn League.permitted_channels(self, channel: Str) -> List<Text>? {
   claim if result is some(found) {
     every other: Text { found.has(other) == @permits(channel, other) }
+  }
+
+  claim if result is some(found) {
+    every other in found {
+      any broadcaster in @broadcasters { broadcaster.has_channel(other) }
+    }
   }
 
   var channels: List<Text> = [channel]
