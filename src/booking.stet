@@ -12,9 +12,9 @@ pub data Booking {
   channels: List<Text>,  // The channel that it's listed on, and then that one's overflow.
 }
 
-// Booking may mark a listing's titles, and changes nothing else.
-spec fn is_retitled(booked: Listing, listed: Listing) -> Bool {
-  booked == Listing { ..listed, titles: booked.titles }
+// The booking is of this listing, whose titles say "(if necessary)" just if the game is possible.
+pub spec fn Booking.is_of(self, listed: Listing) -> Bool {
+  @game.is_retitled(listed, @status == :possible)
 }
 
 // The booking has its own game's status and pregame show, and its own channel's overflow.
@@ -27,7 +27,7 @@ spec fn is_faithful(booking: Booking, listings: [Listing], league: League) -> Bo
     })
     and if booking.pregame is some(show) {
       show.tag == Tag { game: tag.game, part: :pregame }
-        and any listed in listings { is_retitled(show, listed) }
+        and any listed in listings { show.is_retitled(listed, booking.status == :possible) }
     } else {
       true
     }
@@ -37,15 +37,14 @@ pub fn book_all(listings: [Listing], league: League) -> List<Booking> {
   claim if succeeds {
     every listed in listings {
       if listed.tag?.part == :game {
-        any booking in result { is_retitled(booking.game, listed) }
+        any booking in result { booking.is_of(listed) }
       }
     }
   }
 
   claim if succeeds {
     every booking in result {
-      is_faithful(booking, listings, league)
-        and any listed in listings { is_retitled(booking.game, listed) }
+      is_faithful(booking, listings, league) and any listed in listings { booking.is_of(listed) }
     }
   }
 
@@ -63,9 +62,7 @@ pub fn book_all(listings: [Listing], league: League) -> List<Booking> {
 
 fn book(game: Listing, id: GameId, listings: [Listing], league: League) -> Booking {
   require game.tag == Tag { game: id, part: :game }
-  claim if succeeds {
-    is_retitled(result.game, game) and is_faithful(result, listings, league)
-  }
+  claim if succeeds { result.is_of(game) and is_faithful(result, listings, league) }
 
   status = league.status(id) else fail Problem("{game} is for {id}, which isn't in the league")
   channels = league.permitted_channels(game.channel)

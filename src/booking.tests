@@ -52,3 +52,9 @@ test "only a possible game and its pregame show say (if necessary), and they say
     == ["Game east/3 (if necessary)", "Game east/1"]
   expect bookings[0].pregame?.titles == ["Pre east/3 (if necessary)"]
 }
+
+test "a certain game loses the mark however often its title has it" {
+  marks = each(" (if necessary) (IF NECESSARY)", "(if necessary)(if necessary)(if necessary)")
+  opener = game("one", "1900-2100", "east/1").replace("</title>", "{marks}</title>")
+  expect booked([opener])[0].game.titles == ["Game east/1"]
+}

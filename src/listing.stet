@@ -36,7 +36,7 @@ pub data Listing {
   offset: Duration,  // The zone that its start was written in.
   ending: Ending,
   position: Size,  // Its place among the <programme> elements of its file.
-}
+} where not titles.is_empty()
 
 pub fn Listing.title(self) -> Str { @titles[0] }
 
@@ -57,29 +57,83 @@ pub Listing is Shown {
 
 pub fn Listing.on(self, channel: Str) -> Listing {
   // A move never shortens a listing, or makes it into another.
-  claim result.channel == channel and result.slot == @slot and result.tag == @tag
+  claim result.channel == channel and Listing { ..result, channel: @channel } == self
 
   Listing { ..self, channel }
 }
 
 const if_necessary = "(if necessary)"
 
-pub fn Listing.is_marked_if_necessary(self) -> Bool { is_marked(@title()) }
+pub spec fn says_if_necessary(title: [u8]) -> Bool {
+  spec mark = "(if necessary)"
+  title.size >= mark.size and title[title.size - mark.size..].equals_no_case_ascii(mark)
+}
+
+spec fn unmarked(title: [u8]) -> [u8] {
+  decreases title.size
+
+  if says_if_necessary(title) {
+    unmarked(title[..title.size - if_necessary.size].trim())
+  } else {
+    title
+  }
+}
+
+// The title has the mark just if it's wanted, and is otherwise as it was listed.
+spec fn is_marked_as(title: Str, listed: Str, is_wanted: Bool) -> Bool {
+  says_if_necessary(title) == is_wanted
+    and if not is_wanted {
+      title.bytes == unmarked(listed)
+    } else if says_if_necessary(listed) {
+      title == listed
+    } else {
+      title == if listed.is_empty() { "(if necessary)" } else { listed + " (if necessary)" }
+    }
+}
+
+// Each title has gained or lost the mark as it should, and nothing else has changed.
+pub spec fn Listing.is_retitled(self, listed: Listing, is_possible: Bool) -> Bool {
+  self == Listing { ..listed, titles: @titles }
+    and @titles.size == listed.titles.size
+    and every at, title in @titles { is_marked_as(title, listed.titles[at], is_possible) }
+}
+
+pub fn Listing.is_marked_if_necessary(self) -> Bool {
+  claim result == says_if_necessary(@titles[0])
+
+  is_marked(@title())
+}
 
 // Ends each title with "(if necessary)", or takes that off.
 pub fn Listing.marked_if_necessary(self, is_wanted: Bool) -> Listing {
+  claim result.is_retitled(self, is_wanted)
+
   Listing { ..self, titles: @titles.map(title => with_mark(title, is_wanted)) }
 }
 
 fn is_marked(title: Str) -> Bool {
+  claim result == says_if_necessary(title)
+
   title.last_bytes(if_necessary.size).equals_no_case_ascii(if_necessary)
 }
 
 fn with_mark(title: Str, is_wanted: Bool) -> Text {
-  if is_marked(title) == is_wanted { return title }
-  if is_wanted {
-    "{title} {if_necessary}".trim()
-  } else {
-    title[..title.size - if_necessary.size].trim()
+  claim is_marked_as(result, title, is_wanted)
+
+  if not is_wanted { return without_marks(title) }
+  if is_marked(title) { return title }
+  if title.is_empty() { if_necessary } else { "{title} {if_necessary}" }
+}
+
+fn without_marks(title: Str) -> Str {
+  claim result.bytes == unmarked(title) and not says_if_necessary(result)
+
+  var rest = title
+  while is_marked(rest) {
+    invariant unmarked(rest) == unmarked(title)
+
+    rest = rest[..rest.size - if_necessary.size].trim()
   }
+
+  rest
 }
