@@ -1,6 +1,6 @@
 // Pairs each provisional game with its pregame show, its status and the channels that it may use.
 import ./league { GameId, League }
-import ./listing { Listing, Tag }
+import ./listing { Listing, Tag, are_numbered }
 import ./problem { Problem }
 import ./series { Status }
 
@@ -17,6 +17,11 @@ pub spec fn Booking.is_of(self, listed: Listing) -> Bool {
   @game.is_retitled(listed, @status == :possible)
 }
 
+// The booking has this listing for its pregame show, marked as its game is.
+pub spec fn Booking.has_show(self, listed: Listing) -> Bool {
+  @pregame is some(show) and show.is_retitled(listed, @status == :possible)
+}
+
 // The booking has its own game's status and pregame show, and its own channel's overflow.
 spec fn is_faithful(booking: Booking, listings: [Listing], league: League) -> Bool {
   tag = booking.game.tag else return false
@@ -25,20 +30,42 @@ spec fn is_faithful(booking: Booking, listings: [Listing], league: League) -> Bo
     and (every channel: Text {
       booking.channels.has(channel) == league.permits(booking.game.channel, channel)
     })
+    and (every listed in listings {
+      if listed.tag == Tag { game: tag.game, part: :pregame }
+          and listed.channel == booking.game.channel {
+        booking.has_show(listed)
+      }
+    })
     and if booking.pregame is some(show) {
       show.tag == Tag { game: tag.game, part: :pregame }
-        and any listed in listings { show.is_retitled(listed, booking.status == :possible) }
+        and show.channel == booking.game.channel
+        and any listed in listings { booking.has_show(listed) }
     } else {
       true
     }
 }
 
+// No other listing has this one's tag and channel.
+spec fn is_only_one(listing: Listing, listings: [Listing]) -> Bool {
+  every other in listings {
+    if other.tag == listing.tag and other.channel == listing.channel { other == listing }
+  }
+}
+
+// The listing is a game, or a pregame show whose game is listed on its channel.
+spec fn has_game(listing: Listing, listings: [Listing]) -> Bool {
+  listing.tag is some(tag) and any game in listings {
+    game.tag == Tag { ..tag, part: :game } and game.channel == listing.channel
+  }
+}
+
 pub fn book_all(listings: [Listing], league: League) -> List<Booking> {
+  proved require are_numbered(listings)
+
+  // Every listing is booked, as a game or as a pregame show.
   claim if succeeds {
     every listed in listings {
-      if listed.tag?.part == :game {
-        any booking in result { booking.is_of(listed) }
-      }
+      any booking in result { booking.is_of(listed) or booking.has_show(listed) }
     }
   }
 
@@ -49,19 +76,59 @@ pub fn book_all(listings: [Listing], league: League) -> List<Booking> {
   }
 
   for listing in listings { check(listing, listings) }
+  prove every listing in listings { is_only_one(listing, listings) }
 
   var bookings = List<Booking>()
-  for listing in listings {
+  for at, listing in listings {
+    invariant every listed in listings[..at] {
+      if listed.tag?.part == :game {
+        any booking in bookings { booking.is_of(listed) }
+      }
+    }
+
     if listing.tag is some(Tag { game: id, part: :game }) {
       bookings.push(book(listing, id, listings, league))
     }
   }
 
+  prove every listed in listings {
+    any booking in bookings { booking.is_of(listed) or booking.has_show(listed) }
+  } by {
+    booked_with_game(listed, bookings, listings, league)
+  }
+
   bookings
+}
+
+// Once every game is booked, so is every pregame show, with the game on its channel.
+proof fn booked_with_game(
+  listed: Listing,
+  bookings: [Booking],
+  listings: [Listing],
+  league: League,
+) {
+  require listings.has(listed) and has_game(listed, listings)
+  require every booking in bookings { is_faithful(booking, listings, league) }
+  require every game in listings {
+    if game.tag?.part == :game {
+      any booking in bookings { booking.is_of(game) }
+    }
+  }
+
+  claim any booking in bookings { booking.is_of(listed) or booking.has_show(listed) }
+
+  if listed.tag is some(Tag { game: id, part: :pregame }) {
+    found = bookings.first_where(booking => {
+      booking.game.tag == Tag { game: id, part: :game } and booking.game.channel == listed.channel
+    })
+
+    prove found is some(booking) and booking.has_show(listed)
+  }
 }
 
 fn book(game: Listing, id: GameId, listings: [Listing], league: League) -> Booking {
   require game.tag == Tag { game: id, part: :game }
+  proved require every listing in listings { is_only_one(listing, listings) }
   claim if succeeds { result.is_of(game) and is_faithful(result, listings, league) }
 
   status = league.status(id) else fail Problem("{game} is for {id}, which isn't in the league")
@@ -83,6 +150,12 @@ fn book(game: Listing, id: GameId, listings: [Listing], league: League) -> Booki
 }
 
 fn check(listing: Listing, listings: [Listing]) {
+  proved require are_numbered(listings) and listings.has(listing)
+  claim if succeeds { has_game(listing, listings) }
+  claim if succeeds {
+    listing.tag is some(tag) and find(listings, tag, listing.channel) == listing
+  }
+
   tag = listing.tag
     else fail Problem("{listing} has no playoff-game or playoff-pregame episode-num")
   if listing.ending != :stated { fail Problem("{listing} has no stop") }

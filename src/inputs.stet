@@ -4,7 +4,7 @@ import io
 import ./booking { Booking, book_all }
 import ./league { League }
 import ./lineup { Lineup }
-import ./listing { Listing }
+import ./listing { Listing, are_numbered }
 import ./problem { Problem }
 import ./xmltv
 
@@ -50,6 +50,8 @@ fn to_regular(take file: xmltv.File) -> Regular {
 }
 
 fn to_games(take file: xmltv.File, league: League, regular: Regular) -> Games {
+  proved require are_numbered(file.listings)
+
   bookings = book_all(file.listings, league)
 
   // A misspelled overflow channel would always look free, and nobody could watch it.

@@ -38,6 +38,11 @@ pub data Listing {
   position: Size,  // Its place among the <programme> elements of its file.
 } where not titles.is_empty()
 
+// Each listing knows its place in the list, so no two are the same.
+pub spec fn are_numbered(listings: [Listing]) -> Bool {
+  every at, listing in listings { listing.position == at }
+}
+
 pub fn Listing.title(self) -> Str { @titles[0] }
 
 pub fn Listing.playoff_tag(self) -> read Tag { @tag else panic("this is a playoff listing") }

@@ -15,6 +15,13 @@ spec fn airs(guide: [Listing], booking: Booking) -> Bool {
   any channel in booking.channels { guide.has(booking.game.on(channel)) }
 }
 
+// The guide has the show, at its listed times, on its game's channel.
+spec fn airs_with_game(guide: [Listing], show: Listing, booking: Booking) -> Bool {
+  any channel in booking.channels {
+    guide.has(booking.game.on(channel)) and guide.has(show.on(channel))
+  }
+}
+
 // The listing is the booking's game on a channel that it may use, or its pregame show with it.
 spec fn is_part_of(listing: Listing, booking: Booking, guide: [Listing]) -> Bool {
   game = booking.game.on(listing.channel)
@@ -29,6 +36,21 @@ spec fn is_taken(channel: Text, booking: Booking, bookings: [Booking], guide: [L
     (rival.status == :certain or rival.status == booking.status)
       and guide.has(rival.game.on(channel))
       and collide(rival.game.on(channel), booking.game.on(channel))
+  }
+}
+
+// The game airs, but a game or another show is using its channel at this show's time.
+spec fn is_shut_out(
+  show: Listing,
+  booking: Booking,
+  bookings: [Booking],
+  guide: [Listing],
+) -> Bool {
+  any other in guide {
+    booking.channels.has(other.channel)
+      and guide.has(booking.game.on(other.channel))
+      and collide(other, show.on(other.channel))
+      and any rival in bookings { is_part_of(other, rival, guide) }
   }
 }
 
@@ -51,6 +73,21 @@ pub fn make(
       or every channel in booking.channels {
         is_taken(channel, booking, bookings, result.guide.listings)
       }
+  }
+
+  // Its pregame show airs with it, or else is reported. It never gives way to a regular program.
+  claim every booking in bookings {
+    if booking.status != :canceled and booking.pregame is some(show) {
+      airs_with_game(result.guide.listings, show, booking) or result.unplaced.has(show)
+    }
+  }
+
+  claim every booking in bookings {
+    if booking.status != :canceled and booking.pregame is some(show) {
+      airs_with_game(result.guide.listings, show, booking)
+        or result.unplaced.has(booking.game)
+        or is_shut_out(show, booking, bookings, result.guide.listings)
+    }
   }
 
   // Nothing of a canceled game airs, nor a pregame show without its game, nor anything cut short.
@@ -175,6 +212,18 @@ fn place_pregames(edit lineup: Lineup, queue: [Booking], channels: [Text?]) -> L
   claim every listing in old lineup.listings { lineup.listings.has(listing) }
   claim every listing in lineup.listings {
     (old lineup.listings).has(listing) or is_placed_pregame(listing, queue, channels)
+  }
+
+  claim every at, booking in queue {
+    if booking.pregame is some(show) {
+      if channels[at] is some(channel) {
+        lineup.listings.has(show.on(channel))
+          or (result.has(show)
+            and any other in lineup.listings { collide(other, show.on(channel)) })
+      } else {
+        result.has(show)
+      }
+    }
   }
 
   var unplaced = List<Listing>()

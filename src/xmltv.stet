@@ -1,7 +1,7 @@
 // Turns XMLTV into listings, and listings back into XMLTV.
 import ./element_tree { ElementTree, Entry, Programme }
 import ./league { GameId }
-import ./listing { Ending, Listing, Part, Slot, Tag }
+import ./listing { Ending, Listing, Part, Slot, Tag, are_numbered }
 import ./problem { Problem }
 import ./xmltv_time { Stamp }
 
@@ -9,6 +9,8 @@ import ./xmltv_time { Stamp }
 pub data File { source: List<u8>, channels: Set<Text>, listings: List<Listing> }
 
 pub fn read(source: [u8]) -> File {
+  claim if succeeds { are_numbered(result.listings) }
+
   document = ElementTree.parse(source) catch e { fail Problem("it isn't XMLTV: {e}") }
   var channels = Set.of(document.channel_ids), listings = List<Listing>()
   for position, programme in document.programmes {
@@ -66,6 +68,8 @@ fn parse_game(text: Str) -> GameId? {
 }
 
 fn imply_stops(edit listings: [Listing], programmes: [Programme]) {
+  claim if are_numbered(old listings) { are_numbered(listings) }
+
   var in_order = listings.map(listing => listing.position)
   in_order.sort_by(at => (listings[at].channel[..], listings[at].slot.start))
   for rank in 1..in_order.size {
