@@ -45,6 +45,23 @@ spec fn is_faithful(booking: Booking, listings: [Listing], league: League) -> Bo
     }
 }
 
+// No game or pregame show is in two bookings, or could be taken for the other kind.
+pub spec fn are_separate(bookings: [Booking]) -> Bool {
+  (every booking in bookings { is_tagged(booking) }) and every j in 0..bookings.size {
+    every i in 0..j { share_nothing(bookings[i], bookings[j]) }
+  }
+}
+
+spec fn is_tagged(booking: Booking) -> Bool {
+  booking.game.tag?.part == :game
+    and (booking.pregame is none or booking.pregame?.tag?.part == :pregame)
+}
+
+spec fn share_nothing(a: Booking, b: Booking) -> Bool {
+  a.game.position != b.game.position
+    and (a.pregame is none or a.pregame?.position != b.pregame?.position)
+}
+
 // No other listing has this one's tag and channel.
 spec fn is_only_one(listing: Listing, listings: [Listing]) -> Bool {
   every other in listings {
@@ -75,6 +92,8 @@ pub fn book_all(listings: [Listing], league: League) -> List<Booking> {
     }
   }
 
+  claim if succeeds { are_separate(result) }
+
   for listing in listings { check(listing, listings) }
   prove every listing in listings { is_only_one(listing, listings) }
 
@@ -84,6 +103,12 @@ pub fn book_all(listings: [Listing], league: League) -> List<Booking> {
       if listed.tag?.part == :game {
         any booking in bookings { booking.is_of(listed) }
       }
+    }
+
+    invariant are_separate(bookings)
+    invariant every booking in bookings {
+      is_faithful(booking, listings, league)
+        and any listed in listings[..at] { booking.is_of(listed) }
     }
 
     if listing.tag is some(Tag { game: id, part: :game }) {

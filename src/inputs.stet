@@ -1,7 +1,7 @@
 // Reads the desk's files, and says which of them a problem is in.
 import cli
 import io
-import ./booking { Booking, book_all }
+import ./booking { Booking, are_separate, book_all }
 import ./league { League }
 import ./lineup { Lineup }
 import ./listing { Listing, are_numbered }
@@ -24,12 +24,18 @@ pub fn with_results(take league: League, file: cli.File) -> League {
 }
 
 pub fn read_regular(file: cli.File) -> Regular {
+  claim if succeeds {
+    every listing in result.lineup.listings { listing.tag is none }
+  }
+
   to_regular(xmltv.read(io.read(file.path()))) catch Problem(problem) {
     fail in_file(file, problem)
   }
 }
 
 pub fn read_games(file: cli.File, league: League, regular: Regular) -> Games {
+  claim if succeeds { are_separate(result.bookings) }
+
   to_games(xmltv.read(io.read(file.path())), league, regular) catch Problem(problem) {
     fail in_file(file, problem)
   }

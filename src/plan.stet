@@ -1,5 +1,5 @@
 // Decides what airs where. Games come first, then their pregame shows, then regular programs.
-import ./booking { Booking }
+import ./booking { Booking, are_separate }
 import ./lineup { Lineup, collide }
 import ./listing { Listing }
 import ./search
@@ -13,6 +13,12 @@ pub data Plan {
 // The guide has the game, at its listed times, on a channel that it may use.
 spec fn airs(guide: [Listing], booking: Booking) -> Bool {
   any channel in booking.channels { guide.has(booking.game.on(channel)) }
+}
+
+pub spec fn airs_anywhere(guide: [Listing], listing: Listing) -> Bool {
+  any airing in guide {
+    airing.tag == listing.tag and airing.position == listing.position
+  }
 }
 
 // The guide has the show, at its listed times, on its game's channel.
@@ -59,6 +65,9 @@ pub fn make(
   bookings: [Booking],
   max_steps: Size = search.default_max_steps,
 ) -> Plan {
+  proved require are_separate(bookings)
+  proved require every listing in regular.listings { listing.tag is none }
+
   // A game that isn't canceled airs whole, or else is reported.
   claim every booking in bookings {
     booking.status == :canceled
@@ -90,6 +99,15 @@ pub fn make(
     }
   }
 
+  // There are no false alarms. What's reported isn't canceled, and doesn't air on any channel.
+  claim every missing in result.unplaced {
+    any booking in bookings {
+      booking.status != :canceled and (missing == booking.game or missing == booking.pregame)
+    }
+  }
+
+  claim every missing in result.unplaced { not airs_anywhere(result.guide.listings, missing) }
+
   // Nothing of a canceled game airs, nor a pregame show without its game, nor anything cut short.
   claim every listing in result.guide.listings {
     regular.listings.has(listing) or any booking in bookings {
@@ -113,6 +131,7 @@ pub fn make(
 
 // Certain games come before possible ones, then earlier before later, then in the file's order.
 fn by_priority(bookings: [Booking]) -> List<Booking> {
+  claim if are_separate(bookings) { are_separate(result) }
   claim every booking in bookings { booking.status == :canceled or result.has(booking) }
   claim every booking in result { booking.status != :canceled and bookings.has(booking) }
   claim every j in 0..result.size {
@@ -197,6 +216,9 @@ fn place(edit lineup: Lineup, booking: Booking, choice: Size?) -> Text? {
 fn games_without(channels: [Text?], queue: [Booking]) -> List<Listing> {
   require channels.size == queue.size
   claim every at, booking in queue { channels[at] is not none or result.has(booking.game) }
+  claim every game in result {
+    any at, booking in queue { game == booking.game and channels[at] is none }
+  }
 
   var games = List<Listing>()
   for at, booking in queue {
@@ -209,6 +231,12 @@ fn games_without(channels: [Text?], queue: [Booking]) -> List<Listing> {
 // Returns the shows that have no room.
 fn place_pregames(edit lineup: Lineup, queue: [Booking], channels: [Text?]) -> List<Listing> {
   require channels.size == queue.size
+  proved require are_separate(queue)
+  proved require every listing in lineup.listings { listing.tag?.part == :game }
+  claim every show in result {
+    (any booking in queue { booking.pregame == show }) and not airs_anywhere(lineup.listings, show)
+  }
+
   claim every listing in old lineup.listings { lineup.listings.has(listing) }
   claim every listing in lineup.listings {
     (old lineup.listings).has(listing) or is_placed_pregame(listing, queue, channels)
