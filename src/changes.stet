@@ -1,8 +1,8 @@
 // What differs between the listings that the broadcasters had and a new plan.
 import ./booking { Booking }
 import ./league { League }
-import ./lineup { Lineup }
-import ./listing { Listing }
+import ./lineup { Lineup, collide }
+import ./listing { Listing, says_if_necessary }
 import ./plan { Plan }
 
 pub type Event =
@@ -20,6 +20,101 @@ pub type Event =
 // The listing is on the channel whose broadcaster has to be told.
 pub data Change { listing: Listing, event: Event }
 
+spec fn is_same_airing(a: Listing, b: Listing) -> Bool {
+  a.channel == b.channel and a.slot == b.slot and a.tag == b.tag
+}
+
+// It's a game or a pregame show that `listings` has, and `others` doesn't at that place and time.
+spec fn is_only_in(listing: Listing, listings: [Listing], others: [Listing]) -> Bool {
+  listing.tag is not none
+    and listings.has(listing)
+    and every other in others { not is_same_airing(other, listing) }
+}
+
+spec fn is_marked(listing: Listing) -> Bool { says_if_necessary(listing.titles[0]) }
+
+// `before` has the same airing, with or without "(if necessary)".
+spec fn was_listed(listing: Listing, before: [Listing], with_mark: Bool) -> Bool {
+  any earlier in before {
+    is_same_airing(earlier, listing) and is_marked(earlier) == with_mark
+  }
+}
+
+// A game or a pregame show is using some of this program's time.
+spec fn is_covered(program: Listing, listings: [Listing]) -> Bool {
+  any airing in listings { airing.tag is not none and collide(airing, program) }
+}
+
+// `before` had nothing over this program, or listed it all the same.
+spec fn was_expected(program: Listing, before: [Listing]) -> Bool {
+  not is_covered(program, before) or any earlier in before {
+    earlier.tag is none
+      and earlier.channel == program.channel
+      and earlier.slot.start == program.slot.start
+  }
+}
+
+// The playoffs have changed something about this listing, so its broadcaster has to be told.
+pub spec fn is_news(
+  listing: Listing,
+  before: [Listing],
+  guide: [Listing],
+  regular: [Listing],
+) -> Bool {
+  is_only_in(listing, before, guide)
+    or is_new_airing(listing, before, guide)
+    or (regular.has(listing) and has_changed_cover(listing, before, guide))
+}
+
+spec fn is_new_airing(listing: Listing, before: [Listing], guide: [Listing]) -> Bool {
+  listing.tag is not none
+    and guide.has(listing)
+    and not was_listed(listing, before, is_marked(listing))
+}
+
+spec fn has_changed_cover(program: Listing, before: [Listing], guide: [Listing]) -> Bool {
+  if is_covered(program, guide) {
+    was_expected(program, before)
+  } else {
+    is_covered(program, before)
+  }
+}
+
+// The listing has left the guide, and is called canceled just if the results cancel its game.
+spec fn Change.is_departure(self, before: [Listing], plan: Plan, league: League) -> Bool {
+  tag = @listing.tag else return false
+  is_only_in(@listing, before, plan.guide.listings)
+    and (@event is :canceled) == (league.status(tag.game) == :canceled)
+    and match @event {
+      :canceled | :withdrawn => true
+      :moved_to(other) => other.tag == tag and is_only_in(other, plan.guide.listings, before)
+      :no_room => any missing in plan.unplaced { missing.tag == tag }
+      else => false
+    }
+}
+
+// The listing has come into the guide, or has gained or lost its "(if necessary)".
+spec fn Change.is_arrival(self, before: [Listing], guide: [Listing]) -> Bool {
+  @listing.tag is not none and guide.has(@listing) and match @event {
+    :added => is_only_in(@listing, guide, before)
+    :moved_from(other) => is_only_in(@listing, guide, before)
+      and other.tag == @listing.tag
+      and is_only_in(other, before, guide)
+    :now_certain => not is_marked(@listing) and was_listed(@listing, before, true)
+    :now_possible => is_marked(@listing) and was_listed(@listing, before, false)
+    else => false
+  }
+}
+
+// The regular program has lost its time, or got it back.
+spec fn Change.is_regular(self, before: [Listing], guide: [Listing], regular: [Listing]) -> Bool {
+  regular.has(@listing) and has_changed_cover(@listing, before, guide) and match @event {
+    :displaced(airing) => airing.tag is not none and guide.has(airing) and collide(airing, @listing)
+    :restored => not is_covered(@listing, guide)
+    else => false
+  }
+}
+
 pub fn since(
   before: [Listing],
   plan: Plan,
@@ -27,17 +122,59 @@ pub fn since(
   bookings: [Booking],
   league: League,
 ) -> List<Change> {
-  had = playoffs_in(before)
-  has = playoffs_in(plan.guide.listings)
-  gone = had.filter(listing => same_airing(has, listing) is none)
-  fresh = has.filter(listing => same_airing(had, listing) is none)
+  // No change is left out.
+  claim every listing: Listing {
+    if is_news(listing, before, plan.guide.listings, regular.listings) {
+      any change in result { change.listing == listing }
+    }
+  }
 
-  gone.map(listing => Change { listing, event: departure(listing, fresh, plan, bookings, league) })
-    + has.filter_map(listing => Change {
-      listing,
-      event: try arrival(listing, had, gone, bookings),
-    })
-    + regular_changes(regular, before, had, has)
+  // None is made up, or called by the wrong name.
+  claim every change in result {
+    change.is_departure(before, plan, league)
+      or change.is_arrival(before, plan.guide.listings)
+      or change.is_regular(before, plan.guide.listings, regular.listings)
+  }
+
+  departures(before, plan, bookings, league)
+    + arrivals(before, plan.guide.listings, bookings)
+    + regular_changes(before, plan.guide.listings, regular.listings)
+}
+
+fn departures(before: [Listing], plan: Plan, bookings: [Booking], league: League) -> List<Change> {
+  claim every listing in before {
+    if is_only_in(listing, before, plan.guide.listings) {
+      any change in result { change.listing == listing }
+    }
+  }
+
+  claim every change in result { change.is_departure(before, plan, league) }
+
+  fresh = only_in(plan.guide.listings, before)
+  only_in(before, plan.guide.listings)
+    .map(listing => Change { listing, event: departure(listing, fresh, plan, bookings, league) })
+}
+
+fn arrivals(before: [Listing], guide: [Listing], bookings: [Booking]) -> List<Change> {
+  claim every listing in guide {
+    if is_new_airing(listing, before, guide) {
+      any change in result { change.listing == listing }
+    }
+  }
+
+  claim every change in result { change.is_arrival(before, guide) }
+
+  had = playoffs_in(before)
+  gone = only_in(before, guide)
+  playoffs_in(guide)
+    .filter_map(listing => Change { listing, event: try arrival(listing, had, gone, bookings) })
+}
+
+fn only_in(listings: [Listing], others: [Listing]) -> List<Listing> {
+  claim every listing: Listing { result.has(listing) == is_only_in(listing, listings, others) }
+
+  airings = playoffs_in(others)
+  playoffs_in(listings).filter(listing => same_airing(airings, listing) is none)
 }
 
 fn playoffs_in(listings: [Listing]) -> List<Listing> {
@@ -89,28 +226,51 @@ fn counterpart(listings: [Listing], wanted: Listing, bookings: [Booking]) -> rea
   })
 }
 
-fn regular_changes(
-  regular: Lineup,
-  before: [Listing],
-  had: [Listing],
-  has: [Listing],
-) -> List<Change> {
-  var shown = Set<(Text, Moment)>(), changes = List<Change>()
-  for listing in before {
-    if listing.tag is none { shown.add((listing.channel, listing.slot.start)) }
-  }
-
-  for listing in regular.listings {
-    was_covered = had.any(airing => airing.clashes(listing))
-    if has.first_where(airing => airing.clashes(listing)) is some(airing) {
-      was_displaced = was_covered and not shown.has((listing.channel, listing.slot.start))
-      if not was_displaced {
-        changes.push(Change { listing, event: :displaced(by: airing) })
-      }
-    } else if was_covered {
-      changes.push(Change { listing, event: :restored })
+fn regular_changes(before: [Listing], guide: [Listing], regular: [Listing]) -> List<Change> {
+  claim every listing in regular {
+    if has_changed_cover(listing, before, guide) {
+      any change in result { change.listing == listing }
     }
   }
 
-  changes
+  claim every change in result { change.is_regular(before, guide, regular) }
+
+  had = playoffs_in(before)
+  has = playoffs_in(guide)
+  shown = regular_starts(before)
+  regular.filter_map(listing => Change {
+    listing,
+    event: try regular_event(listing, had, has, shown),
+  })
+}
+
+// Returns none if the program is still on, or still displaced.
+fn regular_event(
+  program: Listing,
+  had: [Listing],
+  has: [Listing],
+  shown: Set<(Text, Moment)>,
+) -> Event? {
+  was_covered = had.any(airing => airing.clashes(program))
+  airing = has.first_where(other => other.clashes(program)) else {
+    return if was_covered { :restored } else { none }
+  }
+
+  was_displaced = was_covered and not shown.has((program.channel, program.slot.start))
+  if was_displaced { none } else { :displaced(by: airing) }
+}
+
+fn regular_starts(listings: [Listing]) -> Set<(Text, Moment)> {
+  claim every start: (Text, Moment) {
+    result.has(start) == any listing in listings {
+      listing.tag is none and (listing.channel, listing.slot.start) == start
+    }
+  }
+
+  var starts = Set<(Text, Moment)>()
+  for listing in listings {
+    if listing.tag is none { starts.add((listing.channel, listing.slot.start)) }
+  }
+
+  starts
 }
