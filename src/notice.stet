@@ -2,7 +2,13 @@
 import printf
 import ./changes { Change }
 import ./league { Broadcaster, League }
-import ./listing { Listing }
+import ./listing { Listing, Tag }
+
+// The notice has this line, with any control characters replaced.
+pub spec fn has_line(notice: [u8], line: Text) -> Bool {
+  opaque
+  notice.contains(printf.replace_control_chars(line) + "\n")
+}
 
 // What has no room is in every notice until it's placed, whether or not it's news.
 pub fn write(
@@ -12,45 +18,110 @@ pub fn write(
   unplaced: [Listing],
   league: League,
 ) -> Text {
+  // It has a line for each change on the broadcaster's channels, and for all that has no room
+  // there.
+  claim every change in changes {
+    if broadcaster.has_channel(change.listing.channel) { has_line(result, describe(change)) }
+  }
+
+  claim every listing in unplaced {
+    if broadcaster.has_channel(listing.channel) { has_line(result, alert(listing, league)) }
+  }
+
+  to_text(lines_for(broadcaster, baseline, changes, unplaced, league))
+}
+
+fn lines_for(
+  broadcaster: Broadcaster,
+  baseline: Str,
+  changes: [Change],
+  unplaced: [Listing],
+  league: League,
+) -> List<Text> {
+  claim every change in changes {
+    if broadcaster.has_channel(change.listing.channel) { result.has(describe(change)) }
+  }
+
+  claim every listing in unplaced {
+    if broadcaster.has_channel(listing.channel) { result.has(alert(listing, league)) }
+  }
+
   var lines: List<Text> = ["Change notice for {broadcaster.name}", "Compared with {baseline}"]
-  own_unplaced = unplaced.filter(listing => owns(broadcaster, listing))
-  if not own_unplaced.is_empty() {
-    lines += [""] + own_unplaced.map(listing => alert(listing, league))
-  }
-
-  for channel in broadcaster.channels {
-    own = changes.filter(change => change.listing.channel == channel.id)
-    lines += ["", channel.id]
-    if own.is_empty() { lines.push("  No changes.") }
-    for change in own.sorted_by(change => change.listing.slot.start) {
-      lines.push("  {describe(change)}")
+  own_alerts = alerts(broadcaster, unplaced, league)
+  if not own_alerts.is_empty() { lines += [""] + own_alerts }
+  spec top = lines
+  for at, channel in broadcaster.channels {
+    invariant every line in top { lines.has(line) }
+    invariant every done in broadcaster.channels[..at] {
+      every change in changes {
+        if change.listing.channel == done.id { lines.has(describe(change)) }
+      }
     }
+
+    lines += ["", channel.id] + section(channel.id, changes)
   }
 
-  // A title mustn't be able to start a line of its own.
-  lines.map(line => printf.replace_control_chars(line) + "\n").join("")
+  lines
+}
+
+fn alerts(broadcaster: Broadcaster, unplaced: [Listing], league: League) -> List<Text> {
+  claim every listing in unplaced {
+    if broadcaster.has_channel(listing.channel) { result.has(alert(listing, league)) }
+  }
+
+  unplaced.filter(listing => owns(broadcaster, listing)).map(listing => alert(listing, league))
+}
+
+fn section(channel: Text, changes: [Change]) -> List<Text> {
+  claim every change in changes {
+    if change.listing.channel == channel { result.has(describe(change)) }
+  }
+
+  own = changes.filter(change => change.listing.channel == channel)
+  if own.is_empty() { return ["  No changes."] }
+  own.sorted_by(change => change.listing.slot.start).map(change => describe(change))
+}
+
+// A title mustn't be able to start a line of its own.
+fn to_text(lines: [Text]) -> Text {
+  claim every line in lines { has_line(result, line) }
+
+  var text = ""
+  for line in lines { text.add(printf.replace_control_chars(line) + "\n") }
+  text
 }
 
 fn owns(broadcaster: Broadcaster, listing: Listing) -> Bool {
   broadcaster.channels.any(channel => channel.id == listing.channel)
 }
 
+pub spec fn is_required(listing: Listing, league: League) -> Bool {
+  listing.tag is some(Tag { game, part: :game }) and league.status(game) == :certain
+}
+
 pub fn is_required_game(listing: Listing, league: League) -> Bool {
+  claim result == is_required(listing, league)
+
   tag = listing.playoff_tag()
   tag.part == :game and league.requires(tag.game)
 }
 
 pub fn alert(unplaced: Listing, league: League) -> Text {
+  // The alarm is raised for a required game, and for nothing else.
+  claim result.starts_with("REQUIRED GAME NOT PLACED: ") == is_required(unplaced, league)
+
   heading = match unplaced.playoff_tag().part {
     :game if is_required_game(unplaced, league) => "REQUIRED GAME NOT PLACED"
     :game => "Possible game not placed"
     :pregame => "Pregame show not placed"
   }
 
-  "{heading}: {unplaced.playoff_tag()}, on {unplaced.channel}, {unplaced.when()}"
+  line = "{heading}: {unplaced.playoff_tag()}, on {unplaced.channel}, {unplaced.when()}"
+  prove line[0] == heading[0]
+  line
 }
 
-fn describe(change: Change) -> Text {
+pub fn describe(change: Change) -> Text {
   listing = change.listing
   (verb, detail): (Str, Text) = match change.event {
     :canceled => ("Canceled", "")
@@ -66,7 +137,7 @@ fn describe(change: Change) -> Text {
   }
 
   tag = if listing.tag is some(known) { " [{known}]" } else { "" }
-  "{listing.when()}  {verb.pad_end(9)}  {listing.title()}{tag}{detail}"
+  "  {listing.when()}  {verb.pad_end(9)}  {listing.title()}{tag}{detail}"
 }
 
 fn place(listing: Listing, beside: Listing) -> Text {
