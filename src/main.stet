@@ -32,6 +32,8 @@ table Exit          | code: u8 {
 
 data Output { name: Text, contents: List<u8> }
 
+fn Output.path_in(self, folder: Path) -> Path { "{folder}/{@name}" }
+
 // All that a run has to say. It's worked out in full before anything is written.
 data Outcome { outputs: List<Output>, league: League, plan: Plan }
 
@@ -71,19 +73,43 @@ fn check_is_not_an_input(output: Output, options: Options) {
   var files: List<cli.File> = [options.regular, options.games, options.league, options.results]
   if options.previous is some(file) { files.push(file) }
   for input in files {
-    if io.is_same_file(input.path(), "{options.out.path()}/{output.name}") {
+    if io.is_same_file(input.path(), output.path_in(options.out.path())) {
       fail Problem("{input} would be overwritten, so choose another folder for --out")
     }
   }
 }
 
+spec fn are_saved(outputs: [Output], folder: Path) -> Bool {
+  every output in outputs {
+    any io.save(path, contents, _) returned _ {
+      path == output.path_in(folder) and contents == output.contents
+    }
+  }
+}
+
+// Each of these has had its alert on standard error.
+spec fn are_logged(unplaced: [Listing], league: League) -> Bool {
+  every listing in unplaced {
+    any Log.line(line) returned _ { line == system.unquoted_line(notice.alert(listing, league)) }
+  }
+}
+
+spec fn Outcome.lacks_required_game(self) -> Bool {
+  any listing in @plan.unplaced { notice.is_required(listing, @league) }
+}
+
 fn save(outputs: [Output], folder: Path) {
+  claim if succeeds { are_saved(outputs, folder) }
+
   io.make_folders(folder)
   _lock = io.lock("{folder}/")  // Two runs mustn't leave one's guide with the other's notices.
-  for output in outputs { io.save("{folder}/{output.name}", output.contents) }
+  for output in outputs { io.save(output.path_in(folder), output.contents) }
 }
 
 fn report(outcome: Outcome) -> u8 {
+  claim are_logged(outcome.plan.unplaced, outcome.league)
+  claim result == if outcome.lacks_required_game() { 1 } else { 0 }
+
   unplaced = outcome.plan.unplaced
   for listing in unplaced {
     Log.line(system.unquoted_line(notice.alert(listing, outcome.league)))
@@ -99,6 +125,20 @@ fn report(outcome: Outcome) -> u8 {
 }
 
 fn main() -> u8 {
+  // Unless an input is refused or a save fails, every file is saved, all that has no room is on
+  // standard error, and the exit code is 1 just if that includes a required game.
+  claim after reconcile(options) returned outcome {
+    (result == 3 and save failed _)
+      or (are_saved(outcome.outputs, options.out.path())
+        and are_logged(outcome.plan.unplaced, outcome.league)
+        and result == if outcome.lacks_required_game() { 1 } else { 0 })
+  }
+
+  // If an input is refused, the exit code is 2 and nothing is written.
+  claim if reconcile failed _ { result == 2 }
+  claim before save(_, _) { reconcile returned _ }
+  claim never uses files except [files.read, save]
+
   options = cli.read<Options>("reconcile") catch e { return cli.report(e) }
   outcome = reconcile(options) catch e { return io.report(Exit.bad_input.code, "reconcile: {e}") }
   save(outcome.outputs, options.out.path()) catch e {
