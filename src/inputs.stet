@@ -35,6 +35,9 @@ pub fn read_regular(file: cli.File) -> Regular {
 
 pub fn read_games(file: cli.File, league: League, regular: Regular) -> Games {
   claim if succeeds { are_separate(result.bookings) }
+  claim if succeeds {
+    are_numbered(result.file.listings) and book_all(result.file.listings, league) == result.bookings
+  }
 
   to_games(xmltv.read(io.read(file.path())), league, regular) catch Problem(problem) {
     fail in_file(file, problem)

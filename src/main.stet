@@ -2,6 +2,7 @@ import cli
 import io
 import printf
 import system
+import ./accounting { is_accounted_for, nothing_is_lost }
 import ./changes
 import ./inputs
 import ./league { League }
@@ -38,6 +39,20 @@ fn Output.path_in(self, folder: Path) -> Path { "{folder}/{@name}" }
 data Outcome { outputs: List<Output>, league: League, plan: Plan }
 
 fn reconcile(options: Options) -> Outcome {
+  claim if succeeds {
+    any inputs.with_results(_, file) returned league {
+      file == options.results and identical(league, result.league)
+    }
+  }
+
+  claim if succeeds {
+    any inputs.read_games(file, _, _) returned games {
+      file == options.games and every listed in games.file.listings {
+        is_accounted_for(listed, result.plan, result.league)
+      }
+    }
+  }
+
   unplayed = inputs.read_league(options.league)
   league = inputs.with_results(unplayed, options.results)
   regular = inputs.read_regular(options.regular)
@@ -49,6 +64,10 @@ fn reconcile(options: Options) -> Outcome {
   }
 
   schedule = plan.make(regular.lineup, games.bookings)
+  prove every listed in games.file.listings { is_accounted_for(listed, schedule, league) } by {
+    nothing_is_lost(listed, games.file.listings, league, regular.lineup, games.bookings, schedule)
+  }
+
   news = changes.since(before, schedule, regular.lineup, games.bookings, league)
   var outputs = league.broadcasters.map(broadcaster => {
     text = notice.write(broadcaster, baseline, news, schedule.unplaced, league)

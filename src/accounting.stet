@@ -1,0 +1,50 @@
+// Joins the claims on booking and planning into one rule, about the listings as the desk gave them.
+import ./booking { Booking, are_separate, book_all }
+import ./league { League }
+import ./lineup { Lineup }
+import ./listing { Listing, are_numbered }
+import ./plan { Plan, airs_anywhere, make }
+
+spec fn is_reported(listed: Listing, plan: Plan) -> Bool {
+  any missing in plan.unplaced {
+    missing.tag == listed.tag and missing.position == listed.position
+  }
+}
+
+// A provisional listing is just one of three things: canceled, on the air, or reported.
+pub spec fn is_accounted_for(listed: Listing, plan: Plan, league: League) -> Bool {
+  tag = listed.tag else return false
+  airs = airs_anywhere(plan.guide.listings, listed)
+  if league.status(tag.game) == :canceled {
+    not airs and not is_reported(listed, plan)
+  } else {
+    airs != is_reported(listed, plan)
+  }
+}
+
+pub proof fn nothing_is_lost(
+  listed: Listing,
+  listings: [Listing],
+  league: League,
+  regular: Lineup,
+  bookings: [Booking],
+  plan: Plan,
+) {
+  require are_numbered(listings) and listings.has(listed)
+  require every program in regular.listings { program.tag is none }
+  require book_all(listings, league) returns booked and booked == bookings
+  require make(regular, bookings) == plan
+  claim is_accounted_for(listed, plan, league)
+
+  found = bookings.first_where(booking => booking.is_of(listed) or booking.has_show(listed))
+  prove found is not none
+  if found is some(booking) and listed.tag is some(tag) {
+    prove league.status(tag.game) == booking.status
+    prove if is_reported(listed, plan) { not airs_anywhere(plan.guide.listings, listed) }
+    prove if is_reported(listed, plan) { booking.status != :canceled }
+    prove if airs_anywhere(plan.guide.listings, listed) { booking.status != :canceled }
+    prove booking.status == :canceled
+      or airs_anywhere(plan.guide.listings, listed)
+      or is_reported(listed, plan)
+  }
+}
