@@ -48,3 +48,23 @@ pub proof fn nothing_is_lost(
       or is_reported(listed, plan)
   }
 }
+
+// There's a broadcaster to tell of each game or pregame show, whether it airs or has no room.
+pub proof fn has_broadcaster(
+  listing: Listing,
+  listings: [Listing],
+  league: League,
+  regular: Lineup,
+  bookings: [Booking],
+  plan: Plan,
+) {
+  require are_numbered(listings)
+  require every program in regular.listings { program.tag is none }
+  require book_all(listings, league) returns booked and booked == bookings
+  require make(regular, bookings) == plan
+  require plan.unplaced.has(listing)
+    or (plan.guide.listings.has(listing) and listing.tag is not none)
+  claim league.has_broadcaster(listing.channel)
+
+  prove every booking in bookings { booking.channels.has(booking.game.channel) }
+}

@@ -30,6 +30,7 @@ spec fn is_faithful(booking: Booking, listings: [Listing], league: League) -> Bo
     and (every channel: Text {
       booking.channels.has(channel) == league.permits(booking.game.channel, channel)
     })
+    and (every channel in booking.channels { league.has_broadcaster(channel) })
     and (every listed in listings {
       if listed.tag == Tag { game: tag.game, part: :pregame }
           and listed.channel == booking.game.channel {

@@ -235,6 +235,10 @@ pub fn League.status(self, game: GameId) -> Status? {
   if 1 <= game.number <= matchup.series.best_of { matchup.series.status(game.number) } else { none }
 }
 
+pub spec fn League.has_broadcaster(self, channel: Text) -> Bool {
+  any broadcaster in @broadcasters { broadcaster.has_channel(channel) }
+}
+
 pub spec fn League.permits(self, listed: Text, channel: Text) -> Bool {
   channel == listed or (@overflow.get(listed) is some(targets) and targets.has(channel))
 }
@@ -247,9 +251,7 @@ pub fn League.permitted_channels(self, channel: Str) -> List<Text>? {
   }
 
   claim if result is some(found) {
-    every other in found {
-      any broadcaster in @broadcasters { broadcaster.has_channel(other) }
-    }
+    every other in found { @has_broadcaster(other) }
   }
 
   var channels: List<Text> = [channel]

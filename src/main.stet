@@ -3,7 +3,7 @@ import io
 import printf
 import system
 import ./accounting { is_accounted_for, nothing_is_lost }
-import ./changes
+import ./changes { Change }
 import ./inputs
 import ./league { League }
 import ./lineup { in_guide_order }
@@ -38,6 +38,17 @@ fn Output.path_in(self, folder: Path) -> Path { "{folder}/{@name}" }
 // All that a run has to say. It's worked out in full before anything is written.
 data Outcome { outputs: List<Output>, league: League, plan: Plan }
 
+// The broadcaster that has the channel gets a notice with this line.
+spec fn is_told(line: Text, channel: Text, outputs: [Output], league: League) -> Bool {
+  every broadcaster in league.broadcasters {
+    if broadcaster.has_channel(channel) {
+      any output in outputs {
+        output.name == "notice-{broadcaster.id}.txt" and notice.has_line(output.contents, line)
+      }
+    }
+  }
+}
+
 fn reconcile(options: Options) -> Outcome {
   claim if succeeds {
     any inputs.with_results(_, file) returned league {
@@ -50,6 +61,35 @@ fn reconcile(options: Options) -> Outcome {
       file == options.games and every listed in games.file.listings {
         is_accounted_for(listed, result.plan, result.league)
       }
+    }
+  }
+
+  // What has no room is in the notice of its channel's broadcaster, and there always is one.
+  claim if succeeds {
+    every missing in result.plan.unplaced {
+      result.league.has_broadcaster(missing.channel)
+        and is_told(
+          notice.alert(missing, result.league),
+          missing.channel,
+          result.outputs,
+          result.league,
+        )
+    }
+  }
+
+  // So is each change from the previous guide, or from the listings as given, to this plan.
+  claim if succeeds {
+    any changes.since(_, plan, _, _, league) returned news {
+      plan == result.plan and identical(league, result.league) and every change in news {
+        is_told(notice.describe(change), change.listing.channel, result.outputs, league)
+      }
+    }
+  }
+
+  // With a previous guide, that's what the plan is compared with.
+  claim if succeeds and options.previous is some(previous) {
+    any inputs.read_guide(file) returned guide {
+      file == previous and changes.since(before: guide) called
     }
   }
 
@@ -68,17 +108,37 @@ fn reconcile(options: Options) -> Outcome {
     nothing_is_lost(listed, games.file.listings, league, regular.lineup, games.bookings, schedule)
   }
 
+  prove every missing in schedule.unplaced { league.has_broadcaster(missing.channel) } by {
+    accounting.has_broadcaster(
+      missing, games.file.listings, league, regular.lineup, games.bookings, schedule,
+    )
+  }
+
   news = changes.since(before, schedule, regular.lineup, games.bookings, league)
-  var outputs = league.broadcasters.map(broadcaster => {
-    text = notice.write(broadcaster, baseline, news, schedule.unplaced, league)
-    Output { name: "notice-{broadcaster.id}.txt", contents: text.into_bytes() }
-  })
+  var outputs = notices(league, baseline, news, schedule.unplaced)
 
   // The guide is saved last, so that a new guide means that its notices are there too.
   guide = xmltv.write(in_guide_order(schedule.guide.listings), regular.file, games.file)
   outputs.push(Output { name: "guide.xml", contents: guide })
   for output in outputs { check_is_not_an_input(output, options) }
   Outcome { outputs, league, plan: schedule }
+}
+
+fn notices(league: League, baseline: Str, news: [Change], unplaced: [Listing]) -> List<Output> {
+  claim every missing in unplaced {
+    if league.has_broadcaster(missing.channel) {
+      is_told(notice.alert(missing, league), missing.channel, result, league)
+    }
+  }
+
+  claim every change in news {
+    is_told(notice.describe(change), change.listing.channel, result, league)
+  }
+
+  league.broadcasters.map(broadcaster => {
+    text = notice.write(broadcaster, baseline, news, unplaced, league)
+    Output { name: "notice-{broadcaster.id}.txt", contents: text.into_bytes() }
+  })
 }
 
 // The provisional listings as they stood before any game was played.

@@ -200,3 +200,19 @@ test "the previous guide is never overwritten" with scenarios {
     }
   })
 }
+
+test "a game that overflows to another broadcaster's channel is in both notices" with scenarios {
+  with_desk(() => {
+    write_file("league.json", league_json.replace(`["two"]`, `["solo"]`))
+    write_file("regular.xml", tv([programme("solo", "2100-2300", "Opera")]))
+    expect run_command("{command} --out out").exit_code == 0
+    west = "Game west/3 (if necessary) [west game 3]"
+    expect text_of("out/notice-north.txt").contains("Moved out  {west}, to solo\n")
+    expect text_of("out/notice-south.txt").ends_with("""
+      solo
+        Tue 2027-05-18 20:00 to 22:00 +0000  Moved in   {west}, from one
+        Tue 2027-05-18 21:00 to 23:00 +0000  Displaced  Opera, by west game 3
+
+      """)
+  })
+}
