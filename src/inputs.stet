@@ -28,6 +28,8 @@ pub fn read_regular(file: cli.File) -> Regular {
     every listing in result.lineup.listings { listing.tag is none }
   }
 
+  claim if succeeds { is_permutation(result.lineup.listings, result.file.listings) }
+
   to_regular(xmltv.read(io.read(file.path()))) catch Problem(problem) {
     fail in_file(file, problem)
   }

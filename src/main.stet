@@ -93,6 +93,21 @@ fn reconcile(options: Options) -> Outcome {
     }
   }
 
+  // The last file is the guide, which is written from all of the plan's listings and no others.
+  claim if succeeds {
+    any xmltv.write(listings, _, _) returned guide {
+      is_permutation(listings, result.plan.guide.listings)
+        and result.outputs.last() == Output { name: "guide.xml", contents: guide }
+    }
+  }
+
+  // The plan is made from the regular listings as they were read.
+  claim if succeeds {
+    any inputs.read_regular(file) returned regular {
+      file == options.regular and plan.make(regular: regular.lineup) returned result.plan
+    }
+  }
+
   unplayed = inputs.read_league(options.league)
   league = inputs.with_results(unplayed, options.results)
   regular = inputs.read_regular(options.regular)

@@ -216,3 +216,26 @@ test "a game that overflows to another broadcaster's channel is in both notices"
       """)
   })
 }
+
+const output_names = ["notice-north.txt", "notice-south.txt", "guide.xml"]
+
+fn outputs_in(folder: Str) -> List<Text> { output_names.map(name => text_of("{folder}/{name}")) }
+
+test "whatever fails, each file is whole, and a new guide has its notices" with scenarios {
+  with_desk(() => {
+    expect run_command("{command} --out out").exit_code == 0
+    stale = outputs_in("out")
+    write_file("games.xml", tv([game("solo", "1900-2100", "east/1")]))
+    expect run_command("{command} --out wanted").exit_code == 0
+    wanted = outputs_in("wanted")
+
+    var exit_code = 0
+    simulate(() => { exit_code = run_command("{command} --out out").exit_code })
+    found = outputs_in("out")
+    for at, text in found { expect text == stale[at] or text == wanted[at] }
+    if exit_code == 0 or found.last() != stale.last() { expect found == wanted }
+
+    expect run_command("{command} --out out").exit_code == 0
+    expect outputs_in("out") == wanted
+  })
+}

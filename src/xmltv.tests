@@ -110,7 +110,17 @@ test "an odd title survives being marked and written" {
 
 test "a guide that differs from the plan is never returned" {
   games = read(tv([game("one", "1900-2100", "east/3")]))
-  wrong = each("", game("one", "1900-2059", "east/3"), game("two", "1900-2100", "east/3"))
+  right = game("one", "1900-2100", "east/3")
+  wrong = each(
+    "",
+    right + right,
+    game("one", "1900-2059", "east/3"),
+    game("one", "1901-2100", "east/3"),
+    game("two", "1900-2100", "east/3"),
+    right.replace("</title>", " (if necessary)</title>"),
+    right.replace("playoff-game", "playoff-pregame"),
+  )
+
   ElementTree.merge.answer_next(tv([wrong]).into_bytes())
   sim.allow_panics(1)
   expect tasks.isolated(() => write(games.listings, games, games)) fails tasks.StopReport { .. }
