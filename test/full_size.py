@@ -6,6 +6,7 @@ An argument sets the number of regular channels.
 import json
 import os
 import random
+import re
 import subprocess
 import sys
 import xml.etree.ElementTree as ET
@@ -118,6 +119,29 @@ def check(guide, run, results):
     assert len(guide) == len(kept) + sum(map(len, airings.values()))
 
 
+def check_notices(folder, run, earlier, guide):
+    """A notice has just its own channels' alerts, and what differs on each from the earlier guide."""
+    def bare(channel, title):
+        return channel, title.removesuffix(" (if necessary)")
+
+    differences = {bare(airing[0], title) for title, airing in earlier.items() ^ guide.items()}
+    for number in range(BROADCASTERS):
+        own = {f"c{number * FEEDS + feed}" for feed in range(FEEDS)}
+        with open(f"{folder}/notice-b{number}.txt") as file:
+            lines = file.read().splitlines()[2:]
+
+        alerts, told = [], []
+        for line in filter(None, lines):
+            if line in own:
+                channel = line
+            elif not line.startswith("  "):
+                alerts.append(line)
+            elif line != "  No changes.":
+                told.append((channel, re.search(r"  (Show [\d-]+|s\d+ \d (pre)?game)", line)[1]))
+        assert alerts == [line for line in run.stderr.splitlines() if re.search(r", on (\w+),", line)[1] in own]
+        assert sorted(told) == sorted(change for change in differences if change[0] in own), number
+
+
 permitted = write_inputs()
 regular, games = read("regular.xml"), read("games.xml")
 results, previous = {f"s{number}": "" for number in range(SERIES)}, []
@@ -132,5 +156,8 @@ for games_played in (0, 4, 7):
     inputs = "--regular regular.xml --games games.xml --league league.json --results results.csv".split()
     run = subprocess.run([os.environ["PROGRAM"], *inputs, *previous, "--out", out], capture_output=True, text=True)
     assert run.returncode in (0, 1), run.stderr
-    check(read(f"{out}/guide.xml"), run, results)
-    previous = ["--previous", f"{out}/guide.xml"]
+    guide = read(f"{out}/guide.xml")
+    check(guide, run, results)
+    if previous:
+        check_notices(out, run, earlier, guide)
+    previous, earlier = ["--previous", f"{out}/guide.xml"], guide
