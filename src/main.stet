@@ -204,6 +204,10 @@ fn report(outcome: Outcome) -> u8 {
   claim are_logged(outcome.plan.unplaced, outcome.league)
   claim result == if outcome.lacks_required_game() { 1 } else { 0 }
 
+  // The only other line on standard error is the warning that the search gave up.
+  claim Log.line.calls.size
+    == outcome.plan.unplaced.size + if outcome.plan.was_cut_short { 1 } else { 0 }
+
   unplaced = outcome.plan.unplaced
   for listing in unplaced {
     Log.line(system.unquoted_line(notice.alert(listing, outcome.league)))

@@ -100,6 +100,21 @@ test "a bad input is named, and nothing is written" with scenarios {
   })
 }
 
+// Taking it for an empty guide would leave the broadcasters untold of what's been canceled.
+test "a previous guide that's missing or cut off is refused" with scenarios {
+  with_desk(() => {
+    write_file("cut.xml", "<tv>")
+    name = each("cut.xml", "none.xml")
+    run = run_command("{command} --previous {name} --out out")
+    expect run.exit_code == 2 and run.stderr.contains(name)
+    expect read_file("out/guide.xml") is none
+  })
+}
+
+test "a command line without all of the files is refused" with scenarios {
+  with_desk(() => { expect run_command(command).exit_code == 2 })
+}
+
 test "a merged guide is neither taken for regular listings nor overwritten as an input"
     with scenarios {
   with_desk(() => {

@@ -93,4 +93,12 @@ test "a game moves with its pregame show if only the show clashes" {
   expect planned(games) == ["one: Game east/1", "two: Pre west/1", "two: Game west/1"]
 }
 
+test "if the search gives up, each game takes the first free channel, and the plan says so" {
+  games = ["east/1", "east/2", "west/1"].map(id => game("one", "1900-2100", id))
+  bookings = book_all(xmltv.read(tv(games)).listings, League.parse(league_json))
+  plan = make(Lineup.empty(), bookings, max_steps: 0)
+  expect plan.guide.listings == [bookings[0].game, bookings[1].game.on("two")]
+  expect plan.unplaced == [bookings[2].game] and plan.was_cut_short
+}
+
 expect planned([]).is_empty()
