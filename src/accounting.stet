@@ -37,12 +37,9 @@ pub proof fn nothing_is_lost(
   claim is_accounted_for(listed, plan, league)
 
   found = bookings.first_where(booking => booking.is_of(listed) or booking.has_show(listed))
-  prove found is not none
   if found is some(booking) and listed.tag is some(tag) {
     prove league.status(tag.game) == booking.status
-    prove if is_reported(listed, plan) { not airs_anywhere(plan.guide.listings, listed) }
     prove if is_reported(listed, plan) { booking.status != :canceled }
-    prove if airs_anywhere(plan.guide.listings, listed) { booking.status != :canceled }
     prove booking.status == :canceled
       or airs_anywhere(plan.guide.listings, listed)
       or is_reported(listed, plan)

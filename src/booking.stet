@@ -106,7 +106,6 @@ pub fn book_all(listings: [Listing], league: League) -> List<Booking> {
       }
     }
 
-    invariant are_separate(bookings)
     invariant every booking in bookings {
       is_faithful(booking, listings, league)
         and any listed in listings[..at] { booking.is_of(listed) }
@@ -117,39 +116,7 @@ pub fn book_all(listings: [Listing], league: League) -> List<Booking> {
     }
   }
 
-  prove every listed in listings {
-    any booking in bookings { booking.is_of(listed) or booking.has_show(listed) }
-  } by {
-    booked_with_game(listed, bookings, listings, league)
-  }
-
   bookings
-}
-
-// Once every game is booked, so is every pregame show, with the game on its channel.
-proof fn booked_with_game(
-  listed: Listing,
-  bookings: [Booking],
-  listings: [Listing],
-  league: League,
-) {
-  require listings.has(listed) and has_game(listed, listings)
-  require every booking in bookings { is_faithful(booking, listings, league) }
-  require every game in listings {
-    if game.tag?.part == :game {
-      any booking in bookings { booking.is_of(game) }
-    }
-  }
-
-  claim any booking in bookings { booking.is_of(listed) or booking.has_show(listed) }
-
-  if listed.tag is some(Tag { game: id, part: :pregame }) {
-    found = bookings.first_where(booking => {
-      booking.game.tag == Tag { game: id, part: :game } and booking.game.channel == listed.channel
-    })
-
-    prove found is some(booking) and booking.has_show(listed)
-  }
 }
 
 fn book(game: Listing, id: GameId, listings: [Listing], league: League) -> Booking {

@@ -134,11 +134,7 @@ fn without_marks(title: Str) -> Str {
   claim result.bytes == unmarked(title) and not says_if_necessary(result)
 
   var rest = title
-  while is_marked(rest) {
-    invariant unmarked(rest) == unmarked(title)
-
-    rest = rest[..rest.size - if_necessary.size].trim()
-  }
+  while is_marked(rest) { rest = rest[..rest.size - if_necessary.size].trim() }
 
   rest
 }

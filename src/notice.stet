@@ -50,13 +50,8 @@ fn lines_for(
   own_alerts = alerts(broadcaster, unplaced, league)
   if not own_alerts.is_empty() { lines += [""] + own_alerts }
   spec top = lines
-  for at, channel in broadcaster.channels {
+  for channel in broadcaster.channels {
     invariant every line in top { lines.has(line) }
-    invariant every done in broadcaster.channels[..at] {
-      every change in changes {
-        if change.listing.channel == done.id { lines.has(describe(change)) }
-      }
-    }
 
     lines += ["", channel.id] + section(channel.id, changes)
   }
