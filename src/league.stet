@@ -42,6 +42,12 @@ pub type League {
 }
   // Each series' score is the count of its own results, and they all name one of its two teams.
   claim every id, matchup in @matchups { is_score(matchup, id, @results) }
+  // No game is counted twice, which could end a series early.
+  claim every j in 0..@results.size {
+    every i in 0..j {
+      @results[i].series != @results[j].series or @results[i].game != @results[j].game
+    }
+  }
   // Games may use just the channels that the league file allows, and each has a broadcaster.
   claim is_overflow_of(@overflow, @broadcasters)
   claim every _, targets in @overflow {

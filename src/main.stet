@@ -101,10 +101,12 @@ fn reconcile(options: Options) -> Outcome {
     }
   }
 
-  // The plan is made from the regular listings as they were read.
+  // The plan and the changes are worked out from the regular listings as they were read.
   claim if succeeds {
     any inputs.read_regular(file) returned regular {
-      file == options.regular and plan.make(regular: regular.lineup) returned result.plan
+      file == options.regular
+        and plan.make(regular: regular.lineup) returned result.plan
+        and changes.since(regular: regular.lineup) called
     }
   }
 
