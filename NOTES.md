@@ -9,10 +9,12 @@
 1. Programs never overlap on one channel.
 2. A game is canceled only when the results make it unnecessary, and is called certain only when it will be played whoever wins.
 3. A canceled game isn't in the guide, and a pregame show is never there without its game.
-4. Every other game airs at its full length, on its own channel or a permitted overflow channel, or else it's reported.
+4. Every other game airs at its full length, on its own channel or a permitted overflow channel, or else it's reported. Its pregame show airs with it, or else is reported.
 5. A required game never loses its place to a possible game, a pregame show or a regular program.
 6. A regular program is missing only while a game or a pregame show is using its time.
 7. A broadcaster is told of each playoff change on its channels.
+8. Nothing is reported as having no room if it airs or is canceled, and the exit code is 1 just when a required game has none.
+9. A game and its pregame show say "(if necessary)" just when the game is possible.
 
 ## Other rules
 - A series is best of an odd number of games. A game that has been played counts as certain.
@@ -21,6 +23,7 @@
 - Each channel with a game, and each overflow channel, belongs to exactly one broadcaster. An overflow channel may be another broadcaster's, and has to appear in one of the XMLTV files.
 - Overflow isn't passed on: a game may use its own channel's list, and not the lists of the channels on it.
 - A game may be listed on several channels, once on each, with at most one pregame show on each. They're placed separately.
+- A listed title may already end in "(if necessary)", in any case and any number of times. A possible game keeps that as it is, and a certain one loses all of it.
 - A required game that has no provisional listing isn't reported, since the listings may cover only a few days.
 - Carrying everything comes before staying put, so a certain game may move to make room for a possible one or for a pregame show.
 - Regular listings that overlap each other, or a program that doesn't stop after it starts, are refused.
