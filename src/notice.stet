@@ -105,15 +105,25 @@ pub fn alert(unplaced: Listing, league: League) -> Text {
   // The alarm is raised for a required game, and for nothing else.
   claim result.starts_with("REQUIRED GAME NOT PLACED: ") == is_required(unplaced, league)
 
-  heading = match unplaced.playoff_tag().part {
-    :game if is_required_game(unplaced, league) => "REQUIRED GAME NOT PLACED"
-    :game => "Possible game not placed"
-    :pregame => "Pregame show not placed"
+  heading(unplaced, league) + whereabouts(unplaced)
+}
+
+fn heading(unplaced: Listing, league: League) -> Text {
+  claim if is_required(unplaced, league) {
+    result == "REQUIRED GAME NOT PLACED: "
+  } else {
+    result.starts_with("P")
   }
 
-  line = "{heading}: {unplaced.playoff_tag()}, on {unplaced.channel}, {unplaced.when()}"
-  prove line[0] == heading[0]
-  line
+  match unplaced.playoff_tag().part {
+    :game if is_required_game(unplaced, league) => "REQUIRED GAME NOT PLACED: "
+    :game => "Possible game not placed: "
+    :pregame => "Pregame show not placed: "
+  }
+}
+
+fn whereabouts(unplaced: Listing) -> Text {
+  "{unplaced.playoff_tag()}, on {unplaced.channel}, {unplaced.when()}"
 }
 
 pub fn describe(change: Change) -> Text {
