@@ -50,17 +50,20 @@ spec fn is_told(line: Text, channel: Text, outputs: [Output], league: League) ->
 }
 
 fn reconcile(options: Options) -> Outcome {
+  // Statuses come from the league that has the results in it.
   claim if succeeds {
     any inputs.with_results(_, file) returned league {
       file == options.results and identical(league, result.league)
     }
   }
 
+  // The plan is made from the games file, and each listing there is canceled, airs or is reported.
   claim if succeeds {
-    any inputs.read_games(file, _, _) returned games {
-      file == options.games and every listed in games.file.listings {
-        is_accounted_for(listed, result.plan, result.league)
-      }
+    any inputs.read_games(file, league, _) returned games {
+      file == options.games
+        and identical(league, result.league)
+        and plan.make(bookings: games.bookings) returned result.plan
+        and every listed in games.file.listings { is_accounted_for(listed, result.plan, league) }
     }
   }
 
