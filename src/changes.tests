@@ -1,9 +1,13 @@
+import json
 import random
 import ./booking { book_all }
 import ./fixtures { game, league_json, pregame, programme, tv }
 import ./xmltv
 
-data Day { games: List<Text>, results: Text = "" }
+// The channels that each channel's games may move to.
+data Overflow { one: List<Text> = ["two"], two: List<Text> = [], solo: List<Text> = [] }
+
+data Day { games: List<Text>, results: Text = "", overflow: Overflow = Overflow {} }
 
 fn regular_lineup() -> Lineup {
   programs = tv([programme("one", "1830-2200", "Film"), programme("two", "2000-2300", "Darts")])
@@ -12,22 +16,48 @@ fn regular_lineup() -> Lineup {
 
 // Gives the changes from one day's guide to the next one's, as "channel title: event".
 fn changes_between(first: Day, second: Day) -> List<Text> {
-  regular = regular_lineup()
-  before = plan.make(regular, first.bookings()).guide.listings
-  bookings = second.bookings()
-  since(before, plan.make(regular, bookings), regular, bookings, second.league()).map(change => {
+  in_words(second.changes_since(first.plan().guide.listings))
+}
+
+// Gives the changes that a run with no previous guide finds.
+fn changes_from_listed(day: Day) -> List<Text> { in_words(day.changes_since(day.as_listed())) }
+
+fn in_words(changes: [Change]) -> List<Text> {
+  changes.map(change => {
     title = change.listing.title().trim_suffix(" (if necessary)")
     "{change.listing.channel} {title}: {event_name(change.event)}"
   })
 }
 
 fn Day.league(self) -> League {
-  var league = League.parse(league_json)
+  file = league_json
+    .replace(`["two"]`, json.encode(@overflow.one))
+    .replace(`"id": "two"`, `"id": "two", "overflow": ` + json.encode(@overflow.two))
+    .replace(`"id": "solo"`, `"id": "solo", "overflow": ` + json.encode(@overflow.solo))
+  var league = League.parse(file)
   league.record_results("series,game,winner\n{@results}")
   league
 }
 
 fn Day.bookings(self) -> List<Booking> { book_all(xmltv.read(tv(@games)).listings, @league()) }
+
+fn Day.plan(self) -> Plan { plan.make(regular_lineup(), @bookings()) }
+
+fn Day.as_listed(self) -> List<Listing> {
+  @bookings().flat_map(booking => {
+    listings: List<Listing> = if booking.pregame is some(show) {
+      [show, booking.game]
+    } else {
+      [booking.game]
+    }
+
+    listings
+  })
+}
+
+fn Day.changes_since(self, before: [Listing]) -> List<Change> {
+  since(before, @plan(), regular_lineup(), @bookings(), @league())
+}
 
 fn event_name(event: Event) -> Text {
   match event {
@@ -79,6 +109,64 @@ test "a game that loses its place isn't said to have moved to a rival that also 
     == ["solo Game east/3: no_room", "solo Game west/1: added", "one Game east/3: added"]
 }
 
+// These games are in the morning, when there are no regular programs to displace.
+test "a game is said to have moved when the league changes its overflow channel" {
+  games: List<Text> = [game("one", "0900-1100", "east/1"), game("one", "0900-1100", "west/1")]
+  expect changes_between(Day { games }, Day { games, overflow: Overflow { one: ["solo"] } })
+    == ["two Game west/1: to solo", "solo Game west/1: from two"]
+}
+
+test "a game that loses its only overflow channel isn't said to be no longer listed" {
+  games: List<Text> = [game("one", "0900-1100", "east/1"), game("one", "0900-1100", "west/1")]
+  expect changes_between(Day { games }, Day { games, overflow: Overflow { one: [] } })
+    == ["two Game west/1: not_permitted"]
+}
+
+test "of two broadcasts that share an overflow channel, only the one that gets it has moved" {
+  games: List<Text> = [
+    game("one", "0800-1100", "west/1"),
+    game("solo", "0800-1100", "west/2"),
+    game("one", "0900-1100", "east/1"),
+    game("solo", "0900-1100", "east/1"),
+  ]
+
+  expect changes_from_listed(Day { games, overflow: Overflow { solo: ["two"] } })
+    == ["one Game east/1: to two", "solo Game east/1: no_room", "two Game east/1: from one"]
+}
+
+test "a broadcast that takes over an overflow channel from another of its game has moved" {
+  games: List<Text> = [
+    game("one", "0800-1100", "west/3"),
+    game("one", "0900-1100", "east/3"),
+    game("solo", "0900-1100", "east/3"),
+  ]
+
+  overflow = Overflow { solo: ["two"] }
+  later = Day {
+    games: games + [game("solo", "0800-1100", "east/1")],
+    results: "west,1,Bears\nwest,2,Bears",
+    overflow,
+  }
+
+  expect changes_between(Day { games, overflow }, later) == [
+    "one Game west/3: canceled",
+    "solo Game east/3: to two",
+    "solo Game east/1: added",
+    "one Game east/3: from two",
+  ]
+}
+
+test "a broadcast that moves to a channel where its game was also listed has moved" {
+  games: List<Text> = [
+    game("one", "0800-1100", "west/1"),
+    game("one", "0900-1100", "east/1"),
+    game("two", "0900-1100", "east/1"),
+  ]
+
+  expect changes_from_listed(Day { games, overflow: Overflow { two: ["solo"] } })
+    == ["one Game east/1: to two", "solo Game east/1: from two"]
+}
+
 fn random_day(edit rng: random.Rng) -> Day {
   var day = Day { games: [] }
   for (series, teams) in [("east", ["Hawks", "Owls"]), ("west", ["Bears", "Wolves"])] {
@@ -105,10 +193,9 @@ test "a broadcaster who follows the changes ends up with the new guide" {
   other = random_day(edit rng)
   second = if rng.below(2) == 0 { other } else { Day { ..first, results: other.results } }
 
-  before = plan.make(regular_lineup(), first.bookings()).guide.listings
-  after = plan.make(regular_lineup(), second.bookings())
+  before = first.plan().guide.listings
   var guide = Set.of(before.map(listing => as_seen(listing)))
-  for change in since(before, after, regular_lineup(), second.bookings(), second.league()) {
+  for change in second.changes_since(before) {
     listing = change.listing
     (removed, added): (Listing?, Listing?) = match change.event {
       :canceled | :moved_to(_) | :no_room | :withdrawn | :displaced(_) => (listing, none)
@@ -121,5 +208,5 @@ test "a broadcaster who follows the changes ends up with the new guide" {
     if added is some(fresh) { expect guide.add(as_seen(fresh)) }
   }
 
-  expect guide == Set.of(after.guide.listings.map(listing => as_seen(listing)))
+  expect guide == Set.of(second.plan().guide.listings.map(listing => as_seen(listing)))
 }
