@@ -210,3 +210,76 @@ test "a broadcaster who follows the changes ends up with the new guide" {
 
   expect guide == Set.of(second.plan().guide.listings.map(listing => as_seen(listing)))
 }
+
+// Every listing is of one of two games, so that most are on several channels.
+fn crowded_day(edit rng: random.Rng) -> Day {
+  var day = Day { games: [], overflow: random_overflow(edit rng) }
+  for id in ["east/1", "west/1"] {
+    for channel in ["one", "two", "solo"] {
+      hour = 17 + rng.below(3)
+      if rng.below(3) == 0 { continue }
+      day.games.push(game(channel, "{hour}00-{hour + 2}00", id))
+      if rng.below(2) == 0 {
+        day.games.push(pregame(channel, "{hour - 1}30-{hour}00", id))
+      }
+    }
+  }
+
+  day
+}
+
+fn random_overflow(edit rng: random.Rng) -> Overflow {
+  Overflow {
+    one: some_of(["two", "solo"], edit rng),
+    two: some_of(["solo", "one"], edit rng),
+    solo: some_of(["one", "two"], edit rng),
+  }
+}
+
+fn some_of(channels: [Text], edit rng: random.Rng) -> List<Text> {
+  channels.filter(_ => rng.below(2) == 0)
+}
+
+// A listing that these tests haven't saved keeps its place in the games file, wherever it moves.
+fn own_airing(listing: Listing, listings: [Listing]) -> Listing? {
+  listings.first_where(other => other.tag == listing.tag and other.position == listing.position)
+}
+
+test "each listing as given is said to have gone where it did go" {
+  var rng = random.new(each(0..300))
+  day = crowded_day(edit rng)
+  for Change { listing, event } in changes_of_games(day, day.as_listed()) {
+    match event {
+      :moved_to(other) => expect own_airing(listing, day.plan().guide.listings) == other
+      :moved_from(other) => expect own_airing(listing, day.as_listed()) == other
+      else => expect event is :no_room and day.plan().unplaced.has(listing)
+    }
+  }
+}
+
+test "each reason that's given is true, whatever has changed since the previous guide" {
+  var rng = random.new(each(0..300))
+  first = crowded_day(edit rng)
+  other = crowded_day(edit rng)
+  second = if rng.below(2) == 0 { other } else { Day { ..first, overflow: other.overflow } }
+
+  before = first.plan().guide.listings
+  listed = second.as_listed()
+  changes = changes_of_games(second, before)
+  for Change { listing, event } in changes {
+    aired = before.count(earlier => earlier.tag == listing.tag)
+    wanted = listed.count(given => given.tag == listing.tag)
+    unplaced = second.plan().unplaced.count(missing => missing.tag == listing.tag)
+    alike = changes.count(change => change.listing.tag == listing.tag and change.event == event)
+    match event {
+      :withdrawn => expect alike <= aired - wanted and same_airing(listed, listing) is none
+      :added => expect alike <= wanted - aired
+      :moved_to(_) | :moved_from(_) => expect alike == 1
+      else => expect alike <= unplaced
+    }
+  }
+}
+
+fn changes_of_games(day: Day, before: [Listing]) -> List<Change> {
+  day.changes_since(before).filter(change => change.listing.tag is not none)
+}
