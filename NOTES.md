@@ -32,4 +32,5 @@
 - A time with no zone is in UTC. Zones with names other than UTC, GMT and Z are refused.
 - The guide is in UTF-8, by channel and then by time. It keeps all that a `<programme>` or a `<channel>` held, apart from comments. If both files declare a channel, the regular one's is used.
 - Notices cover what the playoffs change, and not new titles or other edits to the listings. Every broadcaster gets one, and what has no room is repeated in each until it's placed.
+- A game that leaves one channel and comes to another has moved, even if the desk or the league file moved it. It's "no longer listed" only if the games file has fewer listings of it than there were airings. If a game is on several channels, a notice goes by the likeliest match, since a guide doesn't say where a game was listed.
 - Each file is saved whole, and the guide last. After exit code 3 some notices may be new, so run it again. Other files in the folder are left alone.

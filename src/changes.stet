@@ -3,13 +3,15 @@ import ./booking { Booking }
 import ./league { League }
 import ./lineup { Lineup, collide }
 import ./listing { Listing, says_if_necessary }
+import ./pairing { Pair, pair_off }
 import ./plan { Plan }
 
 pub type Event =
   | canceled
   | moved_to(Listing)
-  | no_room    // It isn't canceled, but it has lost its place.
-  | withdrawn  // It's no longer in the provisional listings.
+  | no_room        // It isn't canceled, but it has lost its place.
+  | not_permitted  // It may no longer use this channel, and has no room on those that it may.
+  | withdrawn      // It's no longer in the provisional listings.
   | moved_from(Listing)
   | added
   | now_certain
@@ -87,8 +89,8 @@ spec fn Change.is_departure(self, before: [Listing], plan: Plan, league: League)
     and (@event is :canceled) == (league.status(tag.game) == :canceled)
     and match @event {
       :canceled | :withdrawn => true
-      :moved_to(other) => other.tag == tag and is_only_in(other, plan.guide.listings, before)
-      :no_room => any missing in plan.unplaced { missing.tag == tag }
+      :moved_to(other) => other.tag == tag and plan.guide.listings.has(other)
+      :no_room | :not_permitted => any missing in plan.unplaced { missing.tag == tag }
       else => false
     }
 }
@@ -97,9 +99,8 @@ spec fn Change.is_departure(self, before: [Listing], plan: Plan, league: League)
 spec fn Change.is_arrival(self, before: [Listing], guide: [Listing]) -> Bool {
   @listing.tag is not none and guide.has(@listing) and match @event {
     :added => is_only_in(@listing, guide, before)
-    :moved_from(other) => is_only_in(@listing, guide, before)
-      and other.tag == @listing.tag
-      and is_only_in(other, before, guide)
+    :moved_from(other) =>
+      is_only_in(@listing, guide, before) and other.tag == @listing.tag and before.has(other)
     :now_certain => not is_marked(@listing) and was_listed(@listing, before, true)
     :now_possible => is_marked(@listing) and was_listed(@listing, before, false)
     else => false
@@ -136,12 +137,24 @@ pub fn since(
       or change.is_regular(before, plan.guide.listings, regular.listings)
   }
 
-  departures(before, plan, bookings, league)
-    + arrivals(before, plan.guide.listings, bookings)
+  pairs = pair_off(playoffs_in(before), playoffs_in(plan.guide.listings) + plan.unplaced, bookings)
+  departures(before, plan, pairs, bookings, league)
+    + arrivals(before, plan.guide.listings, pairs)
     + regular_changes(before, plan.guide.listings, regular.listings)
 }
 
-fn departures(before: [Listing], plan: Plan, bookings: [Booking], league: League) -> List<Change> {
+fn departures(
+  before: [Listing],
+  plan: Plan,
+  pairs: [Pair],
+  bookings: [Booking],
+  league: League,
+) -> List<Change> {
+  proved require every pair in pairs {
+    pair.earlier.tag == pair.later.tag
+      and (plan.guide.listings.has(pair.later) or plan.unplaced.has(pair.later))
+  }
+
   claim every listing in before {
     if is_only_in(listing, before, plan.guide.listings) {
       any change in result { change.listing == listing }
@@ -150,12 +163,15 @@ fn departures(before: [Listing], plan: Plan, bookings: [Booking], league: League
 
   claim every change in result { change.is_departure(before, plan, league) }
 
-  fresh = only_in(plan.guide.listings, before)
   only_in(before, plan.guide.listings)
-    .map(listing => Change { listing, event: departure(listing, fresh, plan, bookings, league) })
+    .map(listing => Change { listing, event: departure(listing, pairs, plan, bookings, league) })
 }
 
-fn arrivals(before: [Listing], guide: [Listing], bookings: [Booking]) -> List<Change> {
+fn arrivals(before: [Listing], guide: [Listing], pairs: [Pair]) -> List<Change> {
+  proved require every pair in pairs {
+    pair.earlier.tag == pair.later.tag and before.has(pair.earlier)
+  }
+
   claim every listing in guide {
     if is_new_airing(listing, before, guide) {
       any change in result { change.listing == listing }
@@ -165,9 +181,8 @@ fn arrivals(before: [Listing], guide: [Listing], bookings: [Booking]) -> List<Ch
   claim every change in result { change.is_arrival(before, guide) }
 
   had = playoffs_in(before)
-  gone = only_in(before, guide)
   playoffs_in(guide)
-    .filter_map(listing => Change { listing, event: try arrival(listing, had, gone, bookings) })
+    .filter_map(listing => Change { listing, event: try arrival(listing, had, pairs) })
 }
 
 fn only_in(listings: [Listing], others: [Listing]) -> List<Listing> {
@@ -189,41 +204,26 @@ fn same_airing(listings: [Listing], wanted: Listing) -> read Listing? {
 
 fn departure(
   gone: Listing,
-  fresh: [Listing],
+  pairs: [Pair],
   plan: Plan,
   bookings: [Booking],
   league: League,
 ) -> Event {
   if league.status(gone.playoff_tag().game) == :canceled { return :canceled }
-  if counterpart(fresh, gone, bookings) is some(moved) { return :moved_to(moved) }
-  if counterpart(plan.unplaced, gone, bookings) is none { :withdrawn } else { :no_room }
+  pair = pairs.first_where(pair => pair.earlier == gone) else return :withdrawn
+  if not plan.unplaced.has(pair.later) { return :moved_to(pair.later) }
+  if pair.may_stay(bookings) { :no_room } else { :not_permitted }
 }
 
 // Returns none if nothing about this airing has changed.
-fn arrival(airing: Listing, had: [Listing], gone: [Listing], bookings: [Booking]) -> Event? {
+fn arrival(airing: Listing, had: [Listing], pairs: [Pair]) -> Event? {
   earlier = same_airing(had, airing) else {
-    return if counterpart(gone, airing, bookings) is some(moved) {
-      :moved_from(moved)
-    } else {
-      :added
-    }
+    pair = pairs.first_where(pair => pair.later == airing) else return :added
+    return :moved_from(pair.earlier)
   }
 
   if earlier.is_marked_if_necessary() == airing.is_marked_if_necessary() { return none }
   if airing.is_marked_if_necessary() { :now_possible } else { :now_certain }
-}
-
-// Finds the same broadcast at another place or time. Two broadcasters may each carry a game, so its
-// number isn't enough to go by.
-fn counterpart(listings: [Listing], wanted: Listing, bookings: [Booking]) -> read Listing? {
-  game = wanted.playoff_tag().game
-  listings.first_where(listing => {
-    listing.tag == wanted.tag and bookings.any(booking => {
-      booking.game.playoff_tag().game == game
-        and booking.channels.has(wanted.channel)
-        and booking.channels.has(listing.channel)
-    })
-  })
 }
 
 fn regular_changes(before: [Listing], guide: [Listing], regular: [Listing]) -> List<Change> {

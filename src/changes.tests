@@ -198,7 +198,8 @@ test "a broadcaster who follows the changes ends up with the new guide" {
   for change in second.changes_since(before) {
     listing = change.listing
     (removed, added): (Listing?, Listing?) = match change.event {
-      :canceled | :moved_to(_) | :no_room | :withdrawn | :displaced(_) => (listing, none)
+      :canceled | :moved_to(_) | :no_room | :not_permitted | :withdrawn | :displaced(_) =>
+        (listing, none)
       :moved_from(_) | :added | :restored => (none, listing)
       :now_certain => (listing.marked_if_necessary(true), listing)
       :now_possible => (listing.marked_if_necessary(false), listing)

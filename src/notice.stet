@@ -132,6 +132,7 @@ pub fn describe(change: Change) -> Text {
     :canceled => ("Canceled", "")
     :moved_to(other) => ("Moved out", ", to {place(other, beside: listing)}")
     :no_room => ("Removed", ", as there's no room for it")
+    :not_permitted => ("Removed", ", as it may no longer use this channel")
     :withdrawn => ("Removed", ", as it's no longer listed")
     :moved_from(other) => ("Moved in", ", from {place(other, beside: listing)}")
     :added => ("Added", "")

@@ -19,6 +19,7 @@ test "each kind of change has its own words" {
     (:moved_to(listing.on("solo")), "Moved out  #, to solo"),
     (:moved_to(later), "Moved out  #, to two, Tue 2027-05-18 20:00 to 22:00 +0000"),
     (:no_room, "Removed    #, as there's no room for it"),
+    (:not_permitted, "Removed    #, as it may no longer use this channel"),
     (:withdrawn, "Removed    #, as it's no longer listed"),
     (:moved_from(later), "Moved in   #, from two, Tue 2027-05-18 20:00 to 22:00 +0000"),
     (:added, "Added      #"),
