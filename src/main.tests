@@ -100,6 +100,16 @@ test "a bad input is named, and nothing is written" with scenarios {
   })
 }
 
+test "a games file with another pasted inside it is refused" with scenarios {
+  with_desk(() => {
+    pasted = tv([game("solo", "1900-2100", "west/1")])
+    write_file("games.xml", tv([game("one", "1900-2100", "east/1"), pasted]))
+    run = run_command("{command} --out out")
+    expect run.exit_code == 2 and run.stderr.starts_with("reconcile: games.xml: it isn't XMLTV: ")
+    expect read_file("out/guide.xml") is none
+  })
+}
+
 // Taking it for an empty guide would leave the broadcasters untold of what's been canceled.
 test "a previous guide that's missing or cut off is refused" with scenarios {
   with_desk(() => {
