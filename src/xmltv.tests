@@ -50,6 +50,33 @@ test "a file that isn't XMLTV is refused" {
     .contains("undefined entity")
 }
 
+test "wherever a listing is put, and however it's spelled, it's read or the file is refused" {
+  name = each("programme", "program", "Programme", "x:programme")
+  listing = game("one", "1900-2100", "east/1").replace("programme", name)
+  places: List<Text> = [
+    "#",
+    "<tv>#</tv>",
+    "<day>#</day>",
+    `<channel id="one">#</channel>`,
+    programme("two", "1800", "News", "#"),
+  ]
+  body = each(places).replace("#", each(places)).replace("#", listing)
+  source = `<tv xmlns:x="urn:example">` + body + "</tv>"
+
+  file = read(source) catch e {
+    expect e.message.ends_with("isn't a <programme> directly inside <tv>")
+    return
+  }
+
+  expect file.listings.size == source.count(" start=")
+}
+
+test "other elements are accepted, even those of a programme that have a time" {
+  rerun = `<previously-shown start="20260518180000" channel="two"/>`
+  file = read(tv([`<source name="desk"/>`, programme("one", "1800", "News", rerun)]))
+  expect file.listings.size == 1
+}
+
 test "a programme that can't be understood is refused" {
   valid = tv([game("one", "1900-2130", "east/3")])
   problems = [
