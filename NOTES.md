@@ -27,6 +27,7 @@
 - A required game that has no provisional listing isn't reported, since the listings may cover only a few days.
 - Carrying everything comes before staying put, so a certain game may move to make room for a possible one or for a pregame show.
 - Regular listings that overlap each other, or a program that doesn't stop after it starts, are refused.
+- An XMLTV file is refused if it has a listing that isn't a `<programme>` directly inside `<tv>`, as when one file is pasted into another. Anything else in `<tv>` that isn't a `<channel>` is ignored.
 - Time that a displaced program leaves open isn't filled.
 - A playoff listing needs a stop time. A regular program without one runs until the next regular one on its channel, and the guide says so. If there's no next one, only a game or a show that's on as it starts displaces it.
 - A time with no zone is in UTC. Zones with names other than UTC, GMT and Z are refused.

@@ -10,8 +10,20 @@ def parse(source):
     root = ET.fromstring(source)
     if root.tag != "tv":
         raise ValueError(f"the root element is <{root.tag}>, and not <tv>")
+    programmes = root.findall("programme")
+    refuse_strays(root, set(programmes))
     channel_ids = [channel.get("id", "") for channel in root.findall("channel")]
-    return Document(channel_ids, [describe(element) for element in root.findall("programme")])
+    return Document(channel_ids, [describe(element) for element in programmes])
+
+
+def refuse_strays(root, programmes):
+    """A listing that's misspelled, or inside another element, would be lost without a word."""
+    for element in root.iter():
+        # XMLTV's <previously-shown> has a start and a channel too, but nothing inside it.
+        is_listing = len(element) > 0 and "start" in element.attrib and "channel" in element.attrib
+        if is_listing and element not in programmes:
+            place = f"on {element.get('channel')} at {element.get('start')}"
+            raise ValueError(f"the <{element.tag}> {place} isn't a <programme> directly inside <tv>")
 
 
 def describe(element):
