@@ -1,15 +1,9 @@
 # Notes
 
 ## Open questions about the spec
-- **What if a possible game has no room?** The spec only speaks of required games. A possible one is left out of the guide and reported too, and is tried again on every run.
-- **What if a game fits, but its pregame show doesn't?** They move together if that makes room for both. Otherwise the game airs and the show is reported, since a show shouldn't cost a game its place.
-- **May a regular program be cut short?** It never is. One that a game overlaps at all is displaced whole.
-- **How long is a channel's last regular program, if it has no stop?** It counts as one second. So a film at 19:00 stays in the guide before a game at 19:01, which in effect cuts it short, and no notice says so. Such a program could be refused instead, or given a usual length.
 - **Should a notice name a newly listed regular program that an older game displaces?** With `--previous` it doesn't, since that guide doesn't show what was already displaced. This happens if the regular listings reach a day later than the games did, or a program is moved under a game. Each notice could repeat all that's displaced instead.
-- **Should a required game that isn't in the games file be reported?** It isn't, since the listings may cover only a few days. So one that the desk forgot gives exit code 0.
 - **Is a game that's listed on two channels placed if just one of them airs?** Each listing counts by itself, so the other is reported, and for a required game the exit code is 1. That's so even if the one that airs has overflowed to the very channel that the report names. It could count as placed instead.
 - **Who is told about a channel that the league file no longer has?** Nobody, even if the previous guide had a game on it. So keep a channel in the file for one run after its last use. The run could be refused instead.
-- **Should a broadcaster be told when a game that had no room is canceled?** Its alert just stops, since the game wasn't in the previous guide. It could get a "Canceled" line in every notice instead.
 - **How long may the search take?** It gives up early, with a warning on standard error alone, and may then report a required game that another arrangement would fit. That's been seen with 24 games in a day on 8 channels. A higher limit would miss fewer, but 100 games in one evening on 40 channels can already take a minute and a half.
 
 ## Rules that must always hold
@@ -31,14 +25,17 @@
 - Overflow isn't passed on: a game may use its own channel's list, and not the lists of the channels on it.
 - A game may be listed on several channels, once on each, with at most one pregame show on each. They're placed separately.
 - A listed title may already end in "(if necessary)", in any case and any number of times. A possible game keeps that as it is, and a certain one loses all of it.
+- A required game that isn't in the games file isn't reported, since the listings may cover only a few days.
+- A possible game that has no room is left out of the guide and reported, and is tried again on every run.
+- A game and its pregame show move together if that makes room for both. Otherwise the game airs and the show is reported.
 - Carrying everything comes before staying put, so a certain game may move to make room for a possible one or for a pregame show.
 - Regular listings that overlap each other, or a program that doesn't stop after it starts, are refused.
 - An XMLTV file is refused if it has a listing that isn't a `<programme>` directly inside `<tv>`, as when one file is pasted into another. Anything else in `<tv>` that isn't a `<channel>` is ignored.
-- Time that a displaced program leaves open isn't filled.
-- A playoff listing needs a stop time. A regular program without one runs until the next regular one on its channel, and the guide says so.
+- A regular program is never cut short. One that a game or a pregame show overlaps at all is displaced whole, and the time that it leaves open isn't filled.
+- A playoff listing needs a stop time. A regular program without one runs until the next regular one on its channel, and the guide says so. If there's none, it counts as one second, so a film at 19:00 stays in the guide before a game at 19:01, and no notice mentions it.
 - A time with no zone is in UTC. Zones with names other than UTC, GMT and Z are refused.
 - The guide is in UTF-8, by channel and then by time. It keeps all that a `<programme>` or a `<channel>` held, apart from comments. If both files declare a channel, the regular one's is used.
 - With no `--previous`, "(if necessary)" is compared with how each game stood before any was played, whatever its listed title says.
-- Notices cover what the playoffs change, and not new titles or other edits to the listings. Every broadcaster gets one, and what has no room is repeated in each until it's placed.
+- Notices cover what the playoffs change, and not new titles or other edits to the listings. Every broadcaster gets one, and what has no room is repeated in each until it's placed. If its game is canceled instead, the alert just stops, with no "Canceled" line unless the previous guide had it.
 - A game that leaves one channel and comes to another has moved, even if the desk or the league file moved it. It's "no longer listed" only if the games file has fewer listings of it than there were airings. If a game is on several channels, a notice goes by the likeliest match, since a guide doesn't say where a game was listed.
 - Each file is saved whole, and the guide last. After exit code 3 some notices may be new, so run it again. Other files in the folder are left alone.
