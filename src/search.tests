@@ -73,6 +73,42 @@ test "the search finds the best of all arrangements" {
     == Proposal { choices: best.map(pick => pick.choice), was_cut_short: false }
 }
 
+// Three games on each of eight channels, with their shows, and with no clash. Each is then listed
+// on any of a few channels that include that one.
+fn day_that_fits(edit rng: random.Rng) -> List<Booking> {
+  names = List.filled_by(8, number => "c{number}")
+  var queue = List<Booking>()
+  for name in names {
+    var free_from = rng.below(4)
+    for _ in 0..3 {
+      start = free_from + rng.below(2)
+      pregame = if start > free_from { listing_at(free_from, start) } else { none }
+      free_from = start + 4 + rng.below(3)
+      var channels = names.filter(other => other == name or rng.below(3) > 0)
+      rng.shuffle(edit channels)
+      queue.push(booking_at(start, free_from, channels, pregame))
+    }
+  }
+
+  rng.shuffle(edit queue)
+  queue
+}
+
+test "on a full day that has room for everything, the search finds room for everything" {
+  var rng = random.new(each(0..30))
+  queue = day_that_fits(edit rng)
+  proposal = propose(queue, default_max_steps)
+  expect not proposal.was_cut_short
+
+  var picks = List<Pick>()
+  for at, booking in queue {
+    var pick = Pick { choice: proposal.choices[at], slots: [booking.game.slot] }
+    if booking.pregame is some(show) { pick.slots.push(show.slot) }
+    expect pick.choice is not none and fits(queue, picks, pick)
+    picks.push(pick)
+  }
+}
+
 test "a full evening on many channels is seen to be full" {
   channels = List.filled_by(20, number => "feed {number}")
   proposal = propose(List.filled_by(25, at => booking_at(at, at + 30, channels)), default_max_steps)

@@ -1,0 +1,118 @@
+#!/usr/bin/env python3
+"""Runs the built program on days of 24 games for 8 channels, most of them overbooked.
+
+Each has to get the plan that a plain model finds, within 10 seconds and with no warning. An
+argument sets the number of days.
+"""
+import json
+import os
+import random
+import subprocess
+import sys
+import xml.etree.ElementTree as ET
+from collections import namedtuple
+from functools import cache
+
+DAYS = int(sys.argv[1]) if len(sys.argv) > 1 else 12
+CHANNELS = [f"c{number}" for number in range(8)]
+
+# Times are in minutes. The pregame show runs from `opening` to `start`, unless those are equal.
+Game = namedtuple("Game", "series is_possible opening start stop channels")
+
+
+def draw_day(rng):
+    overflow = {
+        channel: rng.sample([other for other in CHANNELS if other != channel], rng.randint(1, 7))
+        for channel in CHANNELS
+    }
+    games, hours = [], rng.randint(4, 8)
+    for number in range(24):
+        channel, start = rng.choice(CHANNELS), 720 + rng.randrange(0, hours * 60, 30)
+        opening, stop = start - rng.choice([0, 30, 60]), start + rng.choice([120, 150, 180])
+        games.append(Game(f"s{number}", rng.random() < 0.3, opening, start, stop, [channel, *overflow[channel]]))
+    return games, overflow
+
+
+def parts(game):
+    show = [("pregame", game.opening, game.start)] if game.opening < game.start else []
+    return [("game", game.start, game.stop), *show]
+
+
+def write_inputs(games, overflow):
+    def stamp(minutes):
+        return f"20270519{minutes // 60:02}{minutes % 60:02}"
+
+    listings = [
+        f'<programme start="{stamp(start)}" stop="{stamp(stop)}" channel="{game.channels[0]}">'
+        f"<title>{game.series} {part}</title>"
+        f'<episode-num system="playoff-{part}">{game.series}/{3 if game.is_possible else 1}</episode-num></programme>'
+        for game in games
+        for part, start, stop in parts(game)
+    ]
+    channels = [{"id": id, "overflow": targets} for id, targets in overflow.items()]
+    league = {
+        "series": [{"id": game.series, "best_of": 3, "teams": ["A", "B"]} for game in games],
+        "broadcasters": [{"id": "a", "name": "A", "channels": channels}],
+    }
+    for path, text in {
+        "regular.xml": "<tv>" + "".join(f'<channel id="{id}"/>' for id in CHANNELS) + "</tv>",
+        "games.xml": f"<tv>{''.join(listings)}</tv>",
+        "league.json": json.dumps(league),
+        "results.csv": "series,game,winner\n",
+    }.items():
+        with open(path, "w") as file:
+            file.write(text)
+
+
+def have_room(needs):
+    """Whether each (start, stop, channels) can have one of its channels to itself."""
+    needs = sorted(needs)
+
+    @cache
+    def from_here(at, in_use):
+        if at == len(needs):
+            return True
+        start, stop, channels = needs[at]
+        busy = {channel: until for channel, until in in_use if until > start}
+        free = [channel for channel in channels if channel not in busy]
+        return any(from_here(at + 1, frozenset({**busy, channel: stop}.items())) for channel in free)
+
+    return from_here(0, frozenset())
+
+
+def best_plan(games):
+    """Maps the title of each game and show that should air to its channel, by README.md's priorities."""
+    needs = {}
+
+    def grant(game, start, channels):
+        need = (start, game.stop, channels)
+        if is_granted := have_room({**needs, game.series: need}.values()):
+            needs[game.series] = need
+        return is_granted
+
+    queue = sorted(games, key=lambda game: (game.is_possible, game.start))
+    airing = [game for game in queue if grant(game, game.start, game.channels)]
+    for game in airing:
+        grant(game, game.opening, game.channels)
+    moved = [game for game in airing if not grant(game, needs[game.series][0], game.channels[:1])]
+    for game in moved:
+        assert any(grant(game, needs[game.series][0], [channel]) for channel in game.channels[1:])
+    return {
+        f"{game.series} {part}": needs[game.series][2][0]
+        for game in airing
+        for part, start, _ in parts(game)
+        if start >= needs[game.series][0]
+    }
+
+
+for day in range(DAYS):
+    games, overflow = draw_day(random.Random(day))
+    write_inputs(games, overflow)
+    options = "--regular regular.xml --games games.xml --league league.json --results results.csv --out out".split()
+    run = subprocess.run([os.environ["PROGRAM"], *options], capture_output=True, text=True, timeout=10)
+    assert run.returncode in (0, 1) and "warning" not in run.stderr, f"day {day}: {run.stderr}"
+    guide = {
+        element.findtext("title").removesuffix(" (if necessary)"): element.get("channel")
+        for element in ET.parse("out/guide.xml").findall("programme")
+    }
+    assert guide == best_plan(games), f"day {day}"
