@@ -4,7 +4,6 @@
 - **Should a notice name a newly listed regular program that an older game displaces?** With `--previous` it doesn't, since that guide doesn't show what was already displaced. This happens if the regular listings reach a day later than the games did, or a program is moved under a game. Each notice could repeat all that's displaced instead.
 - **Is a game that's listed on two channels placed if just one of them airs?** Each listing counts by itself, so the other is reported, and for a required game the exit code is 1. That's so even if the one that airs has overflowed to the very channel that the report names. It could count as placed instead.
 - **Who is told about a channel that the league file no longer has?** Nobody, even if the previous guide had a game on it. So keep a channel in the file for one run after its last use. The run could be refused instead.
-- **How long may the search take?** It gives up early, with a warning on standard error alone, and may then report a required game that another arrangement would fit. That's been seen with 24 games in a day on 8 channels. A higher limit would miss fewer, but 100 games in one evening on 40 channels can already take a minute and a half.
 
 ## Rules that must always hold
 1. Programs never overlap on one channel.
@@ -16,6 +15,7 @@
 7. A broadcaster is told of each playoff change on its channels.
 8. No listing is reported as having no room if it airs or is canceled, and the exit code is 1 just when a required game has none.
 9. A game and its pregame show say "(if necessary)" just when the game is possible.
+10. On a day within README.md's limit for the search, a game is left out only if no arrangement has room for it beside the games that air and come before it in priority.
 
 ## Other rules
 - A series is best of an odd number of games. A game that has been played counts as certain.

@@ -95,7 +95,10 @@ test "a game moves with its pregame show if only the show clashes" {
 
 test "if the search gives up, each game takes the first free channel, and the plan says so" {
   games = ["east/1", "east/2", "west/1"].map(id => game("one", "1900-2100", id))
-  bookings = book_all(xmltv.read(tv(games)).listings, League.parse(league_json))
+  var bookings = book_all(xmltv.read(tv(games)).listings, League.parse(league_json))
+
+  // With nine more channels for the first game, there are too many for the sweep.
+  bookings[0].channels += List.filled_by(9, number => "feed {number}")
   plan = make(Lineup.empty(), bookings, max_steps: 0)
   expect plan.guide.listings == [bookings[0].game, bookings[1].game.on("two")]
   expect plan.unplaced == [bookings[2].game] and plan.was_cut_short

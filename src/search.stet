@@ -5,11 +5,17 @@
 // granted so far: each game airs, each pregame show airs with its game, each game stays on its own
 // channel, and each game that moves gets its best overflow channel.
 //
+// For each wish, it first tries to move just the games that are in the way. If that takes too long,
+// sweep.stet rearranges all that are tangled with them, which always settles a day of up to 24
+// games on up to 8 channels, so long as each pregame show ends as its game starts.
+//
 // It only proposes. plan.stet keeps the rules, whatever it's given.
+import graph
 import ./booking { Booking }
 import ./listing { Slot }
+import ./sweep { Need }
 
-// The problem is NP-hard, so the search for one wish has to stop somewhere.
+// The problem is NP-hard, so moving games for one wish has to stop somewhere.
 pub const default_max_steps = 2_000
 
 pub data Proposal {
@@ -19,7 +25,7 @@ pub data Proposal {
 
 // Channels are numbered here.
 type Broadcast {
-  slots: List<Slot>,
+  slots: List<Slot>,  // The game's, and then the pregame show's if that's to air with it.
   options: List<Size>,
   rivals: List<Size>,  // The other broadcasts whose times might overlap this one's.
   channel: Size? = none,
@@ -31,6 +37,7 @@ type Search {
   channel_count: Size,
   max_steps: Size,
   steps_left: Size = 0,
+  has_run_out: Bool = false,  // The current attempt needed more steps than it had.
   was_cut_short: Bool = false,
 }
 
@@ -94,9 +101,38 @@ fn Search.grant(edit self, at: Size, slots: [Slot], options: [Size]) -> Bool {
   wish = Broadcast { slots, options, rivals: @broadcasts[at].rivals }
   before = replace(edit @broadcasts[at], wish)
   @steps_left = @max_steps
-  if @seat([at]) { return true }
+  @has_run_out = false
+  if @seat([at]) or (@has_run_out and @rearrange(at)) { return true }
   @broadcasts[at] = before
   false
+}
+
+// Seats this broadcast by choosing again for it and for all that are tangled with it.
+fn Search.rearrange(edit self, at: Size) -> Bool {
+  tangle = graph
+    .reachable([at], other => @competitors(other))
+    .keys()
+    .sorted_by(other => @broadcasts[other].start())
+  needs = tangle.filter_map(other => @broadcasts[other].need())
+  answer = if needs.size == tangle.size { sweep.arrange(needs) } else { sweep.Answer.unsettled }
+  match answer {
+    :fits(channels) => for rank, other in tangle { @broadcasts[other].channel = channels[rank] }
+    :no_way => {}
+    :unsettled => @was_cut_short = true
+  }
+
+  answer is :fits(_)
+}
+
+// The seated broadcasts that would block this one on some channel that both may use.
+fn Search.competitors(self, at: Size) -> List<Size> {
+  broadcast = @broadcasts[at]
+  broadcast.rivals.filter(other => {
+    rival = @broadcasts[other]
+    rival.channel is not none
+      and rival.overlaps(broadcast)
+      and rival.options.any(channel => broadcast.options.has(channel))
+  })
 }
 
 // Seats all that are waiting, by trying each channel for the one with the fewest left to try. Any
@@ -105,7 +141,7 @@ fn Search.seat(edit self, waiting: [Size]) -> Bool {
   at = waiting.min_by(other => @open_option_count(other)) else return true
   if waiting.any(other => @is_crowded_out(other)) { return false }
   if @steps_left == 0 {
-    @was_cut_short = true
+    @has_run_out = true
     return false
   }
 
@@ -141,7 +177,20 @@ fn Search.blockers(self, at: Size, channel: Size) -> List<Size> {
 }
 
 fn Broadcast.blocks(self, other: Broadcast, channel: Size) -> Bool {
-  @channel == channel and @slots.any(own => other.slots.any(slot => own.overlaps(slot)))
+  @channel == channel and @overlaps(other)
+}
+
+fn Broadcast.overlaps(self, other: Broadcast) -> Bool {
+  @slots.any(own => other.slots.any(slot => own.overlaps(slot)))
+}
+
+fn Broadcast.start(self) -> Moment { @slots[@slots.size - 1].start }
+
+// Returns none if there's a gap between the show and the game, which another could use.
+fn Broadcast.need(self) -> Need? {
+  game = @slots[0]
+  if @slots.get(1) is some(show) and show.stop != game.start { return none }
+  Need { slot: Slot { start: @start(), stop: game.stop }, options: @options }
 }
 
 // Whether there's a moment at which every channel that could make room is in use. Without this

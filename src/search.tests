@@ -19,11 +19,14 @@ fn booking_at(start: Int, stop: Int, channels: [Text], pregame: Listing? = none)
   Booking { game: listing_at(start, stop), pregame, status: :certain, channels }
 }
 
-fn random_booking(edit rng: random.Rng) -> Booking {
+fn feeds(count: Size) -> List<Text> { List.filled_by(count, number => "feed {number}") }
+
+// A pregame show ends up to `max_gap` half hours before its game.
+fn random_booking(edit rng: random.Rng, max_gap: Size = 1) -> Booking {
   var channels: List<Text> = ["a", "b", "c"]
   rng.shuffle(edit channels)
   start = rng.below(8)
-  gap = rng.below(2)
+  gap = rng.below(max_gap + 1)
   pregame = if rng.below(2) == 0 { listing_at(start - gap - 1, start - gap) } else { none }
   booking_at(start, start + 1 + rng.below(5), channels[..1 + rng.below(3)], pregame)
 }
@@ -65,18 +68,27 @@ fn regret(picks: [Pick]) -> List<Int> {
     + picks.map(pick => pick.choice else 0)
 }
 
+fn best_proposal(queue: [Booking]) -> Proposal {
+  best = arrangements(queue).min_by(picks => regret(picks)) else panic("nothing has to air")
+  Proposal { choices: best.map(pick => pick.choice), was_cut_short: false }
+}
+
 test "the search finds the best of all arrangements" {
   var rng = random.new(each(0..400))
   queue = List.filled_by(2 + rng.below(6), _ => random_booking(edit rng))
-  best = arrangements(queue).min_by(picks => regret(picks)) else panic("nothing has to air")
-  expect propose(queue, default_max_steps)
-    == Proposal { choices: best.map(pick => pick.choice), was_cut_short: false }
+  expect propose(queue, default_max_steps) == best_proposal(queue)
+}
+
+test "so does the sweep, alone or after a few steps, if each show ends as its game starts" {
+  var rng = random.new(each(0..400))
+  queue = List.filled_by(2 + rng.below(6), _ => random_booking(edit rng, max_gap: 0))
+  expect propose(queue, rng.below(3)) == best_proposal(queue)
 }
 
 // Three games on each of eight channels, with their shows, and with no clash. Each is then listed
 // on any of a few channels that include that one.
 fn day_that_fits(edit rng: random.Rng) -> List<Booking> {
-  names = List.filled_by(8, number => "c{number}")
+  names = feeds(8)
   var queue = List<Booking>()
   for name in names {
     var free_from = rng.below(4)
@@ -110,13 +122,30 @@ test "on a full day that has room for everything, the search finds room for ever
 }
 
 test "a full evening on many channels is seen to be full" {
-  channels = List.filled_by(20, number => "feed {number}")
+  channels = feeds(20)
   proposal = propose(List.filled_by(25, at => booking_at(at, at + 30, channels)), default_max_steps)
   expect proposal.choices.count(choice => choice is none) == 5 and not proposal.was_cut_short
 }
 
-test "a search that runs out of steps says so" {
-  queue = [booking_at(0, 4, ["a", "b"]), booking_at(0, 4, ["a"])]
+test "a search that runs out of steps on more than eight channels says so" {
+  queue = [booking_at(0, 4, feeds(9)), booking_at(0, 4, feeds(1))]
   expect propose(queue, 2) == Proposal { choices: [1, 0], was_cut_short: false }
   expect propose(queue, 1) == Proposal { choices: [0, none], was_cut_short: true }
+}
+
+test "so does one that has a gap between a show and its game" {
+  queue = [booking_at(4, 8, ["a", "b"], listing_at(0, 1)), booking_at(0, 2, ["a"])]
+  expect propose(queue, 2) == Proposal { choices: [1, 0], was_cut_short: false }
+  expect propose(queue, 0).was_cut_short
+}
+
+test "channels that are used only at other times, or only by other games, don't count" {
+  queue = [
+    booking_at(0, 4, feeds(8)),
+    booking_at(0, 4, feeds(1)),
+    booking_at(0, 4, ["radio"]),
+    booking_at(4, 8, ["late", "feed 0"]),
+  ]
+
+  expect propose(queue, 0) == Proposal { choices: [1, 0, 0, 0], was_cut_short: false }
 }
