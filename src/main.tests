@@ -167,6 +167,20 @@ test "24 games that fit on eight channels with their shows all air" with scenari
   })
 }
 
+const warning =
+  "warning: the clashes were too tangled to search in full, so a better plan may exist"
+
+test "if the search stops early, a notice with reports has the warning after them" with scenarios {
+  with_desk(() => {
+    // A ninth channel, which the game that's left out can't use, puts the day past the limit.
+    set_day(nine_games + [("s10", "c8", "1200-1330")], nine_games_overflow + ["0"])
+    run = run_command("{command} --out out")
+    expect run.stderr.starts_with("REQUIRED GAME NOT PLACED: ")
+      and run.stderr.ends_with("{warning}\n")
+    expect text_of("out/notice-a.txt").contains("\n\n{run.stderr}\nc0\n")
+  })
+}
+
 test "a bad input is named, and nothing is written" with scenarios {
   (path, contents, message) = each(
     (
