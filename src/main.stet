@@ -80,6 +80,13 @@ fn reconcile(options: Options) -> Outcome {
     }
   }
 
+  // So is the warning, if the search gave up.
+  claim if succeeds and result.plan.was_cut_short {
+    every missing in result.plan.unplaced {
+      is_told(notice.warning, missing.channel, result.outputs, result.league)
+    }
+  }
+
   // So is each change from the previous guide, or from the listings as given, to this plan.
   claim if succeeds {
     any changes.since(_, plan, _, _, league) returned news {
@@ -218,9 +225,7 @@ fn report(outcome: Outcome) -> u8 {
     Log.line(system.unquoted_line(notice.alert(listing, outcome.league)))
   }
 
-  if outcome.plan.was_cut_short {
-    Log.line("warning: the clashes were too tangled to search in full, so a better plan may exist")
-  }
+  if outcome.plan.was_cut_short { Log.line(notice.warning) }
 
   for line in outcome.league.standings() { Console.print(printf.replace_control_chars(line)) }
   lacks_game = unplaced.any(listing => notice.is_required_game(listing, outcome.league))

@@ -4,6 +4,10 @@ import ./changes { Change }
 import ./league { Broadcaster, League }
 import ./listing { Listing, Tag }
 
+// The search gave up, so what's reported might have had room.
+pub const warning =
+  "warning: the clashes were too tangled to search in full, so a better plan may exist"
+
 // The notice has this line, with any control characters replaced.
 pub spec fn has_line(notice: [u8], line: Text) -> Bool {
   opaque
