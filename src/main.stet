@@ -142,7 +142,7 @@ fn reconcile(options: Options) -> Outcome {
   }
 
   news = changes.since(before, schedule, regular.lineup, games.bookings, league)
-  var outputs = notices(league, baseline, news, schedule.unplaced)
+  var outputs = notices(league, baseline, news, schedule)
 
   // The guide is saved last, so that a new guide means that its notices are there too.
   guide = xmltv.write(in_guide_order(schedule.guide.listings), regular.file, games.file)
@@ -151,11 +151,15 @@ fn reconcile(options: Options) -> Outcome {
   Outcome { outputs, league, plan: schedule }
 }
 
-fn notices(league: League, baseline: Str, news: [Change], unplaced: [Listing]) -> List<Output> {
-  claim every missing in unplaced {
+fn notices(league: League, baseline: Str, news: [Change], schedule: Plan) -> List<Output> {
+  claim every missing in schedule.unplaced {
     if league.has_broadcaster(missing.channel) {
       is_told(notice.alert(missing, league), missing.channel, result, league)
     }
+  }
+
+  claim every missing in schedule.unplaced {
+    if schedule.was_cut_short { is_told(notice.warning, missing.channel, result, league) }
   }
 
   claim every change in news {
@@ -163,7 +167,8 @@ fn notices(league: League, baseline: Str, news: [Change], unplaced: [Listing]) -
   }
 
   league.broadcasters.map(broadcaster => {
-    text = notice.write(broadcaster, baseline, news, unplaced, league)
+    text =
+      notice.write(broadcaster, baseline, news, schedule.unplaced, schedule.was_cut_short, league)
     Output { name: "notice-{broadcaster.id}.txt", contents: text.into_bytes() }
   })
 }

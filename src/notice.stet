@@ -20,19 +20,22 @@ pub fn write(
   baseline: Str,
   changes: [Change],
   unplaced: [Listing],
+  was_cut_short: Bool,
   league: League,
 ) -> Text {
   // It has a line for each change on the broadcaster's channels, and for all that has no room
-  // there.
+  // there, with the warning if the search gave up.
   claim every change in changes {
     if broadcaster.has_channel(change.listing.channel) { has_line(result, describe(change)) }
   }
 
   claim every listing in unplaced {
-    if broadcaster.has_channel(listing.channel) { has_line(result, alert(listing, league)) }
+    if broadcaster.has_channel(listing.channel) {
+      has_line(result, alert(listing, league)) and (not was_cut_short or has_line(result, warning))
+    }
   }
 
-  to_text(lines_for(broadcaster, baseline, changes, unplaced, league))
+  to_text(lines_for(broadcaster, baseline, changes, unplaced, was_cut_short, league))
 }
 
 fn lines_for(
@@ -40,6 +43,7 @@ fn lines_for(
   baseline: Str,
   changes: [Change],
   unplaced: [Listing],
+  was_cut_short: Bool,
   league: League,
 ) -> List<Text> {
   claim every change in changes {
@@ -47,12 +51,18 @@ fn lines_for(
   }
 
   claim every listing in unplaced {
-    if broadcaster.has_channel(listing.channel) { result.has(alert(listing, league)) }
+    if broadcaster.has_channel(listing.channel) {
+      result.has(alert(listing, league)) and (not was_cut_short or result.has(warning))
+    }
   }
 
   var lines: List<Text> = ["Change notice for {broadcaster.name}", "Compared with {baseline}"]
   own_alerts = alerts(broadcaster, unplaced, league)
-  if not own_alerts.is_empty() { lines += [""] + own_alerts }
+  if not own_alerts.is_empty() {
+    lines += [""] + own_alerts
+    if was_cut_short { lines.push(warning) }
+  }
+
   spec top = lines
   for channel in broadcaster.channels {
     invariant every line in top { lines.has(line) }

@@ -5,9 +5,13 @@ import ./xmltv
 fn listed(element: Text) -> Listing { xmltv.read(tv([element])).listings[0] }
 
 // The lines of North TV's notice, after its heading.
-fn north_notice(changes: [Change], unplaced: [Listing] = []) -> List<Text> {
+fn north_notice(
+  changes: [Change],
+  unplaced: [Listing] = [],
+  was_cut_short: Bool = false,
+) -> List<Text> {
   league = League.parse(league_json)
-  text = write(league.broadcasters[0], "Monday", changes, unplaced, league)
+  text = write(league.broadcasters[0], "Monday", changes, unplaced, was_cut_short, league)
   text.lines()[2..].map(line => "{line}")
 }
 
@@ -60,4 +64,14 @@ test "a notice has its own channels' alerts and changes, and nobody else's" {
     "  Tue 2027-05-18 17:00 +0000  Restored   Early",
     "  Tue 2027-05-18 22:00 to 23:00 +0000  Restored   Late",
   ]
+}
+
+test "the search's warning comes straight after the reports, and only in a notice that has some" {
+  own = [listed(game("one", "1900-2100", "east/1")), listed(game("two", "1900-2100", "east/3"))]
+  var wanted = north_notice([], own)
+  wanted.insert(3, warning)
+  expect north_notice([], own, was_cut_short: true) == wanted
+
+  rival = [listed(game("solo", "1900-2100", "west/1"))]
+  expect north_notice([], rival, was_cut_short: true) == north_notice([])
 }
