@@ -320,6 +320,49 @@ test "with a previous guide, a notice has only what's new" with scenarios {
   })
 }
 
+// The lines under `one` in North TV's notice.
+fn told_of_one(folder: Str) -> List<Text> {
+  notice = text_of("{folder}/notice-north.txt")
+  lines = notice.lines().map(line => "{line}")
+  start = (lines.find("one") else panic("each channel has a heading")) + 1
+  copy lines[start..(lines.find("two") else panic("each channel has a heading")) - 1]
+}
+
+fn set_regular(programs: [Text]) {
+  write_file("regular.xml", tv([`<channel id="two"/>`] + programs))
+}
+
+test "a program that's newly listed under an older game is told of once" with scenarios {
+  with_desk(() => {
+    film = programme("one", "1800-2000", "Film")
+    write_file("games.xml", tv([game("one", "1900-2130", "east/1")]))
+    set_regular([film])
+    expect run_command("{command} --out monday").exit_code == 0
+
+    set_regular([
+      film,
+      programme("one", "2000-2100", "Quiz"),
+      programme("one", "2130-2200", "News"),
+    ])
+    expect run_command("{command} --previous monday/guide.xml --out tuesday").exit_code == 0
+    expect told_of_one("tuesday")
+      == ["  Tue 2027-05-18 20:00 to 21:00 +0000  Displaced  Quiz, by east game 1"]
+
+    expect run_command("{command} --previous tuesday/guide.xml --out wednesday").exit_code == 0
+    expect told_of_one("wednesday") == ["  No changes."]
+  })
+}
+
+test "if the previous guide doesn't say what was displaced, all of it is told of" with scenarios {
+  with_desk(() => {
+    write_file("games.xml", tv([game("one", "1900-2130", "east/1")]))
+    write_file("sent.xml", text_of("games.xml"))
+    expect run_command("{command} --previous sent.xml --out out").exit_code == 0
+    expect told_of_one("out")
+      == ["  Tue 2027-05-18 18:30 to 22:00 +0000  Displaced  Film, by east game 1"]
+  })
+}
+
 // A second run would otherwise replace notices that nobody had sent with empty ones.
 test "the previous guide is never overwritten" with scenarios {
   with_desk(() => {
