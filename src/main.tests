@@ -1,5 +1,6 @@
 // These tests run the real main, and the real Python, on a simulated machine.
 import json
+import random
 import server/scenarios { CommandResult, check_concurrent, read_file, run_command, write_file }
 import ./fixtures { game, league_json, pregame, programme, tv }
 
@@ -360,6 +361,53 @@ test "if the previous guide doesn't say what was displaced, all of it is told of
     expect run_command("{command} --previous sent.xml --out out").exit_code == 0
     expect told_of_one("out")
       == ["  Tue 2027-05-18 18:30 to 22:00 +0000  Displaced  Film, by east game 1"]
+  })
+}
+
+// A regular program on `one`. Its times are whole hours.
+data Program { start: Int, stop: Int, title: Text }
+
+// There are few times and titles, so that one day's programs often recur, move or change their
+// name.
+fn random_programs(edit rng: random.Rng) -> List<Program> {
+  var programs = List<Program>(), start = 17
+  while start < 22 {
+    stop = start + 1 + rng.below(2)
+    if rng.below(4) > 0 {
+      programs.push(Program { start, stop, title: ["Film", "Quiz"][rng.below(2)] })
+    }
+
+    start = stop
+  }
+
+  programs
+}
+
+test "however the listings change, a program is told of just when it's newly displaced"
+    with scenarios {
+  var rng = random.new(each(0..12))
+  with_desk(() => {
+    var previous = "", were_displaced = List<Program>()
+    for day in 0..4 {
+      programs = random_programs(edit rng)
+      set_regular(programs.map(one => programme("one", "{one.start}00-{one.stop}00", one.title)))
+      kickoff = 17 + rng.below(3)
+      write_file("games.xml", tv([game("one", "{kickoff}00-{kickoff + 4}00", "east/1")]))
+      expect run_command("{command} {previous} --out day{day}").exit_code == 0
+
+      displaced = programs.filter(one => one.start < kickoff + 4 and kickoff < one.stop)
+      expect told_of_one("day{day}").filter(line => line.contains("Displaced"))
+        == displaced
+          .filter(
+            one => not were_displaced.any(was => (was.start, was.title) == (one.start, one.title))
+          )
+          .map(
+            one => "  Tue 2027-05-18 {one.start}:00 to {one.stop}:00 +0000  Displaced  {one.title}, by east game 1"
+          )
+
+      previous = "--previous day{day}/guide.xml"
+      were_displaced = displaced
+    }
   })
 }
 
