@@ -1,7 +1,6 @@
 # Notes
 
 ## Open questions about the spec
-- **Should a notice name a newly listed regular program that an older game displaces?** With `--previous` it doesn't, since that guide doesn't show what was already displaced. This happens if the regular listings reach a day later than the games did, or a program is moved under a game. Each notice could repeat all that's displaced instead.
 - **Is a game that's listed on two channels placed if just one of them airs?** Each listing counts by itself, so the other is reported, and for a required game the exit code is 1. That's so even if the one that airs has overflowed to the very channel that the report names. It could count as placed instead.
 - **Who is told about a channel that the league file no longer has?** Nobody, even if the previous guide had a game on it. So keep a channel in the file for one run after its last use. The run could be refused instead.
 
@@ -12,7 +11,7 @@
 4. Every other game airs at its full length, on its own channel or a permitted overflow channel, or else it's reported. Its pregame show airs with it, or else is reported.
 5. A required game never loses its place to a possible game, a pregame show or a regular program.
 6. A regular program is missing only while a game or a pregame show is using its time.
-7. A broadcaster is told of each playoff change on its channels.
+7. A broadcaster is told of each playoff change on its channels, and of every program of theirs that the playoffs displace.
 8. No listing is reported as having no room if it airs or is canceled, and the exit code is 1 just when a required game has none.
 9. A game and its pregame show say "(if necessary)" just when the game is possible.
 10. On a day within README.md's limit for the search, a game is left out only if no arrangement has room for it beside the games that air and come before it in priority.
@@ -34,8 +33,10 @@
 - A regular program is never cut short. One that a game or a pregame show overlaps at all is displaced whole, and the time that it leaves open isn't filled.
 - A playoff listing needs a stop time. A regular program without one runs until the next regular one on its channel, and the guide says so. If there's none, it counts as one second, so a film at 19:00 stays in the guide before a game at 19:01, and no notice mentions it.
 - A time with no zone is in UTC. Zones with names other than UTC, GMT and Z are refused.
-- The guide is in UTF-8, by channel and then by time. It keeps all that a `<programme>` or a `<channel>` held, apart from comments. If both files declare a channel, the regular one's is used.
+- The guide is in UTF-8, by channel and then by time. It keeps all that a `<programme>` or a `<channel>` held, apart from comments and processing instructions. If both files declare a channel, the regular one's is used.
 - With no `--previous`, "(if necessary)" is compared with how each game stood before any was played, whatever its listed title says.
 - Notices cover what the playoffs change, and not new titles or other edits to the listings. Every broadcaster gets one, and what has no room is repeated in each until it's placed. If its game is canceled instead, the alert just stops, with no "Canceled" line unless the previous guide had it.
+- A regular program is "Restored" if it airs where the previous guide had a game or a show. One that the desk has moved or shortened out of the way gets no line.
+- A file with a damaged `<?playoff-displaced?>` is refused.
 - A game that leaves one channel and comes to another has moved, even if the desk or the league file moved it. It's "no longer listed" only if the games file has fewer listings of it than there were airings. If a game is on several channels, a notice goes by the likeliest match, since a guide doesn't say where a game was listed.
 - Each file is saved whole, and the guide last. After exit code 3 some notices may be new, so run it again. Other files in the folder are left alone.

@@ -2,7 +2,7 @@
 import ./booking { Booking }
 import ./league { League }
 import ./lineup { Lineup, collide }
-import ./listing { Listing, says_if_necessary }
+import ./listing { Listing, ProgramId, says_if_necessary }
 import ./pairing { Pair, pair_off }
 import ./plan { Plan }
 
@@ -47,25 +47,26 @@ spec fn is_covered(program: Listing, listings: [Listing]) -> Bool {
   any airing in listings { airing.tag is not none and collide(airing, program) }
 }
 
-// `before` had nothing over this program, or listed it all the same.
-spec fn was_expected(program: Listing, before: [Listing]) -> Bool {
-  not is_covered(program, before) or any earlier in before {
-    earlier.tag is none
-      and earlier.channel == program.channel
-      and earlier.slot.start == program.slot.start
-  }
+// A program with the same channel, start and first title was displaced last time.
+spec fn was_displaced(program: Listing, were_displaced: Set<ProgramId>) -> Bool {
+  were_displaced.has(ProgramId {
+    channel: program.channel,
+    start: program.slot.start,
+    title: program.titles[0],
+  })
 }
 
 // The playoffs have changed something about this listing, so its broadcaster has to be told.
 pub spec fn is_news(
   listing: Listing,
   before: [Listing],
+  were_displaced: Set<ProgramId>,
   guide: [Listing],
   regular: [Listing],
 ) -> Bool {
   is_only_in(listing, before, guide)
     or is_new_airing(listing, before, guide)
-    or (regular.has(listing) and has_changed_cover(listing, before, guide))
+    or (regular.has(listing) and has_changed_cover(listing, before, were_displaced, guide))
 }
 
 spec fn is_new_airing(listing: Listing, before: [Listing], guide: [Listing]) -> Bool {
@@ -74,9 +75,14 @@ spec fn is_new_airing(listing: Listing, before: [Listing], guide: [Listing]) -> 
     and not was_listed(listing, before, is_marked(listing))
 }
 
-spec fn has_changed_cover(program: Listing, before: [Listing], guide: [Listing]) -> Bool {
+spec fn has_changed_cover(
+  program: Listing,
+  before: [Listing],
+  were_displaced: Set<ProgramId>,
+  guide: [Listing],
+) -> Bool {
   if is_covered(program, guide) {
-    was_expected(program, before)
+    not was_displaced(program, were_displaced)
   } else {
     is_covered(program, before)
   }
@@ -108,16 +114,26 @@ spec fn Change.is_arrival(self, before: [Listing], guide: [Listing]) -> Bool {
 }
 
 // The regular program has lost its time, or got it back.
-spec fn Change.is_regular(self, before: [Listing], guide: [Listing], regular: [Listing]) -> Bool {
-  regular.has(@listing) and has_changed_cover(@listing, before, guide) and match @event {
-    :displaced(airing) => airing.tag is not none and guide.has(airing) and collide(airing, @listing)
-    :restored => not is_covered(@listing, guide)
-    else => false
-  }
+spec fn Change.is_regular(
+  self,
+  before: [Listing],
+  were_displaced: Set<ProgramId>,
+  guide: [Listing],
+  regular: [Listing],
+) -> Bool {
+  regular.has(@listing)
+    and has_changed_cover(@listing, before, were_displaced, guide)
+    and match @event {
+      :displaced(airing) =>
+        airing.tag is not none and guide.has(airing) and collide(airing, @listing)
+      :restored => not is_covered(@listing, guide)
+      else => false
+    }
 }
 
 pub fn since(
   before: [Listing],
+  were_displaced: Set<ProgramId>,
   plan: Plan,
   regular: Lineup,
   bookings: [Booking],
@@ -125,7 +141,7 @@ pub fn since(
 ) -> List<Change> {
   // No change is left out.
   claim every listing: Listing {
-    if is_news(listing, before, plan.guide.listings, regular.listings) {
+    if is_news(listing, before, were_displaced, plan.guide.listings, regular.listings) {
       any change in result { change.listing == listing }
     }
   }
@@ -134,13 +150,13 @@ pub fn since(
   claim every change in result {
     change.is_departure(before, plan, league)
       or change.is_arrival(before, plan.guide.listings)
-      or change.is_regular(before, plan.guide.listings, regular.listings)
+      or change.is_regular(before, were_displaced, plan.guide.listings, regular.listings)
   }
 
   pairs = pair_off(playoffs_in(before), playoffs_in(plan.guide.listings) + plan.unplaced, bookings)
   departures(before, plan, pairs, bookings, league)
     + arrivals(before, plan.guide.listings, pairs)
-    + regular_changes(before, plan.guide.listings, regular.listings)
+    + regular_changes(before, were_displaced, plan.guide.listings, regular.listings)
 }
 
 fn departures(
@@ -226,21 +242,25 @@ fn arrival(airing: Listing, had: [Listing], pairs: [Pair]) -> Event? {
   if airing.is_marked_if_necessary() { :now_possible } else { :now_certain }
 }
 
-fn regular_changes(before: [Listing], guide: [Listing], regular: [Listing]) -> List<Change> {
+fn regular_changes(
+  before: [Listing],
+  were_displaced: Set<ProgramId>,
+  guide: [Listing],
+  regular: [Listing],
+) -> List<Change> {
   claim every listing in regular {
-    if has_changed_cover(listing, before, guide) {
+    if has_changed_cover(listing, before, were_displaced, guide) {
       any change in result { change.listing == listing }
     }
   }
 
-  claim every change in result { change.is_regular(before, guide, regular) }
+  claim every change in result { change.is_regular(before, were_displaced, guide, regular) }
 
   had = playoffs_in(before)
   has = playoffs_in(guide)
-  shown = regular_starts(before)
   regular.filter_map(listing => Change {
     listing,
-    event: try regular_event(listing, had, has, shown),
+    event: try regular_event(listing, had, has, were_displaced),
   })
 }
 
@@ -249,28 +269,11 @@ fn regular_event(
   program: Listing,
   had: [Listing],
   has: [Listing],
-  shown: Set<(Text, Moment)>,
+  were_displaced: Set<ProgramId>,
 ) -> Event? {
-  was_covered = had.any(airing => airing.clashes(program))
   airing = has.first_where(other => other.clashes(program)) else {
-    return if was_covered { :restored } else { none }
+    return if had.any(earlier => earlier.clashes(program)) { :restored } else { none }
   }
 
-  was_displaced = was_covered and not shown.has((program.channel, program.slot.start))
-  if was_displaced { none } else { :displaced(by: airing) }
-}
-
-fn regular_starts(listings: [Listing]) -> Set<(Text, Moment)> {
-  claim every start: (Text, Moment) {
-    result.has(start) == any listing in listings {
-      listing.tag is none and (listing.channel, listing.slot.start) == start
-    }
-  }
-
-  var starts = Set<(Text, Moment)>()
-  for listing in listings {
-    if listing.tag is none { starts.add((listing.channel, listing.slot.start)) }
-  }
-
-  starts
+  if were_displaced.has(program.program_id()) { none } else { :displaced(by: airing) }
 }

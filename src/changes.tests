@@ -16,7 +16,7 @@ fn regular_lineup() -> Lineup {
 
 // Gives the changes from one day's guide to the next one's, as "channel title: event".
 fn changes_between(first: Day, second: Day) -> List<Text> {
-  in_words(second.changes_since(first.plan().guide.listings))
+  in_words(second.changes_since(first.plan().guide.listings, first.plan().displaced))
 }
 
 // Gives the changes that a run with no previous guide finds.
@@ -55,8 +55,9 @@ fn Day.as_listed(self) -> List<Listing> {
   })
 }
 
-fn Day.changes_since(self, before: [Listing]) -> List<Change> {
-  since(before, @plan(), regular_lineup(), @bookings(), @league())
+fn Day.changes_since(self, before: [Listing], displaced: [Listing] = []) -> List<Change> {
+  were_displaced = Set.of(displaced.map(program => program.program_id()))
+  since(before, were_displaced, @plan(), regular_lineup(), @bookings(), @league())
 }
 
 fn event_name(event: Event) -> Text {
@@ -195,7 +196,7 @@ test "a broadcaster who follows the changes ends up with the new guide" {
 
   before = first.plan().guide.listings
   var guide = Set.of(before.map(listing => as_seen(listing)))
-  for change in second.changes_since(before) {
+  for change in second.changes_since(before, first.plan().displaced) {
     listing = change.listing
     (removed, added): (Listing?, Listing?) = match change.event {
       :canceled | :moved_to(_) | :no_room | :not_permitted | :withdrawn | :displaced(_) =>

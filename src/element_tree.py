@@ -1,19 +1,24 @@
 """The Python side of element_tree.stet."""
+import io
 import xml.etree.ElementTree as ET
 
 from stet import Document, EpisodeNumber, Programme
 
 PROLOG = '<?xml version="1.0" encoding="UTF-8"?>\n<!DOCTYPE tv SYSTEM "xmltv.dtd">\n'
+DISPLACED = "playoff-displaced"
 
 
 def parse(source):
-    root = ET.fromstring(source)
+    reader = ET.iterparse(io.BytesIO(source), events=["pi"])
+    instructions = [instruction.text.partition(" ") for _, instruction in reader]
+    root = reader.root
     if root.tag != "tv":
         raise ValueError(f"the root element is <{root.tag}>, and not <tv>")
     programmes = root.findall("programme")
     refuse_strays(root, set(programmes))
     channel_ids = [channel.get("id", "") for channel in root.findall("channel")]
-    return Document(channel_ids, [describe(element) for element in programmes])
+    displaced = [from_instruction(text) for target, _, text in instructions if target == DISPLACED]
+    return Document(channel_ids, [describe(element) for element in programmes], displaced)
 
 
 def refuse_strays(root, programmes):
@@ -43,7 +48,22 @@ def text_of(element):
     return "".join(element.itertext()).strip(" \t\r\n")
 
 
-def merge(sources, entries):
+def to_instruction(element):
+    """It reads like a tag, with its attributes escaped, so no title can end it early."""
+    values = {"start": element.get("start"), "channel": element.get("channel"), "title": text_of(element.find("title"))}
+    tag = ET.tostring(ET.Element(DISPLACED, values), encoding="unicode")
+    return ET.PI(tag.removeprefix("<").removesuffix(" />"))
+
+
+def from_instruction(text):
+    try:
+        values = ET.fromstring(f"<{DISPLACED} {text}/>").attrib
+        return Programme(values["channel"], values["start"], None, [values["title"]], [])
+    except (ET.ParseError, KeyError):
+        raise ValueError(f"<?{DISPLACED} {text}?> needs a start, a channel and a title") from None
+
+
+def merge(sources, entries, displaced):
     roots = [ET.fromstring(source) for source in sources]
     channels = {}
     for root in roots:
@@ -54,6 +74,7 @@ def merge(sources, entries):
     guide = ET.Element("tv", roots[0].attrib)
     guide.extend(channels.values())
     guide.extend([edited(programmes[entry.source][entry.position], entry) for entry in entries])
+    guide.extend([to_instruction(programmes[0][position]) for position in displaced])
 
     guide.text = "\n  "
     for rank, element in enumerate(guide, 1):

@@ -13,7 +13,13 @@ pub data Programme {
   episode_numbers: List<EpisodeNumber>,
 }
 
-pub data Document { channel_ids: List<Text>, programmes: List<Programme> }
+// `displaced` is from processing instructions, which viewers don't see. Each has just a channel, a
+// start and one title.
+pub data Document {
+  channel_ids: List<Text>,
+  programmes: List<Programme>,
+  displaced: List<Programme>,
+}
 
 // A <programme> to copy from one of the sources, with what to change in it.
 pub data Entry { source: Size, position: Size, channel: Text, stop: Text?, titles: List<Text> }
@@ -21,6 +27,8 @@ pub data Entry { source: Size, position: Size, channel: Text, stop: Text?, title
 pub port ElementTree {
   parse(source: [u8]) readonly -> Document fails glue.LibraryError
 
-  // Writes a document that has the channels of all the sources, and then the entries.
-  merge(sources: [List<u8>], entries: [Entry]) readonly -> List<u8> fails glue.LibraryError
+  // Writes a document that has the channels of all the sources, and then the entries. `displaced`
+  // has the positions in the first source that get a processing instruction.
+  merge(sources: [List<u8>], entries: [Entry], displaced: [Size]) readonly -> List<u8>
+    fails glue.LibraryError
 }

@@ -4,12 +4,15 @@ import io
 import ./booking { Booking, are_separate, book_all }
 import ./league { League }
 import ./lineup { Lineup }
-import ./listing { Listing, are_numbered }
+import ./listing { Listing, ProgramId, are_numbered }
 import ./problem { Problem }
 import ./xmltv
 
 pub data Regular { file: xmltv.File, lineup: Lineup }
 pub data Games { file: xmltv.File, bookings: List<Booking> }
+
+// What the broadcasters have, and the regular programs that they know to be displaced.
+pub data Guide { listings: List<Listing>, displaced: Set<ProgramId> = Set() }
 
 pub fn read_league(file: cli.File) -> League {
   League.parse(io.read(file.path())) catch Problem(problem) { fail in_file(file, problem) }
@@ -46,8 +49,9 @@ pub fn read_games(file: cli.File, league: League, regular: Regular) -> Games {
   }
 }
 
-pub fn read_guide(file: cli.File) -> List<Listing> {
-  xmltv.read(io.read(file.path())).listings catch Problem(problem) { fail in_file(file, problem) }
+pub fn read_guide(file: cli.File) -> Guide {
+  guide = xmltv.read(io.read(file.path())) catch Problem(problem) { fail in_file(file, problem) }
+  Guide { listings: guide.listings, displaced: guide.displaced }
 }
 
 fn to_regular(take file: xmltv.File) -> Regular {

@@ -45,6 +45,13 @@ pub spec fn are_numbered(listings: [Listing]) -> Bool {
 
 pub fn Listing.title(self) -> Str { @titles[0] }
 
+// What makes a regular program the same one from run to run.
+pub data ProgramId { channel: Text, start: Moment, title: Text }
+
+pub fn Listing.program_id(self) -> ProgramId {
+  ProgramId { channel: @channel, start: @slot.start, title: @title() }
+}
+
 pub fn Listing.playoff_tag(self) -> read Tag { @tag else panic("this is a playoff listing") }
 
 pub fn Listing.when(self) -> Text {

@@ -4,7 +4,7 @@ import printf
 import system
 import ./accounting { is_accounted_for, nothing_is_lost }
 import ./changes { Change }
-import ./inputs
+import ./inputs { Guide }
 import ./league { League }
 import ./lineup { in_guide_order }
 import ./listing { Listing }
@@ -89,7 +89,7 @@ fn reconcile(options: Options) -> Outcome {
 
   // So is each change from the previous guide, or from the listings as given, to this plan.
   claim if succeeds {
-    any changes.since(_, plan, _, _, league) returned news {
+    any changes.since(_, _, plan, _, _, league) returned news {
       plan == result.plan and identical(league, result.league) and every change in news {
         is_told(notice.describe(change), change.listing.channel, result.outputs, league)
       }
@@ -99,16 +99,24 @@ fn reconcile(options: Options) -> Outcome {
   // With a previous guide, that's what the plan is compared with.
   claim if succeeds and options.previous is some(previous) {
     any inputs.read_guide(file) returned guide {
-      file == previous and changes.since(before: guide) called
+      file == previous
+        and changes.since(before: guide.listings, were_displaced: guide.displaced) called
     }
   }
 
-  // The last file is the guide, which is written from all of the plan's listings and no others.
+  // The last file is the guide, which is written from all of the plan's listings and no others,
+  // and records what the plan displaces.
   claim if succeeds {
-    any xmltv.write(listings, _, _) returned guide {
+    any xmltv.write(listings, displaced, _, _) returned guide {
       is_permutation(listings, result.plan.guide.listings)
+        and displaced == result.plan.displaced
         and result.outputs.last() == Output { name: "guide.xml", contents: guide }
     }
+  }
+
+  // Without one, no program is taken to have been displaced already.
+  claim if succeeds and options.previous is none {
+    any changes.since(_, were_displaced, _, _, _, _) returned _ { were_displaced.is_empty() }
   }
 
   // The plan and the changes are worked out from the regular listings as they were read.
@@ -127,7 +135,10 @@ fn reconcile(options: Options) -> Outcome {
   (baseline, before) = if options.previous is some(file) {
     ("the previous guide", inputs.read_guide(file))
   } else {
-    ("the listings as given", regular.file.listings + as_first_listed(games, unplayed))
+    (
+      "the listings as given",
+      Guide { listings: regular.file.listings + as_first_listed(games, unplayed) },
+    )
   }
 
   schedule = plan.make(regular.lineup, games.bookings)
@@ -141,11 +152,18 @@ fn reconcile(options: Options) -> Outcome {
     )
   }
 
-  news = changes.since(before, schedule, regular.lineup, games.bookings, league)
+  news = changes.since(
+    before.listings, before.displaced, schedule, regular.lineup, games.bookings, league,
+  )
   var outputs = notices(league, baseline, news, schedule)
 
   // The guide is saved last, so that a new guide means that its notices are there too.
-  guide = xmltv.write(in_guide_order(schedule.guide.listings), regular.file, games.file)
+  guide = xmltv.write(
+    in_guide_order(schedule.guide.listings),
+    schedule.displaced,
+    regular.file,
+    games.file,
+  )
   outputs.push(Output { name: "guide.xml", contents: guide })
   for output in outputs { check_is_not_an_input(output, options) }
   Outcome { outputs, league, plan: schedule }

@@ -6,8 +6,9 @@ import ./search
 
 pub data Plan {
   guide: Lineup,
-  unplaced: List<Listing>,  // Games and pregame shows that aren't canceled, but have no room.
-  was_cut_short: Bool,      // The search gave up somewhere, so there may be a better plan.
+  unplaced: List<Listing>,   // Games and pregame shows that aren't canceled, but have no room.
+  displaced: List<Listing>,  // The regular programs that aren't in the guide.
+  was_cut_short: Bool,       // The search gave up somewhere, so there may be a better plan.
 }
 
 // The guide has the game, at its listed times, on a channel that it may use.
@@ -121,12 +122,19 @@ pub fn make(
       or any other in result.guide.listings { collide(other, listing) }
   }
 
+  // Just those are called displaced.
+  claim every listing: Listing {
+    result.displaced.has(listing)
+      == (regular.listings.has(listing) and not result.guide.listings.has(listing))
+  }
+
   queue = by_priority(bookings)
   proposal = search.propose(queue, max_steps)
   var playoffs = Lineup.empty()
   channels = place_games(edit playoffs, queue, proposal.choices)
   unplaced = games_without(channels, queue) + place_pregames(edit playoffs, queue, channels)
-  Plan { guide: playoffs.over(regular), unplaced, was_cut_short: proposal.was_cut_short }
+  displaced = regular.listings.filter(program => not playoffs.has_room_for(program))
+  Plan { guide: playoffs.over(regular), unplaced, displaced, was_cut_short: proposal.was_cut_short }
 }
 
 // Certain games come before possible ones, then earlier before later, then in the file's order.

@@ -1,12 +1,18 @@
 // Turns XMLTV into listings, and listings back into XMLTV.
 import ./element_tree { ElementTree, Entry, Programme }
 import ./league { GameId }
-import ./listing { Ending, Listing, Part, Slot, Tag, are_numbered }
+import ./listing { Ending, Listing, Part, ProgramId, Slot, Tag, are_numbered }
 import ./problem { Problem }
 import ./xmltv_time { Stamp }
 
-// `channels` has each channel that the file declares, or has a listing on.
-pub data File { source: List<u8>, channels: Set<Text>, listings: List<Listing> }
+// `channels` has each channel that the file declares, or has a listing on. `displaced` has the
+// regular programs that a guide says it left out.
+pub data File {
+  source: List<u8>,
+  channels: Set<Text>,
+  listings: List<Listing>,
+  displaced: Set<ProgramId>,
+}
 
 pub fn read(source: [u8]) -> File {
   claim if succeeds { are_numbered(result.listings) }
@@ -23,7 +29,20 @@ pub fn read(source: [u8]) -> File {
   }
 
   imply_stops(edit listings, document.programmes)
-  File { source, channels, listings }
+  File { source, channels, listings, displaced: program_ids(document.displaced) }
+}
+
+fn program_ids(displaced: [Programme]) -> Set<ProgramId> {
+  var ids = Set<ProgramId>()
+  for position, programme in displaced {
+    listing = to_listing(programme, position) catch e {
+      fail Problem("displaced programme {position + 1} {e.message}")
+    }
+
+    ids.add(listing.program_id())
+  }
+
+  ids
 }
 
 fn to_listing(programme: Programme, position: Size) -> Listing {
@@ -84,8 +103,9 @@ fn imply_stops(edit listings: [Listing], programmes: [Programme]) {
 }
 
 // Writes the listings, each with all that its <programme> held. Those with a tag come from `games`.
+// The displaced programs are recorded for the next run.
 // Nothing is proved about the Python, so what it writes is read back and compared.
-pub fn write(listings: [Listing], regular: File, games: File) -> List<u8> {
+pub fn write(listings: [Listing], displaced: [Listing], regular: File, games: File) -> List<u8> {
   entries = listings.map(listing => Entry {
     source: if listing.tag is none { 0 } else { 1 },
     position: listing.position,
@@ -94,13 +114,15 @@ pub fn write(listings: [Listing], regular: File, games: File) -> List<u8> {
     titles: listing.titles,
   })
 
-  guide = ElementTree.merge([regular.source, games.source], entries) catch e {
+  positions = displaced.map(program => program.position)
+  guide = ElementTree.merge([regular.source, games.source], entries, positions) catch e {
     fail Problem("the listings can't be written as XML: {e}")
   }
 
-  written = read(guide).listings
-  if written.size != listings.size
-      or any at, listing in listings { not is_copy(written[at], listing) } {
+  written = read(guide)
+  if written.listings.size != listings.size
+      or written.displaced != Set.of(displaced.map(program => program.program_id()))
+      or any at, listing in listings { not is_copy(written.listings[at], listing) } {
     panic("the guide that Python wrote isn't the one that was planned")
   }
 

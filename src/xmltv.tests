@@ -108,7 +108,7 @@ test "a written guide keeps all that its listings held" {
 
   games = read(tv([`<channel id="one"/><channel id="two"/>`, game("one", "1900-2100", "east/3")]))
   listings = [regular.listings[0], games.listings[0].on("two").marked_if_necessary(true)]
-  expect write(listings, regular, games).utf8_lossy().lines() == [
+  expect write(listings, [regular.listings[1]], regular, games).utf8_lossy().lines() == [
     `<?xml version="1.0" encoding="UTF-8"?>`,
     `<!DOCTYPE tv SYSTEM "xmltv.dtd">`,
     "<tv>",
@@ -117,6 +117,7 @@ test "a written guide keeps all that its listings held" {
     `  <programme start="20270518180000 +0000" channel="one" stop="20270518190000 +0000">`
       + "<title>News</title>{details}</programme>",
     "  " + game("two", "1900-2100", "east/3").replace("</title>", " (if necessary)</title>"),
+    `  <?playoff-displaced start="20270518190000 +0000" channel="one" title="Quiz"?>`,
     "</tv>",
   ]
 }
@@ -132,7 +133,30 @@ test "an odd title survives being marked and written" {
   )
   games = read(tv([game("one", "1900-2100", "east/3").replace("Game east/3", title)]))
   listing = games.listings[0].marked_if_necessary(each(true, false))
-  expect read(write([listing], read("<tv/>"), games)).listings == [listing]
+  expect read(write([listing], [], read("<tv/>"), games)).listings == [listing]
+}
+
+test "a displaced program is read back, whatever its title, and isn't listed" {
+  title =
+    each("", "Who?&gt;", "a -- b", `"Q" &amp; 'A'`, "a&#13;&#10;&#9; b", "a <b>bold</b> one", "é")
+  regular = read(tv([programme("one", "1800", title, "<title>Second</title>")]))
+  guide = read(write([], regular.listings, regular, read("<tv/>")))
+  expect guide.listings.is_empty() and guide.displaced.keys() == [regular.listings[0].program_id()]
+}
+
+test "a damaged record of a displaced program is refused, and other instructions are ignored" {
+  expect problem_with(
+    each(
+      `<tv><?playoff-displaced title="Quiz"?></tv>`,
+      "<tv><?playoff-displaced?></tv>",
+      "<tv><?playoff-displaced <?></tv>",
+    )
+  ).ends_with("needs a start, a channel and a title")
+  expect problem_with(`<tv><?playoff-displaced start="soon" channel="one" title="Quiz"?></tv>`)
+    .starts_with(`displaced programme 1 has "soon"`)
+
+  file = read(`<?xml-stylesheet href="tv.css"?>` + tv([programme("one", "1800", "Ne<?page 2?>ws")]))
+  expect file.listings[0].title() == "News" and file.displaced.is_empty()
 }
 
 test "a guide that differs from the plan is never returned" {
@@ -150,5 +174,14 @@ test "a guide that differs from the plan is never returned" {
 
   ElementTree.merge.answer_next(tv([wrong]).into_bytes())
   sim.allow_panics(1)
-  expect tasks.isolated(() => write(games.listings, games, games)) fails tasks.StopReport { .. }
+  expect tasks.isolated(() => write(games.listings, [], games, games)) fails tasks.StopReport { .. }
+}
+
+test "nor is one that has lost its record of a displaced program" {
+  regular = read(tv([programme("one", "1800", "News")]))
+  ElementTree.merge.answer_next(tv([]).into_bytes())
+  sim.allow_panics(1)
+  expect tasks.isolated(
+    () => write([], regular.listings, regular, regular)
+  ) fails tasks.StopReport { .. }
 }
