@@ -182,6 +182,30 @@ test "if the search stops early, a notice with reports has the warning after the
   })
 }
 
+test "a listing with no room is placed if its game airs on its channel at its times"
+    with scenarios {
+  with_desk(() => {
+    write_file("games.xml", tv([
+      game("one", "1830-2100", "west/1"),
+      game("one", "1900-2130", "east/1"),
+      game("two", "1900-2130", "east/1"),
+    ]))
+    run = run_command("{command} --out out")
+    expect run.exit_code == 0 and run.stderr == ""
+    expect guide_in("out") == ["one: News", "one: Game west/1", "two: Game east/1"]
+    notice = text_of("out/notice-north.txt")
+    expect notice.contains("Moved out  Game east/1 [east game 1], to two\n")
+      and not notice.contains("NOT PLACED")
+
+    // With no overflow, the game airs on two alone, and that's no help to one.
+    write_file("league.json", league_json.replace(`["two"]`, "[]"))
+    apart = run_command("{command} --out apart")
+    expect apart.exit_code == 1 and guide_in("apart") == guide_in("out")
+    expect apart.stderr
+      == "REQUIRED GAME NOT PLACED: east game 1, on one, Tue 2027-05-18 19:00 to 21:30 +0000\n"
+  })
+}
+
 test "a bad input is named, and nothing is written" with scenarios {
   (path, contents, message) = each(
     (
