@@ -22,6 +22,13 @@ pub spec fn airs_anywhere(guide: [Listing], listing: Listing) -> Bool {
   }
 }
 
+// The guide has the same game or show, from any listing, on this one's channel and at its times.
+pub spec fn is_carried(guide: [Listing], listing: Listing) -> Bool {
+  any airing in guide {
+    airing.tag == listing.tag and airing.channel == listing.channel and airing.slot == listing.slot
+  }
+}
+
 // The guide has the show, at its listed times, on its game's channel.
 spec fn airs_with_game(guide: [Listing], show: Listing, booking: Booking) -> Bool {
   any channel in booking.channels {
@@ -108,6 +115,9 @@ pub fn make(
   }
 
   claim every missing in result.unplaced { not airs_anywhere(result.guide.listings, missing) }
+
+  // Nor is it reported on a channel where the guide has it at those times.
+  claim every missing in result.unplaced { not is_carried(result.guide.listings, missing) }
 
   // Nothing of a canceled game airs, nor a pregame show without its game, nor anything cut short.
   claim every listing in result.guide.listings {
