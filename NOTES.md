@@ -1,18 +1,17 @@
 # Notes
 
 ## Open questions about the spec
-- **Is a game that's listed on two channels placed if just one of them airs?** Each listing counts by itself, so the other is reported, and for a required game the exit code is 1. That's so even if the one that airs has overflowed to the very channel that the report names. It could count as placed instead.
 - **Who is told about a channel that the league file no longer has?** Nobody, even if the previous guide had a game on it. So keep a channel in the file for one run after its last use. The run could be refused instead.
 
 ## Rules that must always hold
 1. Programs never overlap on one channel.
 2. A game is canceled only when the results make it unnecessary, and is called certain only when it will be played whoever wins.
 3. A canceled game isn't in the guide, and a pregame show is never there without its game.
-4. Every other game airs at its full length, on its own channel or a permitted overflow channel, or else it's reported. Its pregame show airs with it, or else is reported.
+4. Every other game airs at its full length, on its own channel or a permitted overflow channel, or else it's reported. Its pregame show airs with it, or else is reported. Either counts as airing if another listing of it airs on its own channel at exactly its times.
 5. A required game never loses its place to a possible game, a pregame show or a regular program.
 6. A regular program is missing only while a game or a pregame show is using its time.
 7. A broadcaster is told of each playoff change on its channels, and of every program of theirs that the playoffs displace.
-8. No listing is reported as having no room if it airs or is canceled, and the exit code is 1 just when a required game has none.
+8. No listing is reported as not placed if it airs or is canceled, or on a channel where the guide has its game or show at those times. The exit code is 1 just when a required game is reported.
 9. A game and its pregame show say "(if necessary)" just when the game is possible.
 10. On a day within README.md's limit for the search, a game is left out only if no arrangement has room for it beside the games that air and come before it in priority.
 
@@ -22,7 +21,7 @@
 - An id of a series or a broadcaster has only lower-case letters, digits, `-` and `_`.
 - Each channel with a game, and each overflow channel, belongs to exactly one broadcaster. An overflow channel may be another broadcaster's, and has to appear in one of the XMLTV files.
 - Overflow isn't passed on: a game may use its own channel's list, and not the lists of the channels on it.
-- A game may be listed on several channels, once on each, with at most one pregame show on each. They're placed separately.
+- A game may be listed on several channels, once on each, with at most one pregame show on each. They're placed separately. One that counts as placed because another airs on its channel gets no report, but an overflow channel that it had is still told that there's no room for it.
 - A listed title may already end in "(if necessary)", in any case and any number of times. A possible game keeps that as it is, and a certain one loses all of it.
 - A required game that isn't in the games file isn't reported, since the listings may cover only a few days.
 - A possible game that has no room is left out of the guide and reported, and is tried again on every run.

@@ -3,7 +3,7 @@ import ./booking { Booking, are_separate, book_all }
 import ./league { League }
 import ./lineup { Lineup }
 import ./listing { Listing, are_numbered }
-import ./plan { Plan, airs_anywhere, make }
+import ./plan { Plan, airs_anywhere, is_carried, make }
 
 spec fn is_reported(listed: Listing, plan: Plan) -> Bool {
   any missing in plan.unplaced {
@@ -11,10 +11,11 @@ spec fn is_reported(listed: Listing, plan: Plan) -> Bool {
   }
 }
 
-// A provisional listing is just one of three things: canceled, on the air, or reported.
+// A provisional listing is just one of three things: canceled, on the air, or reported. It's also
+// on the air if another listing of its game airs in its place.
 pub spec fn is_accounted_for(listed: Listing, plan: Plan, league: League) -> Bool {
   tag = listed.tag else return false
-  airs = airs_anywhere(plan.guide.listings, listed)
+  airs = airs_anywhere(plan.guide.listings, listed) or is_carried(plan.guide.listings, listed)
   if league.status(tag.game) == :canceled {
     not airs and not is_reported(listed, plan)
   } else {
@@ -42,6 +43,7 @@ pub proof fn nothing_is_lost(
     prove if is_reported(listed, plan) { booking.status != :canceled }
     prove booking.status == :canceled
       or airs_anywhere(plan.guide.listings, listed)
+      or is_carried(plan.guide.listings, listed)
       or is_reported(listed, plan)
   }
 }

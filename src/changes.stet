@@ -2,7 +2,7 @@
 import ./booking { Booking }
 import ./league { League }
 import ./lineup { Lineup, collide }
-import ./listing { Listing, ProgramId, says_if_necessary }
+import ./listing { Listing, ProgramId, same_airing, says_if_necessary }
 import ./pairing { Pair, pair_off }
 import ./plan { Plan }
 
@@ -96,7 +96,7 @@ spec fn Change.is_departure(self, before: [Listing], plan: Plan, league: League)
     and match @event {
       :canceled | :withdrawn => true
       :moved_to(other) => other.tag == tag and plan.guide.listings.has(other)
-      :no_room | :not_permitted => any missing in plan.unplaced { missing.tag == tag }
+      :no_room | :not_permitted => any missing in plan.left_out { missing.tag == tag }
       else => false
     }
 }
@@ -153,7 +153,7 @@ pub fn since(
       or change.is_regular(before, were_displaced, plan.guide.listings, regular.listings)
   }
 
-  pairs = pair_off(playoffs_in(before), playoffs_in(plan.guide.listings) + plan.unplaced, bookings)
+  pairs = pair_off(playoffs_in(before), playoffs_in(plan.guide.listings) + plan.left_out, bookings)
   departures(before, plan, pairs, bookings, league)
     + arrivals(before, plan.guide.listings, pairs)
     + regular_changes(before, were_displaced, plan.guide.listings, regular.listings)
@@ -168,7 +168,7 @@ fn departures(
 ) -> List<Change> {
   proved require every pair in pairs {
     pair.earlier.tag == pair.later.tag
-      and (plan.guide.listings.has(pair.later) or plan.unplaced.has(pair.later))
+      and (plan.guide.listings.has(pair.later) or plan.left_out.has(pair.later))
   }
 
   claim every listing in before {
@@ -212,12 +212,6 @@ fn playoffs_in(listings: [Listing]) -> List<Listing> {
   listings.filter(listing => listing.tag is not none)
 }
 
-fn same_airing(listings: [Listing], wanted: Listing) -> read Listing? {
-  listings.first_where(listing => {
-    listing.slot == wanted.slot and listing.channel == wanted.channel and listing.tag == wanted.tag
-  })
-}
-
 fn departure(
   gone: Listing,
   pairs: [Pair],
@@ -227,7 +221,7 @@ fn departure(
 ) -> Event {
   if league.status(gone.playoff_tag().game) == :canceled { return :canceled }
   pair = pairs.first_where(pair => pair.earlier == gone) else return :withdrawn
-  if not plan.unplaced.has(pair.later) { return :moved_to(pair.later) }
+  if not plan.left_out.has(pair.later) { return :moved_to(pair.later) }
   if pair.may_stay(bookings) { :no_room } else { :not_permitted }
 }
 

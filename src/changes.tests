@@ -168,6 +168,20 @@ test "a broadcast that moves to a channel where its game was also listed has mov
     == ["one Game east/1: to two", "solo Game east/1: from two"]
 }
 
+test "a broadcast that loses its overflow channel is still listed, though it isn't reported" {
+  games: List<Text> = [
+    game("one", "0800-1100", "west/1"),
+    game("one", "0900-1100", "east/1"),
+    game("two", "0900-1100", "east/1"),
+  ]
+
+  overflow = Overflow { two: ["solo"] }
+  later = Day { games: games + [game("solo", "0800-1100", "west/2")], overflow }
+  expect later.plan().unplaced.is_empty()
+  expect changes_between(Day { games, overflow }, later)
+    == ["solo Game east/1: no_room", "solo Game west/2: added"]
+}
+
 fn random_day(edit rng: random.Rng) -> Day {
   var day = Day { games: [] }
   for (series, teams) in [("east", ["Hawks", "Owls"]), ("west", ["Bears", "Wolves"])] {
@@ -254,7 +268,7 @@ test "each listing as given is said to have gone where it did go" {
     match event {
       :moved_to(other) => expect own_airing(listing, day.plan().guide.listings) == other
       :moved_from(other) => expect own_airing(listing, day.as_listed()) == other
-      else => expect event is :no_room and day.plan().unplaced.has(listing)
+      else => expect event is :no_room and day.plan().left_out.has(listing)
     }
   }
 }
@@ -271,13 +285,13 @@ test "each reason that's given is true, whatever has changed since the previous 
   for Change { listing, event } in changes {
     aired = before.count(earlier => earlier.tag == listing.tag)
     wanted = listed.count(given => given.tag == listing.tag)
-    unplaced = second.plan().unplaced.count(missing => missing.tag == listing.tag)
+    left_out = second.plan().left_out.count(missing => missing.tag == listing.tag)
     alike = changes.count(change => change.listing.tag == listing.tag and change.event == event)
     match event {
       :withdrawn => expect alike <= aired - wanted and same_airing(listed, listing) is none
       :added => expect alike <= wanted - aired
       :moved_to(_) | :moved_from(_) => expect alike == 1
-      else => expect alike <= unplaced
+      else => expect alike <= left_out
     }
   }
 }

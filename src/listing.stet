@@ -62,6 +62,13 @@ pub fn Listing.clashes(self, other: Listing) -> Bool {
   @slot.overlaps(other.slot) and @channel == other.channel
 }
 
+// Finds the same game or show on the same channel at the same times, whichever listing it's from.
+pub fn same_airing(listings: [Listing], wanted: Listing) -> read Listing? {
+  listings.first_where(listing => {
+    listing.slot == wanted.slot and listing.channel == wanted.channel and listing.tag == wanted.tag
+  })
+}
+
 // Names a listing so that it can be found in its file.
 pub Listing is Shown {
   fn text(self) -> Text { "programme {@position + 1} (\"{@title()}\" on {@channel})" }

@@ -67,7 +67,7 @@ fn reconcile(options: Options) -> Outcome {
     }
   }
 
-  // What has no room is in the notice of its channel's broadcaster, and there always is one.
+  // What isn't placed is in the notice of its channel's broadcaster, and there always is one.
   claim if succeeds {
     every missing in result.plan.unplaced {
       result.league.has_broadcaster(missing.channel)
@@ -256,7 +256,7 @@ fn report(outcome: Outcome) -> u8 {
 }
 
 fn main() -> u8 {
-  // Unless an input is refused or a save fails, every file is saved, all that has no room is on
+  // Unless an input is refused or a save fails, every file is saved, all that isn't placed is on
   // standard error, and the exit code is 1 just if that includes a required game.
   claim after reconcile(options) returned outcome {
     (result == 3 and save failed _)

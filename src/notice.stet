@@ -14,7 +14,7 @@ pub spec fn has_line(notice: [u8], line: Text) -> Bool {
   notice.contains(printf.replace_control_chars(line) + "\n")
 }
 
-// What has no room is in every notice until it's placed, whether or not it's news.
+// What isn't placed is in every notice until it's placed, whether or not it's news.
 pub fn write(
   broadcaster: Broadcaster,
   baseline: Str,
@@ -23,7 +23,7 @@ pub fn write(
   was_cut_short: Bool,
   league: League,
 ) -> Text {
-  // It has a line for each change on the broadcaster's channels, and for all that has no room
+  // It has a line for each change on the broadcaster's channels, and for all that isn't placed
   // there, with the warning if the search gave up.
   claim every change in changes {
     if broadcaster.has_channel(change.listing.channel) { has_line(result, describe(change)) }

@@ -1,12 +1,13 @@
 // Decides what airs where. Games come first, then their pregame shows, then regular programs.
 import ./booking { Booking, are_separate }
 import ./lineup { Lineup, collide }
-import ./listing { Listing }
+import ./listing { Listing, same_airing }
 import ./search
 
 pub data Plan {
   guide: Lineup,
-  unplaced: List<Listing>,   // Games and pregame shows that aren't canceled, but have no room.
+  left_out: List<Listing>,   // Games and pregame shows that aren't canceled, but have no room.
+  unplaced: List<Listing>,   // Those of them to report, as no other listing airs in their place.
   displaced: List<Listing>,  // The regular programs that aren't in the guide.
   was_cut_short: Bool,       // The search gave up somewhere, so there may be a better plan.
 }
@@ -76,11 +77,11 @@ pub fn make(
   proved require are_separate(bookings)
   proved require every listing in regular.listings { listing.tag is none }
 
-  // A game that isn't canceled airs whole, or else is reported.
+  // A game that isn't canceled airs whole, or else is left out.
   claim every booking in bookings {
     booking.status == :canceled
       or airs(result.guide.listings, booking)
-      or result.unplaced.has(booking.game)
+      or result.left_out.has(booking.game)
   }
 
   // It's left out only if other games have all of its channels, and never for a less certain one.
@@ -92,32 +93,39 @@ pub fn make(
       }
   }
 
-  // Its pregame show airs with it, or else is reported. It never gives way to a regular program.
+  // Its pregame show airs with it, or else is left out. It never gives way to a regular program.
   claim every booking in bookings {
     if booking.status != :canceled and booking.pregame is some(show) {
-      airs_with_game(result.guide.listings, show, booking) or result.unplaced.has(show)
+      airs_with_game(result.guide.listings, show, booking) or result.left_out.has(show)
     }
   }
 
   claim every booking in bookings {
     if booking.status != :canceled and booking.pregame is some(show) {
       airs_with_game(result.guide.listings, show, booking)
-        or result.unplaced.has(booking.game)
+        or result.left_out.has(booking.game)
         or is_shut_out(show, booking, bookings, result.guide.listings)
     }
   }
 
-  // There are no false alarms. What's reported isn't canceled, and doesn't air on any channel.
-  claim every missing in result.unplaced {
+  // What's called left out isn't canceled, and doesn't air on any channel.
+  claim every missing in result.left_out {
     any booking in bookings {
       booking.status != :canceled and (missing == booking.game or missing == booking.pregame)
     }
   }
 
-  claim every missing in result.unplaced { not airs_anywhere(result.guide.listings, missing) }
+  claim every missing in result.left_out { not airs_anywhere(result.guide.listings, missing) }
 
-  // Nor is it reported on a channel where the guide has it at those times.
-  claim every missing in result.unplaced { not is_carried(result.guide.listings, missing) }
+  // There are no false alarms, on a channel where the guide has it at those times or anywhere else.
+  claim every missing in result.unplaced {
+    result.left_out.has(missing) and not is_carried(result.guide.listings, missing)
+  }
+
+  // All else that's left out is reported.
+  claim every missing in result.left_out {
+    result.unplaced.has(missing) or is_carried(result.guide.listings, missing)
+  }
 
   // Nothing of a canceled game airs, nor a pregame show without its game, nor anything cut short.
   claim every listing in result.guide.listings {
@@ -142,9 +150,16 @@ pub fn make(
   proposal = search.propose(queue, max_steps)
   var playoffs = Lineup.empty()
   channels = place_games(edit playoffs, queue, proposal.choices)
-  unplaced = games_without(channels, queue) + place_pregames(edit playoffs, queue, channels)
+  left_out = games_without(channels, queue) + place_pregames(edit playoffs, queue, channels)
+  unplaced = left_out.filter(listing => same_airing(playoffs.listings, listing) is none)
   displaced = regular.listings.filter(program => not playoffs.has_room_for(program))
-  Plan { guide: playoffs.over(regular), unplaced, displaced, was_cut_short: proposal.was_cut_short }
+  Plan {
+    guide: playoffs.over(regular),
+    left_out,
+    unplaced,
+    displaced,
+    was_cut_short: proposal.was_cut_short,
+  }
 }
 
 // Certain games come before possible ones, then earlier before later, then in the file's order.
@@ -272,12 +287,12 @@ fn place_pregames(edit lineup: Lineup, queue: [Booking], channels: [Text?]) -> L
     }
   }
 
-  var unplaced = List<Listing>()
+  var left_out = List<Listing>()
   for at, booking in queue {
     show = booking.pregame else continue
     is_placed = channels[at] is some(channel) and lineup.add(show.on(channel))
-    if not is_placed { unplaced.push(show) }
+    if not is_placed { left_out.push(show) }
   }
 
-  unplaced
+  left_out
 }

@@ -93,6 +93,24 @@ test "a game moves with its pregame show if only the show clashes" {
   expect planned(games) == ["one: Game east/1", "two: Pre west/1", "two: Game west/1"]
 }
 
+test "a game or a show with no room is reported unless it airs there at exactly its times" {
+  first: List<Text> = [
+    game("one", "1800-2100", "west/1"),
+    pregame("one", "1830-1900", "east/1"),
+    game("one", "1900-2130", "east/1"),
+  ]
+
+  guide: List<Text> = ["one: Game west/1", "two: Pre east/1", "two: Game east/1"]
+  (show_times, game_times, reports): (Str, Str, List<Text>) = each(
+    ("1830-1900", "1900-2130", []),
+    ("1800-1900", "1900-2130", ["no room: Pre east/1"]),
+    ("1830-1900", "1900-2129", ["no room: Game east/1"]),
+  )
+
+  second = [pregame("two", show_times, "east/1"), game("two", game_times, "east/1")]
+  expect planned(first + second) == guide + reports
+}
+
 test "if the search gives up, each game takes the first free channel, and the plan says so" {
   games = ["east/1", "east/2", "west/1"].map(id => game("one", "1900-2100", id))
   var bookings = book_all(xmltv.read(tv(games)).listings, League.parse(league_json))
