@@ -435,6 +435,30 @@ test "however the listings change, a program is told of just when it's newly dis
   })
 }
 
+test "a channel can't be dropped while the previous guide has a game or a show on it"
+    with scenarios {
+  with_desk(() => {
+    airing = each(game("city", "2000-2230", "west/1"), pregame("city", "1930-2000", "west/1"))
+    write_file("sent.xml", tv([game("one", "1900-2130", "east/1"), airing]))
+    run = run_command("{command} --previous sent.xml --out out")
+    expect run.exit_code == 2 and run.stdout == "" and read_file("out/guide.xml") is none
+    expect run.stderr.starts_with("reconcile: sent.xml: ")
+      and run.stderr.ends_with("so keep city in the league file for one more run\n")
+  })
+}
+
+test "after one more run it can be, though it has regular programs" with scenarios {
+  with_desk(() => {
+    write_file("sent.xml", tv([game("solo", "2000-2230", "west/1")]))
+    set_regular([programme("solo", "1800-1900", "Opera")])
+    expect run_command("{command} --previous sent.xml --out monday").exit_code == 0
+    expect text_of("monday/notice-south.txt").contains("Removed    Game west/1")
+
+    write_file("league.json", league_json.replace("solo", "other"))
+    expect run_command("{command} --previous monday/guide.xml --out tuesday").exit_code == 0
+  })
+}
+
 // A second run would otherwise replace notices that nobody had sent with empty ones.
 test "the previous guide is never overwritten" with scenarios {
   with_desk(() => {
