@@ -87,11 +87,13 @@ fn reconcile(options: Options) -> Outcome {
     }
   }
 
-  // So is each change from the previous guide, or from the listings as given, to this plan.
+  // Each change from the previous guide, or from the listings as given, to this plan is in the
+  // notice of its channel's broadcaster, and there always is one.
   claim if succeeds {
     any changes.since(_, _, plan, _, _, league) returned news {
       plan == result.plan and identical(league, result.league) and every change in news {
-        is_told(notice.describe(change), change.listing.channel, result.outputs, league)
+        league.has_broadcaster(change.listing.channel)
+          and is_told(notice.describe(change), change.listing.channel, result.outputs, league)
       }
     }
   }
