@@ -1,7 +1,7 @@
 # Notes
 
 ## Open questions about the spec
-- **Who is told about a channel that the league file no longer has?** Nobody, even if the previous guide had a game on it. So keep a channel in the file for one run after its last use. The run could be refused instead.
+None.
 
 ## Rules that must always hold
 1. Programs never overlap on one channel.

@@ -2,7 +2,7 @@
 import ./booking { Booking }
 import ./league { League }
 import ./lineup { Lineup, collide }
-import ./listing { Listing, ProgramId, same_airing, says_if_necessary }
+import ./listing { Listing, ProgramId, have_broadcasters, same_airing, says_if_necessary }
 import ./pairing { Pair, pair_off }
 import ./plan { Plan }
 
@@ -151,6 +151,11 @@ pub fn since(
     change.is_departure(before, plan, league)
       or change.is_arrival(before, plan.guide.listings)
       or change.is_regular(before, were_displaced, plan.guide.listings, regular.listings)
+  }
+
+  // Each is on a channel that had or has a game or a show, so there's someone to tell.
+  claim if have_broadcasters(before, league) and have_broadcasters(plan.guide.listings, league) {
+    every change in result { league.has_broadcaster(change.listing.channel) }
   }
 
   pairs = pair_off(playoffs_in(before), playoffs_in(plan.guide.listings) + plan.left_out, bookings)

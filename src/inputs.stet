@@ -4,7 +4,7 @@ import io
 import ./booking { Booking, are_separate, book_all }
 import ./league { League }
 import ./lineup { Lineup }
-import ./listing { Listing, ProgramId, are_numbered }
+import ./listing { Listing, ProgramId, are_numbered, have_broadcasters }
 import ./problem { Problem }
 import ./xmltv
 
@@ -41,6 +41,10 @@ pub fn read_regular(file: cli.File) -> Regular {
 pub fn read_games(file: cli.File, league: League, regular: Regular) -> Games {
   claim if succeeds { are_separate(result.bookings) }
   claim if succeeds {
+    every listed in result.file.listings { league.has_broadcaster(listed.channel) }
+  }
+
+  claim if succeeds {
     are_numbered(result.file.listings) and book_all(result.file.listings, league) == result.bookings
   }
 
@@ -49,9 +53,12 @@ pub fn read_games(file: cli.File, league: League, regular: Regular) -> Games {
   }
 }
 
-pub fn read_guide(file: cli.File) -> Guide {
-  guide = xmltv.read(io.read(file.path())) catch Problem(problem) { fail in_file(file, problem) }
-  Guide { listings: guide.listings, displaced: guide.displaced }
+pub fn read_guide(file: cli.File, league: League) -> Guide {
+  claim if succeeds { have_broadcasters(result.listings, league) }
+
+  to_guide(xmltv.read(io.read(file.path())), league) catch Problem(problem) {
+    fail in_file(file, problem)
+  }
 }
 
 fn to_regular(take file: xmltv.File) -> Regular {
@@ -79,6 +86,18 @@ fn to_games(take file: xmltv.File, league: League, regular: Regular) -> Games {
   }
 
   Games { file, bookings }
+}
+
+fn to_guide(take file: xmltv.File, league: League) -> Guide {
+  // Nobody would be told that the game had left, so it would go on airing there.
+  for listing in file.listings {
+    if listing.tag is not none and not league.has_channel(listing.channel) {
+      advice = "keep {listing.channel} in the league file for one more run"
+      fail Problem("{listing} is on a channel that belongs to no broadcaster, so {advice}")
+    }
+  }
+
+  Guide { listings: file.listings, displaced: file.displaced }
 }
 
 fn in_file(file: cli.File, problem: Problem) -> Problem { Problem("{file}: {problem.message}") }

@@ -245,6 +245,12 @@ pub spec fn League.has_broadcaster(self, channel: Text) -> Bool {
   any broadcaster in @broadcasters { broadcaster.has_channel(channel) }
 }
 
+pub fn League.has_channel(self, channel: Str) -> Bool {
+  claim result == @has_broadcaster(channel)
+
+  @overflow.has(channel)
+}
+
 pub spec fn League.permits(self, listed: Text, channel: Text) -> Bool {
   channel == listed or (@overflow.get(listed) is some(targets) and targets.has(channel))
 }

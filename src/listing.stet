@@ -1,5 +1,5 @@
 // One program, on one channel, at one time.
-import ./league { GameId }
+import ./league { GameId, League }
 import ./xmltv_time
 
 // A slot doesn't include its stop, so one program may start as another stops.
@@ -41,6 +41,13 @@ pub data Listing {
 // Each listing knows its place in the list, so no two are the same.
 pub spec fn are_numbered(listings: [Listing]) -> Bool {
   every at, listing in listings { listing.position == at }
+}
+
+// Each game and pregame show is on a channel that some broadcaster has.
+pub spec fn have_broadcasters(listings: [Listing], league: League) -> Bool {
+  every listing in listings {
+    listing.tag is none or league.has_broadcaster(listing.channel)
+  }
 }
 
 pub fn Listing.title(self) -> Str { @titles[0] }

@@ -7,7 +7,7 @@ import ./changes { Change }
 import ./inputs { Guide }
 import ./league { League }
 import ./lineup { in_guide_order }
-import ./listing { Listing }
+import ./listing { Listing, have_broadcasters }
 import ./notice
 import ./plan { Plan }
 import ./problem { Problem }
@@ -100,7 +100,7 @@ fn reconcile(options: Options) -> Outcome {
 
   // With a previous guide, that's what the plan is compared with.
   claim if succeeds and options.previous is some(previous) {
-    any inputs.read_guide(file) returned guide {
+    any inputs.read_guide(file, _) returned guide {
       file == previous
         and changes.since(before: guide.listings, were_displaced: guide.displaced) called
     }
@@ -135,7 +135,7 @@ fn reconcile(options: Options) -> Outcome {
   regular = inputs.read_regular(options.regular)
   games = inputs.read_games(options.games, league, regular)
   (baseline, before) = if options.previous is some(file) {
-    ("the previous guide", inputs.read_guide(file))
+    ("the previous guide", inputs.read_guide(file, league))
   } else {
     (
       "the listings as given",
@@ -153,6 +153,16 @@ fn reconcile(options: Options) -> Outcome {
       missing, games.file.listings, league, regular.lineup, games.bookings, schedule,
     )
   }
+
+  prove every airing in schedule.guide.listings {
+    if airing.tag is not none { league.has_broadcaster(airing.channel) }
+  } by {
+    accounting.has_broadcaster(
+      airing, games.file.listings, league, regular.lineup, games.bookings, schedule,
+    )
+  }
+
+  prove have_broadcasters(before.listings, league)
 
   news = changes.since(
     before.listings, before.displaced, schedule, regular.lineup, games.bookings, league,
@@ -195,6 +205,10 @@ fn notices(league: League, baseline: Str, news: [Change], schedule: Plan) -> Lis
 
 // The provisional listings as they stood before any game was played.
 fn as_first_listed(games: inputs.Games, unplayed: League) -> List<Listing> {
+  claim every listing in result {
+    any listed in games.file.listings { listed.channel == listing.channel }
+  }
+
   games.file.listings.map(listing => {
     listing.marked_if_necessary(not unplayed.requires(listing.playoff_tag().game))
   })
