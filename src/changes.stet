@@ -3,7 +3,7 @@ import ./booking { Booking }
 import ./league { League }
 import ./lineup { Lineup, collide }
 import ./listing { Listing, ProgramId, have_broadcasters, same_airing, says_if_necessary }
-import ./pairing { Pair, pair_off }
+import ./pairing { Pair, are_believable, is_from, is_listed_at, pair_off }
 import ./plan { Plan }
 
 pub type Event =
@@ -113,6 +113,15 @@ spec fn Change.is_arrival(self, before: [Listing], guide: [Listing]) -> Bool {
   }
 }
 
+// If it's a move, its two ends are one of the pairs.
+spec fn Change.follows(self, pairs: [Pair]) -> Bool {
+  match @event {
+    :moved_to(other) => pairs.has(Pair { earlier: @listing, later: other })
+    :moved_from(other) => pairs.has(Pair { earlier: other, later: @listing })
+    else => true
+  }
+}
+
 // The regular program has lost its time, or got it back.
 spec fn Change.is_regular(
   self,
@@ -153,12 +162,40 @@ pub fn since(
       or change.is_regular(before, were_displaced, plan.guide.listings, regular.listings)
   }
 
+  // No move is made up. One way of pairing the earlier airings with the listings explains them all.
+  claim any pairs: List<Pair> {
+    (every pair in pairs { is_from(pair, playoffs_in(before), listed_in(plan)) })
+      and are_believable(pairs, playoffs_in(before), listed_in(plan), bookings)
+      and every change in result { change.follows(pairs) }
+  }
+
+  // So if a game has one listing left, and that airs where the game aired before, an airing that's
+  // gone has moved there only if it was that very listing, on its own channel.
+  claim every change in result {
+    if change.event is :moved_to(other) {
+      is_only_in(other, plan.guide.listings, before)
+        or is_listed_at(other, change.listing, bookings)
+        or any rival in listed_in(plan) { rival.tag == other.tag and rival != other }
+    }
+  }
+
   // Each is on a channel that had or has a game or a show, so there's someone to tell.
   claim if have_broadcasters(before, league) and have_broadcasters(plan.guide.listings, league) {
     every change in result { league.has_broadcaster(change.listing.channel) }
   }
 
-  pairs = pair_off(playoffs_in(before), playoffs_in(plan.guide.listings) + plan.left_out, bookings)
+  pairs = pair_off(playoffs_in(before), listed_in(plan), bookings)
+  prove every pair in pairs {
+    if is_only_in(pair.earlier, before, plan.guide.listings)
+        and plan.guide.listings.has(pair.later) {
+      is_only_in(pair.later, plan.guide.listings, before)
+        or is_listed_at(pair.later, pair.earlier, bookings)
+        or any other in pairs {
+          other.later.tag == pair.later.tag and other.later != pair.later
+        }
+    }
+  }
+
   departures(before, plan, pairs, bookings, league)
     + arrivals(before, plan.guide.listings, pairs)
     + regular_changes(before, were_displaced, plan.guide.listings, regular.listings)
@@ -182,7 +219,9 @@ fn departures(
     }
   }
 
-  claim every change in result { change.is_departure(before, plan, league) }
+  claim every change in result {
+    change.is_departure(before, plan, league) and change.follows(pairs)
+  }
 
   only_in(before, plan.guide.listings)
     .map(listing => Change { listing, event: departure(listing, pairs, plan, bookings, league) })
@@ -199,7 +238,7 @@ fn arrivals(before: [Listing], guide: [Listing], pairs: [Pair]) -> List<Change> 
     }
   }
 
-  claim every change in result { change.is_arrival(before, guide) }
+  claim every change in result { change.is_arrival(before, guide) and change.follows(pairs) }
 
   had = playoffs_in(before)
   playoffs_in(guide)
@@ -212,6 +251,9 @@ fn only_in(listings: [Listing], others: [Listing]) -> List<Listing> {
   airings = playoffs_in(others)
   playoffs_in(listings).filter(listing => same_airing(airings, listing) is none)
 }
+
+// Each game and pregame show that isn't canceled, whether or not it airs.
+fn listed_in(plan: Plan) -> List<Listing> { playoffs_in(plan.guide.listings) + plan.left_out }
 
 fn playoffs_in(listings: [Listing]) -> List<Listing> {
   listings.filter(listing => listing.tag is not none)

@@ -168,6 +168,22 @@ test "a broadcast that moves to a channel where its game was also listed has mov
     == ["one Game east/1: to two", "solo Game east/1: from two"]
 }
 
+test "when one of a game's listings is withdrawn, or a new one added, nothing has moved" {
+  channels = each(["one", "two"][..], ["one", "two", "solo"][..])
+  overflow = Overflow { one: ["two", "solo"], two: ["one", "solo"], solo: ["one", "two"] }
+  all = Day { games: channels.map(channel => game(channel, "0900-1100", "east/1")), overflow }
+  rest = Day { games: all.games[1..], overflow }
+  expect changes_between(all, rest) == ["one Game east/1: withdrawn"]
+  expect changes_between(rest, all) == ["one Game east/1: added"]
+}
+
+test "a broadcast that takes over the channel of a withdrawn one has moved" {
+  east = game("one", "0900-1100", "east/1")
+  first = Day { games: [east, game("two", "0900-1100", "east/1")] }
+  expect changes_between(first, Day { games: [east, game("one", "0800-1100", "west/1")] })
+    == ["one Game east/1: to two", "one Game west/1: added"]
+}
+
 test "a broadcast that loses its overflow channel is still listed, though it isn't reported" {
   games: List<Text> = [
     game("one", "0800-1100", "west/1"),

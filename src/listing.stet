@@ -69,11 +69,13 @@ pub fn Listing.clashes(self, other: Listing) -> Bool {
   @slot.overlaps(other.slot) and @channel == other.channel
 }
 
-// Finds the same game or show on the same channel at the same times, whichever listing it's from.
+// It's the same game or show on the same channel at the same times, whichever listing it's from.
+pub fn Listing.is_same_airing(self, other: Listing) -> Bool {
+  @slot == other.slot and @channel == other.channel and @tag == other.tag
+}
+
 pub fn same_airing(listings: [Listing], wanted: Listing) -> read Listing? {
-  listings.first_where(listing => {
-    listing.slot == wanted.slot and listing.channel == wanted.channel and listing.tag == wanted.tag
-  })
+  listings.first_where(listing => listing.is_same_airing(wanted))
 }
 
 // Names a listing so that it can be found in its file.

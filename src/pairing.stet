@@ -12,6 +12,7 @@ pub data Pair { earlier: Listing, later: Listing }
 // No listing is in two pairs, and one is left over only if its side has more of that game.
 pub fn pair_off(earlier: [Listing], later: [Listing], bookings: [Booking]) -> List<Pair> {
   claim every pair in result { is_from(pair, earlier, later) }
+  claim are_believable(result, earlier, later, bookings)
 
   var pairs = List<Pair>()
   for tag in Set.of(earlier.map(listing => listing.tag)) {
@@ -22,10 +23,46 @@ pub fn pair_off(earlier: [Listing], later: [Listing], bookings: [Booking]) -> Li
     )
   }
 
+  // Nothing is proved about the library that finds the likeliest pairs, so they're checked.
+  if not are_believable(pairs, earlier, later, bookings) { panic("the pairs make up a move") }
   pairs
 }
 
-spec fn is_from(pair: Pair, earlier: [Listing], later: [Listing]) -> Bool {
+// Nothing is in two pairs, and no pair makes up a move to or from a place where the game has simply
+// stayed. The exception is a broadcast that has left the very place where it's listed.
+pub fn are_believable(
+  pairs: [Pair],
+  earlier: [Listing],
+  later: [Listing],
+  bookings: [Booking],
+) -> Bool {
+  pairs.all(pair => {
+    pairs.all(other => (other.earlier == pair.earlier) == (other.later == pair.later))
+      and (pair.earlier.is_same_airing(pair.later)
+        or is_listed_at(pair.later, pair.earlier, bookings)
+        or (was_held_by_a_pair(pair.later, earlier, pairs)
+          and is_held_by_a_pair(pair.earlier, later, pairs)))
+  })
+}
+
+// Whichever broadcast of the game had this place before is accounted for.
+fn was_held_by_a_pair(place: Listing, earlier: [Listing], pairs: [Pair]) -> Bool {
+  earlier.all(had => not had.is_same_airing(place) or pairs.any(pair => pair.earlier == had))
+}
+
+// Whichever has it now is accounted for.
+fn is_held_by_a_pair(place: Listing, later: [Listing], pairs: [Pair]) -> Bool {
+  later.all(has => not has.is_same_airing(place) or pairs.any(pair => pair.later == has))
+}
+
+// The games file gives this broadcast the channel and times of that airing.
+pub fn is_listed_at(planned: Listing, airing: Listing, bookings: [Booking]) -> Bool {
+  planned.slot == airing.slot and bookings.any(booking => {
+    booking.game.channel == airing.channel and is_booked(planned, booking)
+  })
+}
+
+pub spec fn is_from(pair: Pair, earlier: [Listing], later: [Listing]) -> Bool {
   earlier.has(pair.earlier) and later.has(pair.later) and pair.earlier.tag == pair.later.tag
 }
 
@@ -57,7 +94,10 @@ pub fn Pair.may_stay(self, bookings: [Booking]) -> Bool {
 }
 
 fn booking_of(planned: Listing, bookings: [Booking]) -> read Booking {
-  bookings.first_where(booking => {
-    booking.game.position == planned.position or booking.pregame?.position == planned.position
-  }) else panic("the plan was made from these bookings")
+  bookings.first_where(booking => is_booked(planned, booking))
+    else panic("the plan was made from these bookings")
+}
+
+fn is_booked(planned: Listing, booking: Booking) -> Bool {
+  booking.game.position == planned.position or booking.pregame?.position == planned.position
 }
