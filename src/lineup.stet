@@ -71,3 +71,13 @@ pub fn Lineup.over(self, background: Lineup) -> Lineup {
 
   Lineup { listings: @listings + background.listings.filter(listing => @has_room_for(listing)) }
 }
+
+// Those of `background` that these listings leave no room for.
+pub fn Lineup.shut_out(self, background: Lineup) -> List<Listing> {
+  claim every listing: Listing {
+    result.has(listing)
+      == (background.listings.has(listing) and any other in @listings { collide(other, listing) })
+  }
+
+  background.listings.filter(listing => not @has_room_for(listing))
+}

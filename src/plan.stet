@@ -151,15 +151,39 @@ pub fn make(
   var playoffs = Lineup.empty()
   channels = place_games(edit playoffs, queue, proposal.choices)
   left_out = games_without(channels, queue) + place_pregames(edit playoffs, queue, channels)
-  unplaced = left_out.filter(listing => same_airing(playoffs.listings, listing) is none)
-  displaced = regular.listings.filter(program => not playoffs.has_room_for(program))
+  guide = playoffs.over(regular)
+  prove are_placed(queue, channels, guide.listings)
+  prove every at, booking in queue {
+    if channels[at] is none {
+      every channel in booking.channels { is_taken(channel, booking, bookings, guide.listings) }
+    }
+  }
+
+  prove every listing in playoffs.listings {
+    any booking in queue { is_part_of(listing, booking, guide.listings) }
+  }
+
+  prove every at, booking in queue {
+    if booking.pregame is some(show) and channels[at] is some(channel) {
+      guide.listings.has(show.on(channel)) or is_shut_out(show, booking, bookings, guide.listings)
+    }
+  }
+
   Plan {
-    guide: playoffs.over(regular),
+    guide,
     left_out,
-    unplaced,
-    displaced,
+    unplaced: not_carried(left_out, playoffs),
+    displaced: playoffs.shut_out(regular),
     was_cut_short: proposal.was_cut_short,
   }
+}
+
+fn not_carried(left_out: [Listing], playoffs: Lineup) -> List<Listing> {
+  claim every listing: Listing {
+    result.has(listing) == (left_out.has(listing) and not is_carried(playoffs.listings, listing))
+  }
+
+  left_out.filter(listing => same_airing(playoffs.listings, listing) is none)
 }
 
 // Certain games come before possible ones, then earlier before later, then in the file's order.
