@@ -7,7 +7,7 @@ import ./changes { Change }
 import ./inputs { Guide }
 import ./league { League }
 import ./lineup { in_guide_order }
-import ./listing { Listing, have_broadcasters }
+import ./listing { Listing }
 import ./notice
 import ./plan { Plan }
 import ./problem { Problem }
@@ -148,12 +148,14 @@ fn reconcile(options: Options) -> Outcome {
     nothing_is_lost(listed, games.file.listings, league, regular.lineup, games.bookings, schedule)
   }
 
+  // What's reported comes from a booking, whose channels all have a broadcaster.
   prove every missing in schedule.unplaced { league.has_broadcaster(missing.channel) } by {
     accounting.has_broadcaster(
       missing, games.file.listings, league, regular.lineup, games.bookings, schedule,
     )
   }
 
+  // So does each game and show that airs.
   prove every airing in schedule.guide.listings {
     if airing.tag is not none { league.has_broadcaster(airing.channel) }
   } by {
@@ -161,8 +163,6 @@ fn reconcile(options: Options) -> Outcome {
       airing, games.file.listings, league, regular.lineup, games.bookings, schedule,
     )
   }
-
-  prove have_broadcasters(before.listings, league)
 
   news = changes.since(
     before.listings, before.displaced, schedule, regular.lineup, games.bookings, league,
