@@ -14,6 +14,9 @@ None.
 8. No listing is reported as not placed if it airs or is canceled, or on a channel where the guide has its game or show at those times. The exit code is 1 just when a required game is reported.
 9. A game and its pregame show say "(if necessary)" just when the game is possible.
 10. On a day within README.md's limit for the search, a game is left out only if no arrangement has room for it beside the games that air and come before it in priority.
+11. On a channel with `fill`, every moment that had a regular program has exactly one program in the guide.
+12. A part airs only in its own program's time, and filler only in displaced programs' time.
+13. A broadcaster is told of every part and filler that comes or goes on its channels.
 
 ## Other rules
 - A series is best of an odd number of games. A game that has been played counts as certain.
@@ -29,13 +32,18 @@ None.
 - Carrying everything comes before staying put, so a certain game may move to make room for a possible one or for a pregame show.
 - Regular listings that overlap each other, or a program that doesn't stop after it starts, are refused.
 - An XMLTV file is refused if it has a listing that isn't a `<programme>` directly inside `<tv>`, as when one file is pasted into another. Anything else in `<tv>` that isn't a `<channel>` is ignored.
-- A regular program is never cut short. One that a game or a pregame show overlaps at all is displaced whole, and the time that it leaves open isn't filled.
+- A regular program that a game or a pregame show overlaps at all is displaced. Each unbroken stretch of its time that they leave is dead air, unless its channel has `fill`. Then one of at least `min_minutes` airs as a part of the program, and a shorter one gets filler.
+- Fillers that touch become one, which stays filler even if it then lasts `min_minutes` or more.
+- A fill title is blank if it's all Unicode white space, and otherwise loses the spaces around it, as listed titles do. One with U+FFFE or U+FFFF is refused, since XML can't hold them. So is `"fill": null`.
+- An empty title becomes just "(cut short)" or "(joined in progress)" in a part.
+- The times of a part or a filler are written in full, with a numeric zone. If that would take one past the year 9999, the run is refused.
 - A playoff listing needs a stop time. A regular program without one runs until the next regular one on its channel, and the guide says so. If there's none, it counts as one second, so a film at 19:00 stays in the guide before a game at 19:01, and no notice mentions it.
 - A time with no zone is in UTC. Zones with names other than UTC, GMT and Z are refused.
 - The guide is in UTF-8, by channel and then by time. It keeps all that a `<programme>` or a `<channel>` held, apart from comments and processing instructions. If both files declare a channel, the regular one's is used.
 - With no `--previous`, "(if necessary)" is compared with how each game stood before any was played, whatever its listed title says.
 - Notices cover what the playoffs change, and not new titles or other edits to the listings. Every broadcaster gets one, and what has no room is repeated in each until it's placed. If its game is canceled instead, the alert just stops, with no "Canceled" line unless the previous guide had it.
-- A regular program is "Restored" if it airs where the previous guide had a game or a show. One that the desk has moved or shortened out of the way gets no line.
-- A file with a damaged `<?playoff-displaced?>` is refused.
+- A regular program is "Restored" if it airs whole where the previous guide had a game or a show. One that the desk has moved or shortened out of the way gets no line.
+- A programme is a part or a filler only if its file has a `<?playoff-patch?>` with its channel, start and first title. One is refused in the regular listings, and in a previous guide on a channel that has no broadcaster, as a game is.
+- A file with a damaged `<?playoff-displaced?>` or `<?playoff-patch?>` is refused.
 - A game that leaves one channel and comes to another has moved, even if the desk or the league file moved it. It's "no longer listed" only if the games file has fewer listings of it than there were airings. If a game is on several channels, a notice goes by the likeliest match, since a guide doesn't say where a game was listed.
 - Each file is saved whole, and the guide last. After exit code 3 some notices may be new, so run it again. Other files in the folder are left alone.
