@@ -17,6 +17,13 @@ pub const league_json = """
   }
   """
 
+pub const playoff_extra = `{ "title": "Playoff Extra", "min_minutes": 15 }`
+
+// Gives one of the league's channels a fill setting.
+pub fn with_fill(channel: Str, fill: Str = playoff_extra, league: Str = league_json) -> Text {
+  league.replace("\"id\": \"{channel}\"", "\"id\": \"{channel}\", \"fill\": {fill}")
+}
+
 pub fn tv(elements: [Text]) -> Text { "<tv>{elements.join("")}</tv>" }
 
 // `times` are on 18 May 2027 in UTC, as in "1900-2130", or "1900" with no stop.

@@ -1,6 +1,7 @@
 // The league file, which names the series and the broadcasters, and the results so far.
 import csv
 import json { Json }
+import unicode
 import ./problem { Problem }
 import ./series { BestOf, Series, Side, Status }
 
@@ -11,8 +12,26 @@ fn is_id(text: Str) -> Bool {
   not text.is_empty() and text.bytes.all(byte => byte is 'a'..='z' | '0'..='9' | '-' | '_')
 }
 
+pub type FillTitle = Text
+  where is_fill_title(it), "can't be blank, or have a control character or one that XML forbids"
+
+fn is_fill_title(text: Str) -> Bool {
+  not unicode.trim(text).is_empty()
+    and not text.chars.any(
+      char => char is '\u{0}'..='\u{1f}' | '\u{7f}'..='\u{9f}' | '\u{fffe}' | '\u{ffff}'
+    )
+}
+
+pub type Minutes = Int where 1 <= it <= 1440
+
+// What a channel airs in the time that games leave of a displaced program. A stretch of at least
+// `min_minutes` gets a part of that program, and a shorter one gets filler with this title.
+pub data Fill { title: FillTitle, min_minutes: Minutes }
+
 // `overflow` has the channels that this one's games may move to, best first.
-pub data Channel { id: Text, overflow: List<Text> = [] }
+pub data Channel { id: Text, overflow: List<Text> = [], fill: Fill? = none }
+Channel is Json { null_is_none = false }
+
 pub data Broadcaster { id: Id, name: Text, channels: List<Channel> }
 
 pub spec fn Broadcaster.has_channel(self, id: Text) -> Bool {
@@ -37,7 +56,7 @@ type Matchup { teams: List<Text>, series: Series }
 pub type League {
   pub readonly broadcasters: List<Broadcaster>,
   matchups: Map<Text, Matchup>,
-  overflow: Map<Text, List<Text>>,
+  channels: Map<Text, Channel>,
   results: ProofOnly<List<GameResult>>,
 }
   // Each series' score is the count of its own results, and they all name one of its two teams.
@@ -48,19 +67,19 @@ pub type League {
       @results[i].series != @results[j].series or @results[i].game != @results[j].game
     }
   }
-  // Games may use just the channels that the league file allows, and each has a broadcaster.
-  claim is_overflow_of(@overflow, @broadcasters)
-  claim every _, targets in @overflow {
-    every target in targets { @overflow.has(target) }
+  // Each channel has just the overflow and fill that the league file gives it, and a broadcaster.
+  claim are_channels_of(@channels, @broadcasters)
+  claim every _, channel in @channels {
+    every target in channel.overflow { @channels.has(target) }
   }
   // No two broadcasters share an id, which names their notice.
   claim have_distinct_ids(@broadcasters)
 
-spec fn is_overflow_of(overflow: Map<Text, List<Text>>, broadcasters: [Broadcaster]) -> Bool {
+spec fn are_channels_of(channels: Map<Text, Channel>, broadcasters: [Broadcaster]) -> Bool {
   (every broadcaster in broadcasters {
-    every channel in broadcaster.channels { overflow.get(channel.id) == channel.overflow }
+    every channel in broadcaster.channels { channels.get(channel.id) == channel }
   })
-    and every id, _ in overflow {
+    and every id, _ in channels {
       any broadcaster in broadcasters { broadcaster.has_channel(id) }
     }
 }
@@ -121,7 +140,7 @@ pub fn League.parse(source: [u8]) -> League {
   League {
     broadcasters: file.broadcasters,
     matchups: matchups_by_id(file.series),
-    overflow: overflow_by_channel(file.broadcasters),
+    channels: channels_by_id(file.broadcasters),
     results: proof_only([]),
   }
 }
@@ -146,18 +165,18 @@ fn matchups_by_id(entries: [SeriesEntry]) -> Map<Text, Matchup> {
 }
 
 // Each channel has exactly one broadcaster, so that a change to it is in exactly one notice.
-fn overflow_by_channel(broadcasters: [Broadcaster]) -> Map<Text, List<Text>> {
+fn channels_by_id(broadcasters: [Broadcaster]) -> Map<Text, Channel> {
   claim if succeeds {
-    is_overflow_of(result, broadcasters) and have_distinct_ids(broadcasters)
+    are_channels_of(result, broadcasters) and have_distinct_ids(broadcasters)
   }
 
   claim if succeeds {
-    every _, targets in result {
-      every target in targets { result.has(target) }
+    every _, channel in result {
+      every target in channel.overflow { result.has(target) }
     }
   }
 
-  var ids = Set<Text>(), overflow = Map<Text, List<Text>>()
+  var ids = Set<Text>(), channels = Map<Text, Channel>()
   for broadcaster in broadcasters {
     if ids.has(broadcaster.id) {
       fail Problem("two broadcasters have the id {broadcaster.id}")
@@ -165,18 +184,18 @@ fn overflow_by_channel(broadcasters: [Broadcaster]) -> Map<Text, List<Text>> {
 
     ids.add(broadcaster.id)
     for channel in broadcaster.channels {
-      if overflow.has(channel.id) { fail Problem("the channel {channel.id} is listed twice") }
-      overflow[channel.id] = channel.overflow
+      if channels.has(channel.id) { fail Problem("the channel {channel.id} is listed twice") }
+      channels[channel.id] = channel
     }
   }
 
-  for channel, targets in overflow {
-    if targets.first_where(target => not overflow.has(target)) is some(target) {
-      fail Problem("{channel} overflows to {target}, which belongs to no broadcaster")
+  for id, channel in channels {
+    if channel.overflow.first_where(target => not channels.has(target)) is some(target) {
+      fail Problem("{id} overflows to {target}, which belongs to no broadcaster")
     }
   }
 
-  overflow
+  channels
 }
 
 // Records CSV rows of series, game and winner, in any order. A slip here could cancel a game that's
@@ -248,11 +267,21 @@ pub spec fn League.has_broadcaster(self, channel: Text) -> Bool {
 pub fn League.has_channel(self, channel: Str) -> Bool {
   claim result == @has_broadcaster(channel)
 
-  @overflow.has(channel)
+  @channels.has(channel)
+}
+
+pub fn League.fill(self, channel: Str) -> Fill? {
+  claim every broadcaster in @broadcasters {
+    every listed in broadcaster.channels { listed.id != channel or result == listed.fill }
+  }
+
+  claim result is none or @has_broadcaster(channel)
+
+  (try @channels.get(channel)).fill
 }
 
 pub spec fn League.permits(self, listed: Text, channel: Text) -> Bool {
-  channel == listed or (@overflow.get(listed) is some(targets) and targets.has(channel))
+  channel == listed or (@channels.get(listed) is some(own) and own.overflow.has(channel))
 }
 
 // The channels that may carry a game that's listed on `channel`, best first. Returns none if the
@@ -267,7 +296,7 @@ pub fn League.permitted_channels(self, channel: Str) -> List<Text>? {
   }
 
   var channels: List<Text> = [channel]
-  for target in try @overflow.get(channel) { channels.push_unique(target) }
+  for target in (try @channels.get(channel)).overflow { channels.push_unique(target) }
   channels
 }
 

@@ -1,4 +1,4 @@
-import ./fixtures { league_json }
+import ./fixtures { league_json, with_fill }
 
 fn league_after(rows: Str) -> League {
   var league = League.parse(league_json)
@@ -63,6 +63,35 @@ test "a league file that doesn't add up is refused" {
   expect league_problem("3", "4").contains("must be a positive odd number")
   expect league_problem(`"south"`, `"../south"`).contains("must be lower-case letters")
   expect league_problem("overflow", "overflows").contains("overflows")
+}
+
+test "a channel has the fill that the league file gives it" {
+  title = each("Playoff Extra", " é ", "a\u{200d}b")
+  minutes = each(1, 1440)
+  league = League.parse(with_fill("two", "\{\"title\": \"{title}\", \"min_minutes\": {minutes}}"))
+  expect league.fill("two") == Fill { title, min_minutes: minutes }
+  expect league.fill("one") is none and league.fill("three") is none
+}
+
+test "a fill that isn't valid is refused, with the name of its field" {
+  (field, other, values): (Str, Str, List<Str>) = each(
+    (
+      "title",
+      `"min_minutes": 15`,
+      [`""`, `" "`, `"\u00a0\u3000"`, `"a\n"`, `"a\u007f"`, `"a\u009f"`, `"a\uffff"`, "7", "null"],
+    ),
+    ("min_minutes", `"title": "Extra"`, ["0", "-1", "1441", "1.5", "1e30", `"15"`, "true", "null"]),
+  )
+
+  for fields in values.map(value => "{other}, \"{field}\": {value}") + [other] {
+    problem = league_problem(`"id": "two"`, "\"id\": \"two\", \"fill\": \{{fields}}")
+    expect problem.contains("channels[1].fill") and problem.contains(field)
+  }
+}
+
+test "so is one that isn't an object with just those two fields" {
+  fill = each("null", "true", "[]", `{"title": "Extra", "min_minutes": 15, "max_minutes": 20}`)
+  expect league_problem(`"id": "two"`, `"id": "two", "fill": ` + fill).contains("channels[1].fill")
 }
 
 test "the standings give each series' score and statuses" {
