@@ -26,13 +26,15 @@ pub fn with_fill(channel: Str, fill: Str = playoff_extra, league: Str = league_j
 
 pub fn tv(elements: [Text]) -> Text { "<tv>{elements.join("")}</tv>" }
 
-// `times` are on 18 May 2027 in UTC, as in "1900-2130", or "1900" with no stop.
+// `times` are on 18 May 2027 in UTC, as in "1900-2130" or "190015-213045", or "1900" with no stop.
 pub fn programme(channel: Str, times: Str, title: Str, more: Str = "") -> Text {
   (start, stop) = times.cut('-')
-  stop_attribute = if stop is some(clock) { " stop=\"20270518{clock}00 +0000\"" } else { "" }
-  "<programme start=\"20270518{start}00 +0000\"{stop_attribute} channel=\"{channel}\">"
+  stop_attribute = if stop is some(clock) { " stop=\"{stamp(clock)}\"" } else { "" }
+  "<programme start=\"{stamp(start)}\"{stop_attribute} channel=\"{channel}\">"
     + "<title>{title}</title>{more}</programme>"
 }
+
+fn stamp(clock: Str) -> Text { "20270518{clock.pad_end(6, '0')} +0000" }
 
 // `id` is a series and a number, as in "east/3".
 pub fn game(channel: Str, times: Str, id: Str) -> Text {

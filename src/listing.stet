@@ -5,6 +5,8 @@ import ./xmltv_time
 // A slot doesn't include its stop, so one program may start as another stops.
 pub data Slot { start: Moment, stop: Moment } where start < stop
 
+pub fn Slot.length(self) -> Duration { @stop - @start }
+
 pub fn Slot.overlaps(self, other: Slot) -> Bool { @start < other.stop and other.start < @stop }
 
 pub table Part | system: Str {

@@ -11,6 +11,7 @@ import ./listing { Listing }
 import ./notice
 import ./plan { Plan }
 import ./problem { Problem }
+import ./summary
 import ./xmltv
 
 // Merges playoff games into XMLTV listings, by the results so far.
@@ -266,7 +267,10 @@ fn report(outcome: Outcome) -> u8 {
 
   if outcome.plan.was_cut_short { Log.line(notice.warning) }
 
-  for line in outcome.league.standings() { Console.print(printf.replace_control_chars(line)) }
+  for line in outcome.league.standings() + summary.lines(outcome.plan, outcome.league) {
+    Console.print(printf.replace_control_chars(line))
+  }
+
   lacks_game = unplaced.any(listing => notice.is_required_game(listing, outcome.league))
   if lacks_game { Exit.required_unplaced.code } else { 0 }
 }

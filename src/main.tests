@@ -50,7 +50,8 @@ test "the guide follows the results" with scenarios {
 
     set_results("east,1,Owls\neast,2,Owls\nwest,1,Bears\nwest,2,Wolves\n")
     expect run_command("{command} --out out") == CommandResult {
-      stdout: "east: Hawks 0, Owls 2; certain 1-2; canceled 3\nwest: Bears 1, Wolves 1; certain 1-3\n",
+      stdout: "east: Hawks 0, Owls 2; certain 1-2; canceled 3\nwest: Bears 1, Wolves 1; certain 1-3\n"
+        + "one: 90 min of dead air\n",
     }
 
     expect guide_in("out") == ["one: News", "one: Game west/3", "two: Darts"]
@@ -357,19 +358,41 @@ fn set_regular(programs: [Text]) {
   write_file("regular.xml", tv([`<channel id="two"/>`] + programs))
 }
 
+// Runs the command, which has to succeed, and returns what it prints after the standings.
+fn summary_of(options: Str) -> List<Text> {
+  run = run_command("{command} {options}")
+  expect run.exit_code == 0 and run.stderr == ""
+  run.stdout.lines()[2..].map(line => "{line}")
+}
+
+test "dead air is added up before it's rounded, and printed in the league file's order"
+    with scenarios {
+  with_desk(() => {
+    channels = ["one", "solo", "two"]
+    write_file("games.xml", tv(channels.map(channel => game(channel, "1900-2130", "east/1"))))
+    set_regular([
+      programme("one", "1900-2130", "Film"),
+      programme("solo", "1830-2230", "Opera"),
+      programme("two", "185945-213015", "Darts"),
+    ])
+    expect summary_of("--out out") == ["two: 1 min of dead air", "solo: 90 min of dead air"]
+    expect guide_in("out") == channels.map(channel => "{channel}: Game east/1")
+  })
+}
+
 test "a program that's newly listed under an older game is told of once" with scenarios {
   with_desk(() => {
     film = programme("one", "1800-2000", "Film")
     write_file("games.xml", tv([game("one", "1900-2130", "east/1")]))
     set_regular([film])
-    expect run_command("{command} --out monday").exit_code == 0
+    expect summary_of("--out monday") == ["one: 60 min of dead air"]
 
     set_regular([
       film,
       programme("one", "2000-2100", "Quiz"),
       programme("one", "2130-2200", "News"),
     ])
-    expect run_command("{command} --previous monday/guide.xml --out tuesday").exit_code == 0
+    expect summary_of("--previous monday/guide.xml --out tuesday") == ["one: 60 min of dead air"]
     expect told_of_one("tuesday")
       == ["  Tue 2027-05-18 20:00 to 21:00 +0000  Displaced  Quiz, by east game 1"]
 

@@ -3,12 +3,14 @@ import ./booking { Booking, are_separate }
 import ./lineup { Lineup, collide }
 import ./listing { Listing, same_airing }
 import ./search
+import ./stretch { Stretch }
 
 pub data Plan {
   guide: Lineup,
   left_out: List<Listing>,   // Games and pregame shows that aren't canceled, but have no room.
   unplaced: List<Listing>,   // Those of them to report, as no other listing airs in their place.
   displaced: List<Listing>,  // The regular programs that aren't in the guide.
+  stretches: List<Stretch>,  // What the games and shows leave of their time.
   was_cut_short: Bool,       // The search gave up somewhere, so there may be a better plan.
 }
 
@@ -169,11 +171,13 @@ pub fn make(
     }
   }
 
+  displaced = playoffs.shut_out(regular)
   Plan {
     guide,
     left_out,
     unplaced: not_carried(left_out, playoffs),
-    displaced: playoffs.shut_out(regular),
+    displaced,
+    stretches: stretch.find_all(displaced, playoffs),
     was_cut_short: proposal.was_cut_short,
   }
 }
