@@ -34,7 +34,7 @@ pub proof fn nothing_is_lost(
   require are_numbered(listings) and listings.has(listed)
   require every program in regular.listings { program.tag is none }
   require book_all(listings, league) returns booked and booked == bookings
-  require make(regular, bookings) == plan
+  require make(regular, bookings, league) == plan
   claim is_accounted_for(listed, plan, league)
 
   found = bookings.first_where(booking => booking.is_of(listed) or booking.has_show(listed))
@@ -60,7 +60,7 @@ pub proof fn has_broadcaster(
   require are_numbered(listings)
   require every program in regular.listings { program.tag is none }
   require book_all(listings, league) returns booked and booked == bookings
-  require make(regular, bookings) == plan
+  require make(regular, bookings, league) == plan
   require plan.unplaced.has(listing)
     or (plan.guide.listings.has(listing) and listing.tag is not none)
   claim league.has_broadcaster(listing.channel)

@@ -41,7 +41,7 @@ fn Day.league(self) -> League {
 
 fn Day.bookings(self) -> List<Booking> { book_all(xmltv.read(tv(@games)).listings, @league()) }
 
-fn Day.plan(self) -> Plan { plan.make(regular_lineup(), @bookings()) }
+fn Day.plan(self) -> Plan { plan.make(regular_lineup(), @bookings(), @league()) }
 
 fn Day.as_listed(self) -> List<Listing> {
   @bookings().flat_map(booking => {

@@ -1,4 +1,5 @@
 """The Python side of element_tree.stet."""
+import copy
 import io
 import xml.etree.ElementTree as ET
 
@@ -73,7 +74,7 @@ def merge(sources, entries, displaced):
     programmes = [root.findall("programme") for root in roots]
     guide = ET.Element("tv", roots[0].attrib)
     guide.extend(channels.values())
-    guide.extend([edited(programmes[entry.source][entry.position], entry) for entry in entries])
+    guide.extend([edited(element_for(entry, programmes), entry) for entry in entries])
     guide.extend([to_instruction(programmes[0][position]) for position in displaced])
 
     guide.text = "\n  "
@@ -82,6 +83,18 @@ def merge(sources, entries, displaced):
 
     # ElementTree leaves a carriage return bare, and a reader would take that for a line feed.
     return (PROLOG + ET.tostring(guide, encoding="unicode").replace("\r", "&#13;") + "\n").encode()
+
+
+def element_for(entry, programmes):
+    if entry.position is None:
+        element = ET.Element("programme", start=entry.start, stop=entry.stop)
+        ET.SubElement(element, "title")
+        return element
+    element = programmes[entry.source][entry.position]
+    if entry.start is not None:
+        element = copy.deepcopy(element)  # One programme may air in several parts.
+        element.set("start", entry.start)
+    return element
 
 
 def edited(element, entry):

@@ -21,8 +21,16 @@ pub data Document {
   displaced: List<Programme>,
 }
 
-// A <programme> to copy from one of the sources, with what to change in it.
-pub data Entry { source: Size, position: Size, channel: Text, stop: Text?, titles: List<Text> }
+// A <programme> to copy from one of the sources, with what to change in it. With no position, it's
+// a new one that has just a title.
+pub data Entry {
+  source: Size,
+  position: Size?,
+  channel: Text,
+  start: Text?,
+  stop: Text?,
+  titles: List<Text>,
+}
 
 pub port ElementTree {
   parse(source: [u8]) readonly -> Document fails glue.LibraryError

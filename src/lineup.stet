@@ -6,7 +6,7 @@ pub spec fn collide(a: Listing, b: Listing) -> Bool {
   a.channel == b.channel and max(a.slot.start, b.slot.start) < min(a.slot.stop, b.slot.stop)
 }
 
-spec fn are_apart(listings: [Listing]) -> Bool {
+pub spec fn are_apart(listings: [Listing]) -> Bool {
   every j in 0..listings.size {
     every i in 0..j { not collide(listings[i], listings[j]) }
   }
@@ -80,4 +80,16 @@ pub fn Lineup.shut_out(self, background: Lineup) -> List<Listing> {
   }
 
   background.listings.filter(listing => not @has_room_for(listing))
+}
+
+// These listings, and others that are known to have room.
+pub fn Lineup.plus(take self, others: [Listing]) -> Lineup {
+  proved require are_apart(others)
+  proved require every listing in @listings {
+    every other in others { not collide(listing, other) }
+  }
+
+  claim result.listings == old @listings + others
+
+  Lineup { listings: @listings + others }
 }

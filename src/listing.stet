@@ -30,15 +30,25 @@ pub Tag is Shown {
 // one's start, as it was written. If there's none, the slot is just the program's first second.
 pub type Ending = stated | implied(Text) | unknown
 
+// What airs in the time that games leave of a displaced program: a part of that program, which is
+// cut short or joined in progress, or else filler.
+pub table Patch | label: Str {
+  cut_short     | "cut short"
+  joined        | "joined"
+  filler        | "filler"
+}
+
 pub data Listing {
   channel: Text,
   slot: Slot,
   tag: Tag?,  // A regular program has none.
+  patch: Patch? = none,
   titles: List<Text>,
   offset: Duration,  // The zone that its start was written in.
   ending: Ending,
-  position: Size,  // Its place among the <programme> elements of its file.
-} where not titles.is_empty()
+  // Its place among the <programme> elements of its file. A patch has its program's.
+  position: Size,
+} where not titles.is_empty() and (tag is none or patch is none)
 
 // Each listing knows its place in the list, so no two are the same.
 pub spec fn are_numbered(listings: [Listing]) -> Bool {
@@ -78,6 +88,10 @@ pub fn Listing.is_same_airing(self, other: Listing) -> Bool {
 
 pub fn same_airing(listings: [Listing], wanted: Listing) -> read Listing? {
   listings.first_where(listing => listing.is_same_airing(wanted))
+}
+
+pub fn patches_in(listings: [Listing]) -> List<Listing> {
+  listings.filter(listing => listing.patch is not none)
 }
 
 // Names a listing so that it can be found in its file.
@@ -152,7 +166,12 @@ fn with_mark(title: Str, is_wanted: Bool) -> Text {
 
   if not is_wanted { return without_marks(title) }
   if is_marked(title) { return title }
-  if title.is_empty() { if_necessary } else { "{title} {if_necessary}" }
+  with_suffix(title, if_necessary)
+}
+
+// A title is read without the spaces around it, so an empty one gets none.
+pub fn with_suffix(title: Str, suffix: Str) -> Text {
+  if title.is_empty() { suffix } else { "{title} {suffix}" }
 }
 
 fn without_marks(title: Str) -> Str {

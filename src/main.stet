@@ -144,7 +144,7 @@ fn reconcile(options: Options) -> Outcome {
     )
   }
 
-  schedule = plan.make(regular.lineup, games.bookings)
+  schedule = plan.make(regular.lineup, games.bookings, league)
   prove every listed in games.file.listings { is_accounted_for(listed, schedule, league) } by {
     nothing_is_lost(listed, games.file.listings, league, regular.lineup, games.bookings, schedule)
   }

@@ -2,7 +2,7 @@
 import json
 import random
 import server/scenarios { CommandResult, check_concurrent, read_file, run_command, write_file }
-import ./fixtures { game, league_json, pregame, programme, tv }
+import ./fixtures { game, league_json, pregame, programme, tv, with_fill }
 
 const command = "--regular regular.xml --games games.xml --league league.json --results results.csv"
 
@@ -227,6 +227,16 @@ test "a bad input is named, and nothing is written" with scenarios {
     write_file(path, contents)
     run = run_command("{command} --out out")
     expect run.exit_code == 2 and run.stderr.starts_with("reconcile: {message}")
+    expect read_file("out/guide.xml") is none
+  })
+}
+
+test "so is the field of a fill that isn't valid" with scenarios {
+  (from, to, field) = each(("15", "0", "min_minutes"), ("Playoff Extra", " ", "title"))
+  with_desk(() => {
+    write_file("league.json", with_fill("one").replace(from, to))
+    run = run_command("{command} --out out")
+    expect run.exit_code == 2 and run.stdout == "" and run.stderr.contains("fill.{field}")
     expect read_file("out/guide.xml") is none
   })
 }
@@ -506,6 +516,94 @@ test "a game that overflows to another broadcaster's channel is in both notices"
         Tue 2027-05-18 21:00 to 23:00 +0000  Displaced  Opera, by west game 3
 
       """)
+  })
+}
+
+test "each channel goes by its own fill, even under a game that has moved there" with scenarios {
+  with_desk(() => {
+    league = with_fill("solo", `{ "title": "Shorts", "min_minutes": 45 }`, with_fill("one"))
+    write_file("league.json", league.replace(`["two"]`, `["two", "solo"]`))
+    set_regular(["one", "two", "solo"].map(channel => programme(channel, "1830-2230", "Film")))
+    write_file("games.xml", tv([
+      game("one", "1900-2130", "east/1"),
+      game("one", "1910-2140", "west/1"),
+      game("one", "1920-2150", "east/3"),
+    ]))
+
+    expect summary_of("--out out") == [
+      "one: cut short 1, joined 1, filler 0; 90 min covered",
+      "two: 90 min of dead air",
+      "solo: cut short 1, joined 0, filler 1; 90 min covered",
+    ]
+    expect guide_in("out") == [
+      "one: Film (cut short)",
+      "one: Game east/1",
+      "one: Film (joined in progress)",
+      "solo: Film (cut short)",
+      "solo: Game east/3 (if necessary)",
+      "solo: Shorts",
+      "two: Game west/1",
+    ]
+  })
+}
+
+test "a part keeps all that its program held, filler has just a title, and each has its program's zone"
+    with scenarios {
+  with_desk(() => {
+    write_file("league.json", with_fill("one", `{ "title": " Q & A ", "min_minutes": 15 }`))
+    games = [
+      game("one", "1200-1400", "east/1"),
+      game("one", "1500-1700", "east/2"),
+      game("one", "1720-1900", "west/1"),
+    ]
+    write_file("games.xml", tv(games))
+    held = `channel="one" showview="7"><title lang="en">Golf#</title><desc>Live</desc></programme>`
+    set_regular([
+      `<programme start="202705180730 -0330" stop="202705181710 Z" ` + held.replace("#", ""),
+      `<programme start="202705181910 +0200" channel="one"><title>Darts</title></programme>`,
+      programme("one", "2000-2100", "News"),
+    ])
+
+    expect summary_of("--out out") == ["one: cut short 1, joined 2, filler 1; 200 min covered"]
+    guide = text_of("out/guide.xml")
+    expect guide.lines().filter(line => line.contains("<programme")).map(line => "{line.trim()}")
+      == [
+        `<programme start="20270518073000 -0330" stop="20270518083000 -0330" `
+          + held.replace("#", " (cut short)"),
+        games[0],
+        `<programme start="20270518103000 -0330" stop="20270518113000 -0330" `
+          + held.replace("#", " (joined in progress)"),
+        games[1],
+        `<programme start="20270518133000 -0330" stop="20270518135000 -0330" channel="one">`
+          + "<title>Q &amp; A</title></programme>",
+        games[2],
+        `<programme start="20270518210000 +0200" channel="one" stop="20270518220000 +0200">`
+          + "<title>Darts (joined in progress)</title></programme>",
+        programme("one", "2000-2100", "News"),
+      ]
+  })
+}
+
+test "a channel's last program leaves nothing to fill if it has no stop" with scenarios {
+  with_desk(() => {
+    write_file("league.json", with_fill("solo", league: with_fill("one")))
+    write_file("games.xml", tv(["one", "solo"].map(on => game(on, "1900-2130", "east/1"))))
+    set_regular([
+      programme("one", "184530", "Film"),
+      programme("one", "2100", "Late Show"),
+      programme("solo", "1800", "Opera"),
+    ])
+    expect summary_of("--out out") == ["one: cut short 0, joined 0, filler 1; 15 min covered"]
+  })
+}
+
+test "a part whose stop can't be written in its zone is refused" with scenarios {
+  with_desk(() => {
+    write_file("league.json", with_fill("one"))
+    times = `start="20270518 +0100" stop="99991231235959"`
+    set_regular(["<programme {times} channel=\"one\"><title>Loop</title></programme>"])
+    run = run_command("{command} --out out")
+    expect run.exit_code == 2 and run.stderr.contains("would run past the year 9999")
   })
 }
 

@@ -1,7 +1,10 @@
-// Decides what airs where. Games come first, then their pregame shows, then regular programs.
+// Decides what airs where. Games come first, then their pregame shows, then regular programs. Parts
+// and filler go in the time that's left.
 import ./booking { Booking, are_separate }
+import ./league { League }
 import ./lineup { Lineup, collide }
 import ./listing { Listing, same_airing }
+import ./patches
 import ./search
 import ./stretch { Stretch }
 
@@ -9,7 +12,7 @@ pub data Plan {
   guide: Lineup,
   left_out: List<Listing>,   // Games and pregame shows that aren't canceled, but have no room.
   unplaced: List<Listing>,   // Those of them to report, as no other listing airs in their place.
-  displaced: List<Listing>,  // The regular programs that aren't in the guide.
+  displaced: List<Listing>,  // The regular programs that aren't in the guide whole.
   stretches: List<Stretch>,  // What the games and shows leave of their time.
   was_cut_short: Bool,       // The search gave up somewhere, so there may be a better plan.
 }
@@ -74,6 +77,7 @@ spec fn is_shut_out(
 pub fn make(
   regular: Lineup,
   bookings: [Booking],
+  league: League,
   max_steps: Size = search.default_max_steps,
 ) -> Plan {
   proved require are_separate(bookings)
@@ -153,7 +157,9 @@ pub fn make(
   var playoffs = Lineup.empty()
   channels = place_games(edit playoffs, queue, proposal.choices)
   left_out = games_without(channels, queue) + place_pregames(edit playoffs, queue, channels)
-  guide = playoffs.over(regular)
+  displaced = playoffs.shut_out(regular)
+  stretches = stretch.find_all(displaced, playoffs)
+  guide = playoffs.over(regular).plus(patches.covering(stretches, league))
   prove are_placed(queue, channels, guide.listings)
   prove every at, booking in queue {
     if channels[at] is none {
@@ -171,13 +177,12 @@ pub fn make(
     }
   }
 
-  displaced = playoffs.shut_out(regular)
   Plan {
     guide,
     left_out,
     unplaced: not_carried(left_out, playoffs),
     displaced,
-    stretches: stretch.find_all(displaced, playoffs),
+    stretches,
     was_cut_short: proposal.was_cut_short,
   }
 }

@@ -9,7 +9,7 @@ fn planned(games: [Text], regular: [Text] = [], results: Str = "") -> List<Text>
   var league = League.parse(league_json)
   league.record_results("series,game,winner\n{results}")
   bookings = book_all(xmltv.read(tv(games)).listings, league)
-  plan = make(Lineup.of(xmltv.read(tv(regular)).listings), bookings)
+  plan = make(Lineup.of(xmltv.read(tv(regular)).listings), bookings, league)
   in_guide_order(plan.guide.listings).map(listing => "{listing.channel}: {plain_title(listing)}")
     + plan.unplaced.map(listing => "no room: {plain_title(listing)}")
 }
@@ -113,11 +113,12 @@ test "a game or a show with no room is reported unless it airs there at exactly 
 
 test "if the search gives up, each game takes the first free channel, and the plan says so" {
   games = ["east/1", "east/2", "west/1"].map(id => game("one", "1900-2100", id))
-  var bookings = book_all(xmltv.read(tv(games)).listings, League.parse(league_json))
+  league = League.parse(league_json)
+  var bookings = book_all(xmltv.read(tv(games)).listings, league)
 
   // With nine more channels for the first game, there are too many for the sweep.
   bookings[0].channels += List.filled_by(9, number => "feed {number}")
-  plan = make(Lineup.empty(), bookings, max_steps: 0)
+  plan = make(Lineup.empty(), bookings, league, max_steps: 0)
   expect plan.guide.listings == [bookings[0].game, bookings[1].game.on("two")]
   expect plan.unplaced == [bookings[2].game] and plan.was_cut_short
 }

@@ -106,14 +106,7 @@ fn imply_stops(edit listings: [Listing], programmes: [Programme]) {
 // The displaced programs are recorded for the next run.
 // Nothing is proved about the Python, so what it writes is read back and compared.
 pub fn write(listings: [Listing], displaced: [Listing], regular: File, games: File) -> List<u8> {
-  entries = listings.map(listing => Entry {
-    source: if listing.tag is none { 0 } else { 1 },
-    position: listing.position,
-    channel: listing.channel,
-    stop: if listing.ending is :implied(stop) { stop } else { none },
-    titles: listing.titles,
-  })
-
+  entries = listings.map(listing => to_entry(listing))
   positions = displaced.map(program => program.position)
   guide = ElementTree.merge([regular.source, games.source], entries, positions) catch e {
     fail Problem("the listings can't be written as XML: {e}")
@@ -127,6 +120,29 @@ pub fn write(listings: [Listing], displaced: [Listing], regular: File, games: Fi
   }
 
   guide
+}
+
+fn to_entry(listing: Listing) -> Entry {
+  var entry = Entry {
+    source: if listing.tag is none { 0 } else { 1 },
+    position: if listing.patch == :filler { none } else { listing.position },
+    channel: listing.channel,
+    start: none,
+    stop: if listing.ending is :implied(stop) { stop } else { none },
+    titles: listing.titles,
+  }
+
+  if listing.patch is not none {
+    entry.start = in_zone_of(listing, listing.slot.start)
+    entry.stop = in_zone_of(listing, listing.slot.stop)
+  }
+
+  entry
+}
+
+fn in_zone_of(listing: Listing, moment: Moment) -> Text {
+  xmltv_time.format(Stamp { moment, offset: listing.offset })
+    else fail Problem("{listing} would run past the year 9999 in the zone of its start")
 }
 
 fn is_copy(written: Listing, planned: Listing) -> Bool {

@@ -35,6 +35,12 @@ fn number(text: Str, from: Size, to: Size) -> Int {
   text[from..to].to_int() else panic("the caller has checked that these are digits")
 }
 
+// Returns none if the year doesn't have four digits in that zone.
+pub fn format(stamp: Stamp) -> Text? {
+  text = "{zone.format("%Y%m%d%H%M%S", stamp.moment + stamp.offset)} {format_offset(stamp.offset)}"
+  if parse(text) == stamp { text } else { none }
+}
+
 // Words a stretch of time for people, as in "Tue 2027-05-18 19:30 to 22:00 -0400". The stop's day
 // is given only if it's a day or more later.
 pub fn describe(start: Moment, stop: Moment?, offset: Duration) -> Text {
@@ -43,7 +49,11 @@ pub fn describe(start: Moment, stop: Moment?, offset: Duration) -> Text {
     text.add(zone.format(if end - start < 24h { " to %R" } else { " to %a %F %R" }, end + offset))
   }
 
+  "{text} {format_offset(offset)}"
+}
+
+fn format_offset(offset: Duration) -> Text {
   minutes = offset.seconds().abs() / 60
   sign = if offset < 0s { "-" } else { "+" }
-  "{text} {sign}{(minutes / 60).zero_pad(2)}{(minutes % 60).zero_pad(2)}"
+  "{sign}{(minutes / 60).zero_pad(2)}{(minutes % 60).zero_pad(2)}"
 }

@@ -21,3 +21,9 @@ test "a time is described in the zone that it was written in" {
   expect describe(moment, moment + 2h, offset) == "Tue 2027-05-18 22:30 to 00:30 -0330"
   expect describe(moment, moment + 24h, 0s) == "Wed 2027-05-19 02:00 to Thu 2027-05-20 02:00 +0000"
 }
+
+test "a time is written in full, in its own zone" {
+  text = each("20270518193015 -0330", "00000101000000 +2359", "99991231235959 -2359")
+  expect format(parse(text) else panic("it's a time")) == text
+  expect format(parse("2027 GMT") else panic("it's a time")) == "20270101000000 +0000"
+}
