@@ -3,10 +3,11 @@ import copy
 import io
 import xml.etree.ElementTree as ET
 
-from stet import Document, EpisodeNumber, Programme
+from stet import Document, EpisodeNumber, PatchRecord, Programme
 
 PROLOG = '<?xml version="1.0" encoding="UTF-8"?>\n<!DOCTYPE tv SYSTEM "xmltv.dtd">\n'
 DISPLACED = "playoff-displaced"
+PATCH = "playoff-patch"
 
 
 def parse(source):
@@ -18,8 +19,9 @@ def parse(source):
     programmes = root.findall("programme")
     refuse_strays(root, set(programmes))
     channel_ids = [channel.get("id", "") for channel in root.findall("channel")]
-    displaced = [from_instruction(text) for target, _, text in instructions if target == DISPLACED]
-    return Document(channel_ids, [describe(element) for element in programmes], displaced)
+    displaced = [from_instruction(target, text)[0] for target, _, text in instructions if target == DISPLACED]
+    patches = [PatchRecord(*from_instruction(target, text)) for target, _, text in instructions if target == PATCH]
+    return Document(channel_ids, [describe(element) for element in programmes], displaced, patches)
 
 
 def refuse_strays(root, programmes):
@@ -49,19 +51,20 @@ def text_of(element):
     return "".join(element.itertext()).strip(" \t\r\n")
 
 
-def to_instruction(element):
+def to_instruction(target, element, **more):
     """It reads like a tag, with its attributes escaped, so no title can end it early."""
     values = {"start": element.get("start"), "channel": element.get("channel"), "title": text_of(element.find("title"))}
-    tag = ET.tostring(ET.Element(DISPLACED, values), encoding="unicode")
+    tag = ET.tostring(ET.Element(target, values, **more), encoding="unicode")
     return ET.PI(tag.removeprefix("<").removesuffix(" />"))
 
 
-def from_instruction(text):
+def from_instruction(target, text):
+    """Returns the programme that it names, and its kind if it has one."""
     try:
-        values = ET.fromstring(f"<{DISPLACED} {text}/>").attrib
-        return Programme(values["channel"], values["start"], None, [values["title"]], [])
+        values = ET.fromstring(f"<{target} {text}/>").attrib
+        return Programme(values["channel"], values["start"], None, [values["title"]], []), values.get("kind", "")
     except (ET.ParseError, KeyError):
-        raise ValueError(f"<?{DISPLACED} {text}?> needs a start, a channel and a title") from None
+        raise ValueError(f"<?{target} {text}?> needs a start, a channel and a title") from None
 
 
 def merge(sources, entries, displaced):
@@ -72,10 +75,14 @@ def merge(sources, entries, displaced):
             channels.setdefault(channel.get("id"), channel)
 
     programmes = [root.findall("programme") for root in roots]
+    elements = [edited(element_for(entry, programmes), entry) for entry in entries]
     guide = ET.Element("tv", roots[0].attrib)
     guide.extend(channels.values())
-    guide.extend([edited(element_for(entry, programmes), entry) for entry in entries])
-    guide.extend([to_instruction(programmes[0][position]) for position in displaced])
+    guide.extend(elements)
+    guide.extend([to_instruction(DISPLACED, programmes[0][position]) for position in displaced])
+    for element, entry in zip(elements, entries):
+        if entry.patch is not None:
+            guide.append(to_instruction(PATCH, element, kind=entry.patch))
 
     guide.text = "\n  "
     for rank, element in enumerate(guide, 1):

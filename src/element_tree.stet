@@ -13,12 +13,15 @@ pub data Programme {
   episode_numbers: List<EpisodeNumber>,
 }
 
-// `displaced` is from processing instructions, which viewers don't see. Each has just a channel, a
-// start and one title.
+pub data PatchRecord { programme: Programme, kind: Text }
+
+// `displaced` and `patches` are from processing instructions, which viewers don't see. Each of
+// their programmes has just a channel, a start and one title.
 pub data Document {
   channel_ids: List<Text>,
   programmes: List<Programme>,
   displaced: List<Programme>,
+  patches: List<PatchRecord>,
 }
 
 // A <programme> to copy from one of the sources, with what to change in it. With no position, it's
@@ -30,6 +33,7 @@ pub data Entry {
   start: Text?,
   stop: Text?,
   titles: List<Text>,
+  patch: Text?,  // Its kind, if it's to get a PatchRecord.
 }
 
 pub port ElementTree {

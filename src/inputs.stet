@@ -28,7 +28,7 @@ pub fn with_results(take league: League, file: cli.File) -> League {
 
 pub fn read_regular(file: cli.File) -> Regular {
   claim if succeeds {
-    every listing in result.lineup.listings { listing.tag is none }
+    every listing in result.lineup.listings { listing.tag is none and listing.patch is none }
   }
 
   claim if succeeds { is_permutation(result.lineup.listings, result.file.listings) }
@@ -63,7 +63,7 @@ pub fn read_guide(file: cli.File, league: League) -> Guide {
 
 fn to_regular(take file: xmltv.File) -> Regular {
   // A merged guide can't stand in for the regular listings, since it lacks what was displaced.
-  if file.listings.first_where(listing => listing.tag is not none) is some(listing) {
+  if file.listings.first_where(listing => not listing.is_regular()) is some(listing) {
     fail Problem("{listing} is a playoff listing, and these should be the regular ones")
   }
 
@@ -91,7 +91,7 @@ fn to_games(take file: xmltv.File, league: League, regular: Regular) -> Games {
 fn to_guide(take file: xmltv.File, league: League) -> Guide {
   // Nobody would be told that the game had left, so it would go on airing there.
   for listing in file.listings {
-    if listing.tag is not none and not league.has_channel(listing.channel) {
+    if not listing.is_regular() and not league.has_channel(listing.channel) {
       advice = "keep {listing.channel} in the league file for one more run"
       fail Problem("{listing} is on a channel that belongs to no broadcaster, so {advice}")
     }

@@ -55,14 +55,16 @@ pub spec fn are_numbered(listings: [Listing]) -> Bool {
   every at, listing in listings { listing.position == at }
 }
 
-// Each game and pregame show is on a channel that some broadcaster has.
+// Each game, pregame show, part and filler is on a channel that some broadcaster has.
 pub spec fn have_broadcasters(listings: [Listing], league: League) -> Bool {
   every listing in listings {
-    listing.tag is none or league.has_broadcaster(listing.channel)
+    (listing.tag is none and listing.patch is none) or league.has_broadcaster(listing.channel)
   }
 }
 
 pub fn Listing.title(self) -> Str { @titles[0] }
+
+pub fn Listing.is_regular(self) -> Bool { @tag is none and @patch is none }
 
 // What makes a regular program the same one from run to run.
 pub data ProgramId { channel: Text, start: Moment, title: Text }

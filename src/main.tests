@@ -607,6 +607,19 @@ test "a part whose stop can't be written in its zone is refused" with scenarios 
   })
 }
 
+test "filler is refused as a regular program, or if nobody could be told that it's gone"
+    with scenarios {
+  with_desk(() => {
+    record = `<?playoff-patch start="202705181800" channel="city" title="Extra" kind="filler"?>`
+    write_file("sent.xml", tv([programme("city", "1800-1810", "Extra"), record]))
+    dropped = run_command("{command} --previous sent.xml --out out")
+    expect dropped.exit_code == 2 and dropped.stderr.contains("keep city in the league file")
+
+    reused = run_command("{command.replace("regular.xml", "sent.xml")} --out out")
+    expect reused.exit_code == 2 and reused.stderr.contains("is a playoff listing")
+  })
+}
+
 const output_names = ["notice-north.txt", "notice-south.txt", "guide.xml"]
 
 fn outputs_in(folder: Str) -> List<Text> { output_names.map(name => text_of("{folder}/{name}")) }

@@ -1,7 +1,7 @@
 // Turns XMLTV into listings, and listings back into XMLTV.
-import ./element_tree { ElementTree, Entry, Programme }
+import ./element_tree { ElementTree, Entry, PatchRecord, Programme }
 import ./league { GameId }
-import ./listing { Ending, Listing, Part, ProgramId, Slot, Tag, are_numbered }
+import ./listing { Ending, Listing, Part, Patch, ProgramId, Slot, Tag, are_numbered }
 import ./problem { Problem }
 import ./xmltv_time { Stamp }
 
@@ -29,6 +29,7 @@ pub fn read(source: [u8]) -> File {
   }
 
   imply_stops(edit listings, document.programmes)
+  mark_patches(edit listings, document.patches)
   File { source, channels, listings, displaced: program_ids(document.displaced) }
 }
 
@@ -43,6 +44,23 @@ fn program_ids(displaced: [Programme]) -> Set<ProgramId> {
   }
 
   ids
+}
+
+// Only a record makes a programme a part or a filler, since a regular one may have any title.
+fn mark_patches(edit listings: [Listing], records: [PatchRecord]) {
+  claim if are_numbered(old listings) { are_numbered(listings) }
+
+  var kinds = Map<ProgramId, Patch>()
+  for position, record in records {
+    name = "part or filler {position + 1}"
+    listing = to_listing(record.programme, position) catch e { fail Problem("{name} {e.message}") }
+    kinds[listing.program_id()] = Patch.from_name(record.kind)
+      else fail Problem("{name} has \"{record.kind}\" for a kind like filler")
+  }
+
+  for edit listing in listings {
+    if listing.tag is none { listing.patch = kinds.get(listing.program_id()) }
+  }
 }
 
 fn to_listing(programme: Programme, position: Size) -> Listing {
@@ -103,7 +121,7 @@ fn imply_stops(edit listings: [Listing], programmes: [Programme]) {
 }
 
 // Writes the listings, each with all that its <programme> held. Those with a tag come from `games`.
-// The displaced programs are recorded for the next run.
+// The displaced programs, the parts and the fillers are recorded for the next run.
 // Nothing is proved about the Python, so what it writes is read back and compared.
 pub fn write(listings: [Listing], displaced: [Listing], regular: File, games: File) -> List<u8> {
   entries = listings.map(listing => to_entry(listing))
@@ -130,6 +148,7 @@ fn to_entry(listing: Listing) -> Entry {
     start: none,
     stop: if listing.ending is :implied(stop) { stop } else { none },
     titles: listing.titles,
+    patch: listing.patch?.name,
   }
 
   if listing.patch is not none {
@@ -148,6 +167,7 @@ fn in_zone_of(listing: Listing, moment: Moment) -> Text {
 fn is_copy(written: Listing, planned: Listing) -> Bool {
   written.channel == planned.channel
     and written.tag == planned.tag
+    and written.patch == planned.patch
     and written.titles == planned.titles
     and written.slot.start == planned.slot.start
     and (planned.ending == :unknown or written.slot.stop == planned.slot.stop)

@@ -159,6 +159,28 @@ test "a damaged record of a displaced program is refused, and other instructions
   expect file.listings[0].title() == "News" and file.displaced.is_empty()
 }
 
+test "a part or a filler is read back as one, and a regular program with its title isn't" {
+  title = each("Film (cut short)", "Who?&gt;", `"Q" &amp; 'A'`, "a&#13;&#10;&#9; b", "a <b>b</b>")
+  regular = read(tv([
+    programme("one", "1800-1900", title),
+    programme("one", "1900-2000", title),
+    programme("two", "1800-1900", title),
+  ]))
+
+  var listings = copy regular.listings
+  listings[0].patch = each(Patch.all)
+  expect read(write(listings, [], regular, read("<tv/>"))).listings == listings
+}
+
+test "a damaged record of a part or a filler is refused" {
+  valid = `<tv><?playoff-patch start="2027" channel="one" title="Extra" kind="filler"?></tv>`
+  expect problem_with(valid) == "accepted"
+  expect problem_with(valid.replace("title", "name")).ends_with("a channel and a title")
+  expect problem_with(valid.replace("2027", "soon")).starts_with(`part or filler 1 has "soon"`)
+  expect problem_with(valid.replace("kind", "sort"))
+    == `part or filler 1 has "" for a kind like filler`
+}
+
 test "a guide that differs from the plan is never returned" {
   games = read(tv([game("one", "1900-2100", "east/3")]))
   right = game("one", "1900-2100", "east/3")
@@ -184,4 +206,12 @@ test "nor is one that has lost its record of a displaced program" {
   expect tasks.isolated(
     () => write([], regular.listings, regular, regular)
   ) fails tasks.StopReport { .. }
+}
+
+test "or its record of a part" {
+  regular = read(tv([programme("one", "1800-1900", "News")]))
+  part = Listing { ..regular.listings[0], patch: :cut_short }
+  ElementTree.merge.answer_next(regular.source)
+  sim.allow_panics(1)
+  expect tasks.isolated(() => write([part], [], regular, regular)) fails tasks.StopReport { .. }
 }
