@@ -2,7 +2,9 @@
 import ./booking { Booking }
 import ./league { League }
 import ./lineup { Lineup, collide }
-import ./listing { Listing, ProgramId, have_broadcasters, same_airing, says_if_necessary }
+import ./listing {
+  Listing, ProgramId, have_broadcasters, patches_in, same_airing, says_if_necessary,
+}
 import ./pairing { Pair, are_believable, is_from, is_listed_at, pair_off }
 import ./plan { Plan }
 
@@ -18,6 +20,8 @@ pub type Event =
   | now_possible
   | displaced(by: Listing)
   | restored
+  | patch_removed
+  | patch_added
 
 // The listing is on the channel whose broadcaster has to be told.
 pub data Change { listing: Listing, event: Event }
@@ -56,6 +60,17 @@ spec fn was_displaced(program: Listing, were_displaced: Set<ProgramId>) -> Bool 
   })
 }
 
+// It's a part or a filler that `listings` has, and `others` has none with its channel, times and
+// first title.
+spec fn is_patch_only_in(listing: Listing, listings: [Listing], others: [Listing]) -> Bool {
+  listing.patch is not none and listings.has(listing) and every other in others {
+    other.patch is none
+      or other.channel != listing.channel
+      or other.slot != listing.slot
+      or other.titles[0] != listing.titles[0]
+  }
+}
+
 // The playoffs have changed something about this listing, so its broadcaster has to be told.
 pub spec fn is_news(
   listing: Listing,
@@ -67,6 +82,8 @@ pub spec fn is_news(
   is_only_in(listing, before, guide)
     or is_new_airing(listing, before, guide)
     or (regular.has(listing) and has_changed_cover(listing, before, were_displaced, guide))
+    or is_patch_only_in(listing, before, guide)
+    or is_patch_only_in(listing, guide, before)
 }
 
 spec fn is_new_airing(listing: Listing, before: [Listing], guide: [Listing]) -> Bool {
@@ -140,6 +157,15 @@ spec fn Change.is_regular(
     }
 }
 
+// The part or the filler has come or gone.
+spec fn Change.is_of_patch(self, before: [Listing], guide: [Listing]) -> Bool {
+  match @event {
+    :patch_removed => is_patch_only_in(@listing, before, guide)
+    :patch_added => is_patch_only_in(@listing, guide, before)
+    else => false
+  }
+}
+
 pub fn since(
   before: [Listing],
   were_displaced: Set<ProgramId>,
@@ -160,6 +186,7 @@ pub fn since(
     change.is_departure(before, plan, league)
       or change.is_arrival(before, plan.guide.listings)
       or change.is_regular(before, were_displaced, plan.guide.listings, regular.listings)
+      or change.is_of_patch(before, plan.guide.listings)
   }
 
   // No move is made up. One way of pairing the earlier airings with the listings explains them all.
@@ -179,7 +206,7 @@ pub fn since(
     }
   }
 
-  // Each is on a channel that had or has a game or a show, so there's someone to tell.
+  // Each is on a channel that had or has a game, a show or a patch, so there's someone to tell.
   claim if have_broadcasters(before, league) and have_broadcasters(plan.guide.listings, league) {
     every change in result { league.has_broadcaster(change.listing.channel) }
   }
@@ -199,6 +226,7 @@ pub fn since(
   departures(before, plan, pairs, bookings, league)
     + arrivals(before, plan.guide.listings, pairs)
     + regular_changes(before, were_displaced, plan.guide.listings, regular.listings)
+    + patch_changes(before, plan.guide.listings)
 }
 
 fn departures(
@@ -317,4 +345,30 @@ fn regular_event(
   }
 
   if were_displaced.has(program.program_id()) { none } else { :displaced(by: airing) }
+}
+
+fn patch_changes(before: [Listing], guide: [Listing]) -> List<Change> {
+  claim every listing: Listing {
+    if is_patch_only_in(listing, before, guide) or is_patch_only_in(listing, guide, before) {
+      any change in result { change.listing == listing }
+    }
+  }
+
+  claim every change in result { change.is_of_patch(before, guide) }
+
+  patches_only_in(before, guide).map(listing => Change { listing, event: :patch_removed })
+    + patches_only_in(guide, before).map(listing => Change { listing, event: :patch_added })
+}
+
+fn patches_only_in(listings: [Listing], others: [Listing]) -> List<Listing> {
+  claim every listing: Listing {
+    result.has(listing) == is_patch_only_in(listing, listings, others)
+  }
+
+  known = patches_in(others)
+  patches_in(listings).filter(listing => not known.any(other => {
+    other.slot == listing.slot
+      and other.channel == listing.channel
+      and other.title() == listing.title()
+  }))
 }

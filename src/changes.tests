@@ -1,13 +1,18 @@
 import json
 import random
 import ./booking { book_all }
-import ./fixtures { game, league_json, pregame, programme, tv }
+import ./fixtures { game, league_json, pregame, programme, tv, with_fill }
 import ./xmltv
 
 // The channels that each channel's games may move to.
 data Overflow { one: List<Text> = ["two"], two: List<Text> = [], solo: List<Text> = [] }
 
-data Day { games: List<Text>, results: Text = "", overflow: Overflow = Overflow {} }
+data Day {
+  games: List<Text>,
+  results: Text = "",
+  overflow: Overflow = Overflow {},
+  has_fill: Bool = false,
+}
 
 fn regular_lineup() -> Lineup {
   programs = tv([programme("one", "1830-2200", "Film"), programme("two", "2000-2300", "Darts")])
@@ -30,7 +35,8 @@ fn in_words(changes: [Change]) -> List<Text> {
 }
 
 fn Day.league(self) -> League {
-  file = league_json
+  fill = `{ "title": "Extra", "min_minutes": 45 }`
+  file = (if @has_fill { with_fill("one", fill) } else { league_json })
     .replace(`["two"]`, json.encode(@overflow.one))
     .replace(`"id": "two"`, `"id": "two", "overflow": ` + json.encode(@overflow.two))
     .replace(`"id": "solo"`, `"id": "solo", "overflow": ` + json.encode(@overflow.solo))
@@ -220,8 +226,8 @@ fn as_seen(listing: Listing) -> Text { "{listing.channel} {listing.when()} {list
 
 test "a broadcaster who follows the changes ends up with the new guide" {
   var rng = random.new(each(0..200))
-  first = random_day(edit rng)
-  other = random_day(edit rng)
+  first = Day { ..random_day(edit rng), has_fill: each(false, true) }
+  other = Day { ..random_day(edit rng), has_fill: first.has_fill }
   second = if rng.below(2) == 0 { other } else { Day { ..first, results: other.results } }
 
   before = first.plan().guide.listings
@@ -231,7 +237,8 @@ test "a broadcaster who follows the changes ends up with the new guide" {
     (removed, added): (Listing?, Listing?) = match change.event {
       :canceled | :moved_to(_) | :no_room | :not_permitted | :withdrawn | :displaced(_) =>
         (listing, none)
-      :moved_from(_) | :added | :restored => (none, listing)
+      :patch_removed => (listing, none)
+      :moved_from(_) | :added | :restored | :patch_added => (none, listing)
       :now_certain => (listing.marked_if_necessary(true), listing)
       :now_possible => (listing.marked_if_necessary(false), listing)
     }

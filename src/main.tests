@@ -607,6 +607,86 @@ test "a part whose stop can't be written in its zone is refused" with scenarios 
   })
 }
 
+// A possible game leaves an hour of Film and ten minutes of Quiz. The guide is written in sent/.
+fn send_filled_guide(title: Str = "Playoff Extra") {
+  write_file("league.json", with_fill("one").replace("Playoff Extra", title))
+  write_file("games.xml", tv([game("one", "1900-2130", "east/3")]))
+  set_regular([
+    programme("one", "1800-2000", "Film"),
+    programme("one", "2000-2140", "Quiz"),
+    programme("one", "2140-2200", "News"),
+  ])
+  expect summary_of("--out sent") == ["one: cut short 1, joined 0, filler 1; 70 min covered"]
+}
+
+test "parts and filler are added with a game, and removed when it's canceled" with scenarios {
+  with_desk(() => {
+    send_filled_guide()
+    expect told_of_one("sent") == [
+      "  Tue 2027-05-18 18:00 to 20:00 +0000  Displaced  Film, by east game 3",
+      "  Tue 2027-05-18 18:00 to 19:00 +0000  Added      Film (cut short)",
+      "  Tue 2027-05-18 20:00 to 21:40 +0000  Displaced  Quiz, by east game 3",
+      "  Tue 2027-05-18 21:30 to 21:40 +0000  Added      Playoff Extra",
+    ]
+
+    set_results("east,1,Hawks\neast,2,Hawks\n")
+    expect summary_of("--previous sent/guide.xml --out out").is_empty()
+    expect told_of_one("out") == [
+      "  Tue 2027-05-18 18:00 to 19:00 +0000  Removed    Film (cut short)",
+      "  Tue 2027-05-18 18:00 to 20:00 +0000  Restored   Film",
+      "  Tue 2027-05-18 19:00 to 21:30 +0000  Canceled   Game east/3 (if necessary) [east game 3]",
+      "  Tue 2027-05-18 20:00 to 21:40 +0000  Restored   Quiz",
+      "  Tue 2027-05-18 21:30 to 21:40 +0000  Removed    Playoff Extra",
+    ]
+  })
+}
+
+test "those that stay get no line, even in another zone, but are still counted" with scenarios {
+  with_desk(() => {
+    send_filled_guide(each("Playoff Extra", " Q & A?> "))
+    write_file("regular.xml", text_of("regular.xml").replace("180000 +0000", "190000 +0100"))
+    expect summary_of("--previous sent/guide.xml --out out")
+      == ["one: cut short 1, joined 0, filler 1; 70 min covered"]
+    expect told_of_one("out") == ["  No changes."]
+  })
+}
+
+test "a broadcaster is told when its fill is renamed or taken away" with scenarios {
+  with_desk(() => {
+    send_filled_guide()
+    gone = "  Tue 2027-05-18 21:30 to 21:40 +0000  Removed    Playoff Extra"
+    write_file("league.json", with_fill("one").replace("Playoff Extra", "Shorts"))
+    _ = summary_of("--previous sent/guide.xml --out out")
+    expect told_of_one("out") == [gone, "  Tue 2027-05-18 21:30 to 21:40 +0000  Added      Shorts"]
+
+    write_file("league.json", league_json)
+    expect summary_of("--previous sent/guide.xml --out out") == ["one: 70 min of dead air"]
+    expect told_of_one("out")
+      == ["  Tue 2027-05-18 18:00 to 19:00 +0000  Removed    Film (cut short)", gone]
+  })
+}
+
+test "a regular program that looks like a part or filler isn't taken for one" with scenarios {
+  with_desk(() => {
+    send_filled_guide()
+    original = text_of("regular.xml")
+    set_regular([
+      programme("one", "1800-1900", "Film (cut short)"),
+      programme("one", "2130-2140", "Playoff Extra"),
+    ])
+    expect summary_of("--previous sent/guide.xml --out alike").is_empty()
+    expect guide_in("alike") == guide_in("sent")[..3]
+    expect told_of_one("alike") == [
+      "  Tue 2027-05-18 18:00 to 19:00 +0000  Removed    Film (cut short)",
+      "  Tue 2027-05-18 21:30 to 21:40 +0000  Removed    Playoff Extra",
+    ]
+
+    write_file("regular.xml", original)
+    _ = summary_of("--previous alike/guide.xml --out out")
+    expect told_of_one("out") == told_of_one("sent")
+  })
+}
+
 test "filler is refused as a regular program, or if nobody could be told that it's gone"
     with scenarios {
   with_desk(() => {

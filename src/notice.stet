@@ -1,6 +1,6 @@
 // Words one broadcaster's changes.
 import printf
-import ./changes { Change }
+import ./changes { Change, Event }
 import ./league { Broadcaster, League }
 import ./listing { Listing, Tag }
 
@@ -88,7 +88,16 @@ fn section(channel: Text, changes: [Change]) -> List<Text> {
 
   own = changes.filter(change => change.listing.channel == channel)
   if own.is_empty() { return ["  No changes."] }
-  own.sorted_by(change => change.listing.slot.start).map(change => describe(change))
+  own
+    .sorted_by(change => (change.listing.slot.start, rank(change.event)))
+    .map(change => describe(change))
+}
+
+// Orders the lines that have the same start.
+table rank(event: Event) -> Int {
+  :patch_removed => 0
+  :patch_added   => 2
+  else           => 1
 }
 
 // A title mustn't be able to start a line of its own.
@@ -154,6 +163,8 @@ pub fn describe(change: Change) -> Text {
     :now_possible => ("Uncertain", ", which may not be needed after all")
     :displaced(airing) => ("Displaced", ", by {airing.playoff_tag()}")
     :restored => ("Restored", "")
+    :patch_removed => ("Removed", "")
+    :patch_added => ("Added", "")
   }
 
   tag = if listing.tag is some(known) { " [{known}]" } else { "" }

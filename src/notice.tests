@@ -1,4 +1,3 @@
-import ./changes { Event }
 import ./fixtures { game, league_json, pregame, programme, tv }
 import ./xmltv
 
