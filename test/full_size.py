@@ -10,7 +10,7 @@ import re
 import subprocess
 import sys
 import xml.etree.ElementTree as ET
-from collections import defaultdict
+from collections import Counter, defaultdict
 from datetime import datetime, timedelta, timezone
 
 CHANNELS = int(sys.argv[1]) if len(sys.argv) > 1 else 60
@@ -142,6 +142,27 @@ def check_notices(folder, run, earlier, guide):
         assert sorted(told) == sorted(change for change in differences if change[0] in own), number
 
 
+def minutes_on_air(path):
+    """Counts the programs on each of the league's channels, at every tenth minute."""
+    counts = Counter()
+    for element in ET.parse(path).findall("programme"):
+        if element.get("channel") in permitted:
+            times = [datetime.strptime(element.get(name), FORMAT) for name in ("start", "stop")]
+            start, stop = [(at - OPENING) // timedelta(minutes=1) for at in times]
+            counts.update((element.get("channel"), at) for at in range(start, stop, 10))
+    return counts
+
+
+def check_with_fill(options, run, unfilled):
+    """With fill on every channel, one program airs wherever there was a regular one or a game."""
+    with open("league.json") as file:
+        league = file.read()
+    save("league.json", league.replace('"overflow"', '"fill": {"title": "Extra", "min_minutes": 15}, "overflow"'))
+    filled = subprocess.run([os.environ["PROGRAM"], *options, "--out", "filled"], capture_output=True, text=True)
+    assert (filled.returncode, filled.stderr) == (run.returncode, run.stderr), filled.stderr
+    assert minutes_on_air("filled/guide.xml") == minutes_on_air("regular.xml") | minutes_on_air(unfilled)
+
+
 permitted = write_inputs()
 regular, games = read("regular.xml"), read("games.xml")
 results, previous = {f"s{number}": "" for number in range(SERIES)}, []
@@ -161,3 +182,4 @@ for games_played in (0, 4, 7):
     if previous:
         check_notices(out, run, earlier, guide)
     previous, earlier = ["--previous", f"{out}/guide.xml"], guide
+check_with_fill([*inputs, *previous], run, f"{out}/guide.xml")
