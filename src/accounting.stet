@@ -32,7 +32,7 @@ pub proof fn nothing_is_lost(
   plan: Plan,
 ) {
   require are_numbered(listings) and listings.has(listed)
-  require every program in regular.listings { program.tag is none }
+  require every program in regular.listings { program.is_regular() }
   require book_all(listings, league) returns booked and booked == bookings
   require make(regular, bookings, league) == plan
   claim is_accounted_for(listed, plan, league)
@@ -58,7 +58,7 @@ pub proof fn has_broadcaster(
   plan: Plan,
 ) {
   require are_numbered(listings)
-  require every program in regular.listings { program.tag is none }
+  require every program in regular.listings { program.is_regular() }
   require book_all(listings, league) returns booked and booked == bookings
   require make(regular, bookings, league) == plan
   require plan.unplaced.has(listing)

@@ -28,7 +28,7 @@ pub fn with_results(take league: League, file: cli.File) -> League {
 
 pub fn read_regular(file: cli.File) -> Regular {
   claim if succeeds {
-    every listing in result.lineup.listings { listing.tag is none and listing.patch is none }
+    every listing in result.lineup.listings { listing.is_regular() }
   }
 
   claim if succeeds { is_permutation(result.lineup.listings, result.file.listings) }
@@ -73,6 +73,9 @@ fn to_regular(take file: xmltv.File) -> Regular {
 
 fn to_games(take file: xmltv.File, league: League, regular: Regular) -> Games {
   proved require are_numbered(file.listings)
+  claim if succeeds {
+    every listed in result.file.listings { league.has_broadcaster(listed.channel) }
+  }
 
   bookings = book_all(file.listings, league)
 

@@ -12,6 +12,15 @@ pub spec fn are_apart(listings: [Listing]) -> Bool {
   }
 }
 
+// On each channel, each listing has stopped by the time that the later ones start.
+pub spec fn are_in_sequence(listings: [Listing]) -> Bool {
+  every j in 0..listings.size {
+    every i in 0..j {
+      listings[i].channel != listings[j].channel or listings[i].slot.stop <= listings[j].slot.start
+    }
+  }
+}
+
 pub type Lineup { pub readonly listings: List<Listing> }
   // Programs never overlap on one channel.
   claim are_apart(@listings)
@@ -39,6 +48,8 @@ pub fn in_guide_order(listings: [Listing]) -> List<Listing> {
     }
   }
 
+  claim if are_apart(listings) { are_in_sequence(result) }
+
   listings.sorted_by(listing => (listing.channel[..], listing.slot.start))
 }
 
@@ -62,7 +73,7 @@ pub fn Lineup.add(edit self, listing: Listing) -> Bool {
 pub fn Lineup.over(self, background: Lineup) -> Lineup {
   claim every listing in @listings { result.listings.has(listing) }
   claim every listing in result.listings {
-    @listings.has(listing) or background.listings.has(listing)
+    @listings.has(listing) or (background.listings.has(listing) and @has_room_for(listing))
   }
 
   claim every listing in background.listings {
@@ -79,6 +90,8 @@ pub fn Lineup.shut_out(self, background: Lineup) -> List<Listing> {
       == (background.listings.has(listing) and any other in @listings { collide(other, listing) })
   }
 
+  claim are_apart(result)
+
   background.listings.filter(listing => not @has_room_for(listing))
 }
 
@@ -92,4 +105,15 @@ pub fn Lineup.plus(take self, others: [Listing]) -> Lineup {
   claim result.listings == old @listings + others
 
   Lineup { listings: @listings + others }
+}
+
+// Those that are using some of the program's time, earliest first.
+pub fn Lineup.during(self, program: Listing) -> List<Listing> {
+  claim every listing: Listing {
+    result.has(listing) == (@listings.has(listing) and collide(listing, program))
+  }
+
+  claim are_in_sequence(result)
+
+  in_guide_order(@listings.filter(listing => listing.clashes(program)))
 }

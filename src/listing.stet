@@ -79,6 +79,10 @@ pub fn Listing.when(self) -> Text {
   xmltv_time.describe(@slot.start, if @ending == :unknown { none } else { @slot.stop }, @offset)
 }
 
+pub spec fn Listing.is_on(self, channel: Text, moment: Moment) -> Bool {
+  @channel == channel and @slot.start <= moment < @slot.stop
+}
+
 pub fn Listing.clashes(self, other: Listing) -> Bool {
   @slot.overlaps(other.slot) and @channel == other.channel
 }

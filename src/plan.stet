@@ -4,9 +4,9 @@ import ./booking { Booking, are_separate }
 import ./league { League }
 import ./lineup { Lineup, collide }
 import ./listing { Listing, same_airing }
-import ./patches
+import ./patches { are_covered, is_patch_in }
 import ./search
-import ./stretch { Stretch }
+import ./stretch { Stretch, are_disjoint, is_shared_out }
 
 pub data Plan {
   guide: Lineup,
@@ -81,7 +81,7 @@ pub fn make(
   max_steps: Size = search.default_max_steps,
 ) -> Plan {
   proved require are_separate(bookings)
-  proved require every listing in regular.listings { listing.tag is none }
+  proved require every listing in regular.listings { listing.is_regular() }
 
   // A game that isn't canceled airs whole, or else is left out.
   claim every booking in bookings {
@@ -133,17 +133,17 @@ pub fn make(
     result.unplaced.has(missing) or is_carried(result.guide.listings, missing)
   }
 
-  // Nothing of a canceled game airs, nor a pregame show without its game, nor anything cut short.
+  // Nothing of a canceled game airs, nor a pregame show without its game, and neither is cut short.
   claim every listing in result.guide.listings {
-    regular.listings.has(listing) or any booking in bookings {
+    regular.listings.has(listing) or listing.patch is not none or any booking in bookings {
       booking.status != :canceled and is_part_of(listing, booking, result.guide.listings)
     }
   }
 
-  // A regular program is missing only if something that airs is using its time.
+  // A regular program is missing only if a game or a show that airs is using its time.
   claim every listing in regular.listings {
     result.guide.listings.has(listing)
-      or any other in result.guide.listings { collide(other, listing) }
+      or any other in result.guide.listings { other.tag is not none and collide(other, listing) }
   }
 
   // Just those are called displaced.
@@ -159,7 +159,7 @@ pub fn make(
   left_out = games_without(channels, queue) + place_pregames(edit playoffs, queue, channels)
   displaced = playoffs.shut_out(regular)
   stretches = stretch.find_all(displaced, playoffs)
-  guide = playoffs.over(regular).plus(patches.covering(stretches, league))
+  guide = merge(playoffs, regular, stretches, league)
   prove are_placed(queue, channels, guide.listings)
   prove every at, booking in queue {
     if channels[at] is none {
@@ -184,6 +184,66 @@ pub fn make(
     displaced,
     stretches,
     was_cut_short: proposal.was_cut_short,
+  }
+}
+
+// Each is a stretch that the playoffs leave of a regular program that they displace.
+spec fn are_left_open(stretches: [Stretch], playoffs: Lineup, regular: Lineup) -> Bool {
+  every stretch in stretches {
+    regular.listings.has(stretch.program)
+      and not playoffs.has_room_for(stretch.program)
+      and stretch.is_left_by(playoffs.listings)
+  }
+}
+
+// The games and shows, the regular programs that they leave whole, and the parts and filler.
+fn merge(playoffs: Lineup, regular: Lineup, stretches: [Stretch], league: League) -> Lineup {
+  proved require are_disjoint(stretches)
+  proved require are_left_open(stretches, playoffs, regular)
+
+  claim every listing in playoffs.listings { result.listings.has(listing) }
+  claim every listing in regular.listings {
+    result.listings.has(listing) or any other in playoffs.listings { collide(other, listing) }
+  }
+
+  claim every listing in result.listings {
+    playoffs.listings.has(listing)
+      or regular.listings.has(listing)
+      or (listing.patch is not none and is_patch_in(listing, stretches, league))
+  }
+
+  claim are_covered(stretches, result.listings, league)
+
+  whole = playoffs.over(regular)
+  added = patches.covering(stretches, league)
+  prove every listing in whole.listings {
+    every patch in added { not collide(listing, patch) }
+  } by {
+    has_room(patch, listing, playoffs, regular, stretches, league)
+  }
+
+  whole.plus(added)
+}
+
+// A patch is in a stretch, which neither a game, a show nor a program that airs whole can be using.
+proof fn has_room(
+  patch: Listing,
+  listing: Listing,
+  playoffs: Lineup,
+  regular: Lineup,
+  stretches: [Stretch],
+  league: League,
+) {
+  require is_patch_in(patch, stretches, league)
+  require are_left_open(stretches, playoffs, regular)
+
+  require playoffs.listings.has(listing)
+    or (regular.listings.has(listing) and playoffs.has_room_for(listing))
+  claim not collide(listing, patch)
+
+  moment = max(listing.slot.start, patch.slot.start)
+  prove if patch.is_on(patch.channel, moment) {
+    any stretch in stretches { stretch.is_on(patch.channel, moment) }
   }
 }
 
