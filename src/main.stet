@@ -63,7 +63,7 @@ fn reconcile(options: Options) -> Outcome {
     any inputs.read_games(file, league, _) returned games {
       file == options.games
         and identical(league, result.league)
-        and plan.make(bookings: games.bookings) returned result.plan
+        and plan.make(bookings: games.bookings, league: league) returned result.plan
         and every listed in games.file.listings { is_accounted_for(listed, result.plan, league) }
     }
   }

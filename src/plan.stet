@@ -74,6 +74,29 @@ spec fn is_shut_out(
   }
 }
 
+spec fn has_program(listings: [Listing], channel: Text, moment: Moment) -> Bool {
+  any listing in listings { listing.is_on(channel, moment) }
+}
+
+// At each moment of the listing's time, one of the others is on its channel.
+spec fn is_spanned(listing: Listing, others: [Listing]) -> Bool {
+  every moment: Moment {
+    if listing.is_on(listing.channel, moment) { has_program(others, listing.channel, moment) }
+  }
+}
+
+// The part was made from this program, and airs on its channel and in its time.
+spec fn is_inside(part: Listing, program: Listing) -> Bool {
+  part.position == program.position
+    and part.channel == program.channel
+    and program.slot.start <= part.slot.start
+    and part.slot.stop <= program.slot.stop
+}
+
+spec fn playoffs_in(guide: Lineup) -> [Listing] {
+  guide.listings.filter(listing => listing.tag is not none)
+}
+
 pub fn make(
   regular: Lineup,
   bookings: [Booking],
@@ -152,6 +175,37 @@ pub fn make(
       == (regular.listings.has(listing) and not result.guide.listings.has(listing))
   }
 
+  // The stretches are just the time that games and shows leave of them, each as long as it can be.
+  claim every stretch in result.stretches {
+    result.displaced.has(stretch.program) and stretch.is_left_by(playoffs_in(result.guide))
+  }
+
+  claim every program in result.displaced {
+    is_shared_out(program, playoffs_in(result.guide), result.stretches)
+  }
+
+  claim are_disjoint(result.stretches)
+
+  // On a channel with fill, each gets a part or filler. There's none anywhere else.
+  claim are_covered(result.stretches, result.guide.listings, league)
+  claim every listing in result.guide.listings {
+    listing.patch is none or is_patch_in(listing, result.stretches, league)
+  }
+
+  // Such a channel is never dark when it had a regular program. A Lineup never has two at once.
+  claim every program in regular.listings {
+    league.fill(program.channel) is none or is_spanned(program, result.guide.listings)
+  }
+
+  // A part airs only in its own program's time, and filler only in displaced programs' time.
+  claim every listing in result.guide.listings {
+    if listing.patch == :filler {
+      is_spanned(listing, result.displaced)
+    } else {
+      listing.patch is none or any program in result.displaced { is_inside(listing, program) }
+    }
+  }
+
   queue = by_priority(bookings)
   proposal = search.propose(queue, max_steps)
   var playoffs = Lineup.empty()
@@ -160,6 +214,18 @@ pub fn make(
   displaced = playoffs.shut_out(regular)
   stretches = stretch.find_all(displaced, playoffs)
   guide = merge(playoffs, regular, stretches, league)
+  prove every listing in playoffs.listings { listing.tag is not none }
+  prove every listing: Listing {
+    playoffs_in(guide).has(listing) == playoffs.listings.has(listing)
+  }
+
+  proof stretch.order_is_ignored(displaced, stretches, playoffs.listings, playoffs_in(guide))
+  prove every program in displaced {
+    if league.fill(program.channel) is not none { is_spanned(program, guide.listings) }
+  } by {
+    is_never_dark(program, playoffs, stretches, guide, league)
+  }
+
   prove are_placed(queue, channels, guide.listings)
   prove every at, booking in queue {
     if channels[at] is none {
@@ -245,6 +311,20 @@ proof fn has_room(
   prove if patch.is_on(patch.channel, moment) {
     any stretch in stretches { stretch.is_on(patch.channel, moment) }
   }
+}
+
+proof fn is_never_dark(
+  program: Listing,
+  playoffs: Lineup,
+  stretches: [Stretch],
+  guide: Lineup,
+  league: League,
+) {
+  require league.fill(program.channel) is not none
+  require is_shared_out(program, playoffs.listings, stretches)
+  require every listing in playoffs.listings { guide.listings.has(listing) }
+  require are_covered(stretches, guide.listings, league)
+  claim is_spanned(program, guide.listings)
 }
 
 fn not_carried(left_out: [Listing], playoffs: Lineup) -> List<Listing> {

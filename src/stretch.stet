@@ -50,6 +50,21 @@ pub spec fn are_disjoint(stretches: [Stretch]) -> Bool {
   }
 }
 
+// The same airings leave the same stretches, in whatever order they're listed.
+pub proof fn order_is_ignored(
+  programs: [Listing],
+  stretches: [Stretch],
+  airings: [Listing],
+  others: [Listing],
+) {
+  require every airing in airings { others.has(airing) }
+  require every other in others { airings.has(other) }
+  require every stretch in stretches { stretch.is_left_by(airings) }
+  require every program in programs { is_shared_out(program, airings, stretches) }
+  claim every stretch in stretches { stretch.is_left_by(others) }
+  claim every program in programs { is_shared_out(program, others, stretches) }
+}
+
 // They're returned by channel and then by time.
 pub fn find_all(displaced: [Listing], playoffs: Lineup) -> List<Stretch> {
   proved require are_apart(displaced)
