@@ -1,5 +1,5 @@
 // Joins the claims on booking and planning into one rule, about the listings as the desk gave them.
-import ./booking { Booking, are_separate, book_all }
+import ./booking { Booking, are_bookings_of, are_separate }
 import ./league { League }
 import ./lineup { Lineup }
 import ./listing { Listing, are_numbered }
@@ -33,7 +33,7 @@ pub proof fn nothing_is_lost(
 ) {
   require are_numbered(listings) and listings.has(listed)
   require every program in regular.listings { program.is_regular() }
-  require book_all(listings, league) returns booked and booked == bookings
+  require are_bookings_of(bookings, listings, league) and are_separate(bookings)
   require make(regular, bookings, league) == plan
   claim is_accounted_for(listed, plan, league)
 
@@ -41,6 +41,12 @@ pub proof fn nothing_is_lost(
   if found is some(booking) and listed.tag is some(tag) {
     prove league.status(tag.game) == booking.status
     prove if is_reported(listed, plan) { booking.status != :canceled }
+    own = if booking.is_of(listed) { booking.game } else { booking.pregame else booking.game }
+    prove own.tag == listed.tag and own.position == listed.position
+    prove own.channel == listed.channel and own.slot == listed.slot
+    prove booking.status == :canceled
+      or airs_anywhere(plan.guide.listings, listed)
+      or plan.left_out.has(own)
     prove booking.status == :canceled
       or airs_anywhere(plan.guide.listings, listed)
       or is_carried(plan.guide.listings, listed)
@@ -59,7 +65,7 @@ pub proof fn has_broadcaster(
 ) {
   require are_numbered(listings)
   require every program in regular.listings { program.is_regular() }
-  require book_all(listings, league) returns booked and booked == bookings
+  require are_bookings_of(bookings, listings, league) and are_separate(bookings)
   require make(regular, bookings, league) == plan
   require plan.unplaced.has(listing)
     or (plan.guide.listings.has(listing) and listing.tag is not none)

@@ -77,22 +77,19 @@ spec fn has_game(listing: Listing, listings: [Listing]) -> Bool {
   }
 }
 
-pub fn book_all(listings: [Listing], league: League) -> List<Booking> {
-  proved require are_numbered(listings)
-
-  // Every listing is booked, as a game or as a pregame show.
-  claim if succeeds {
-    every listed in listings {
-      any booking in result { booking.is_of(listed) or booking.has_show(listed) }
-    }
-  }
-
-  claim if succeeds {
-    every booking in result {
+// Every listing is booked, as a game or as a pregame show, and each booking is true to its listing.
+pub spec fn are_bookings_of(bookings: [Booking], listings: [Listing], league: League) -> Bool {
+  (every listed in listings {
+    any booking in bookings { booking.is_of(listed) or booking.has_show(listed) }
+  })
+    and every booking in bookings {
       is_faithful(booking, listings, league) and any listed in listings { booking.is_of(listed) }
     }
-  }
+}
 
+pub fn book_all(listings: [Listing], league: League) -> List<Booking> {
+  proved require are_numbered(listings)
+  claim if succeeds { are_bookings_of(result, listings, league) }
   claim if succeeds { are_separate(result) }
 
   for listing in listings { check(listing, listings) }

@@ -1,7 +1,7 @@
 // Reads the desk's files, and says which of them a problem is in.
 import cli
 import io
-import ./booking { Booking, are_separate, book_all }
+import ./booking { Booking, are_bookings_of, are_separate, book_all }
 import ./league { League }
 import ./lineup { Lineup }
 import ./listing { Listing, ProgramId, are_numbered, have_broadcasters }
@@ -40,6 +40,10 @@ pub fn read_regular(file: cli.File) -> Regular {
 
 pub fn read_games(file: cli.File, league: League, regular: Regular) -> Games {
   claim if succeeds { are_separate(result.bookings) }
+  claim if succeeds {
+    are_bookings_of(result.bookings, result.file.listings, league)
+  }
+
   claim if succeeds {
     every listed in result.file.listings { league.has_broadcaster(listed.channel) }
   }

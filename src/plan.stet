@@ -462,6 +462,15 @@ fn place_pregames(edit lineup: Lineup, queue: [Booking], channels: [Text?]) -> L
 
   var left_out = List<Listing>()
   for at, booking in queue {
+    invariant every show in left_out {
+      (any done in 0..at { queue[done].pregame == show })
+        and not airs_anywhere(lineup.listings, show)
+    }
+
+    invariant every later in at..queue.size {
+      if queue[later].pregame is some(show) { not airs_anywhere(lineup.listings, show) }
+    }
+
     show = booking.pregame else continue
     is_placed = channels[at] is some(channel) and lineup.add(show.on(channel))
     if not is_placed { left_out.push(show) }
