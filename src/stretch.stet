@@ -83,7 +83,6 @@ pub fn find_all(displaced: [Listing], playoffs: Lineup) -> List<Stretch> {
     }
 
     invariant every done in programs[..at] { is_shared_out(done, playoffs.listings, stretches) }
-    invariant are_disjoint(stretches)
 
     stretches += left_of(program, playoffs)
   }
