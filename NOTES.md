@@ -1,14 +1,15 @@
 # Notes
 
 ## Open questions about the spec
-None.
+- Should a pin on a possible game ever keep a required game off the air? The ticket on pins says that an unpinned game gives way, but it doesn't name rule 5, so that stands. The required game moves to overflow for the pinned one if it can. If it can't, it airs, and the pinned game is left out and reported.
+- Shows rank "as their games do". Does that hold there too? It's taken to, so a required game's show comes before the show of a possible game that's pinned.
 
 ## Rules that must always hold
 1. Programs never overlap on one channel.
 2. A game is canceled only when the results make it unnecessary, and is called certain only when it will be played whoever wins.
 3. A canceled game isn't in the guide, and a pregame show is never there without its game.
 4. Every other game airs at its full length, on its own channel or a permitted overflow channel, or else it's reported. Its pregame show airs with it, or else is reported. Either counts as airing if another listing of it airs on its own channel at exactly its times.
-5. A required game never loses its place to a possible game, a pregame show or a regular program.
+5. A required game never loses its place to a possible game, even a pinned one, or to a pregame show or a regular program.
 6. A regular program is missing only while a game or a pregame show is using its time.
 7. A broadcaster is told of each playoff change on its channels, and of every program of theirs that the playoffs displace.
 8. No listing is reported as not placed if it airs or is canceled, or on a channel where the guide has its game or show at those times. The exit code is 1 just when a required game is reported.
@@ -17,12 +18,16 @@ None.
 11. On a channel with `fill`, every moment that had a regular program has exactly one program in the guide.
 12. A part airs only in its own program's time, and filler only in displaced programs' time.
 13. A broadcaster is told of every part and filler that comes or goes on its channels.
+14. A pinned game, or its pregame show, never airs on a channel where it isn't listed.
+15. A pinned game never loses its place to an unpinned one, except under rule 5.
+16. With no pins, every answer is as it was before there were pins.
 
 ## Other rules
 - A series is best of an odd number of games. A game that has been played counts as certain.
 - Results may be in any order. One that skips a game, repeats one, names another team or comes after the series ended is refused.
 - An id of a series or a broadcaster has only lower-case letters, digits, `-` and `_`.
 - Each channel with a game, and each overflow channel, belongs to exactly one broadcaster. An overflow channel may be another broadcaster's, and has to appear in one of the XMLTV files.
+- A channel's overflow has to be in the XMLTV files even if all of its games are pinned.
 - Overflow isn't passed on: a game may use its own channel's list, and not the lists of the channels on it.
 - A game may be listed on several channels, once on each, with at most one pregame show on each. They're placed separately. One that counts as placed because another airs on its channel gets no report, but an overflow channel that it had is still told that there's no room for it.
 - A listed title may already end in "(if necessary)", in any case and any number of times. A possible game keeps that as it is, and a certain one loses all of it.
@@ -46,4 +51,5 @@ None.
 - A programme is a part or a filler only if its file has a `<?playoff-patch?>` with its channel, start and first title. One is refused in the regular listings, and in a previous guide on a channel that has no broadcaster, as a game is.
 - A file with a damaged `<?playoff-displaced?>` or `<?playoff-patch?>` is refused.
 - A game that leaves one channel and comes to another has moved, even if the desk or the league file moved it. It's "no longer listed" only if the games file has fewer listings of it than there were airings. If a game is on several channels, a notice goes by the likeliest match, since a guide doesn't say where a game was listed.
+- A game that was on overflow, and has no room on its own channel once it's pinned, is "Removed" from the overflow channel "as it may no longer use this channel".
 - Each file is saved whole, and the guide last. After exit code 3 some notices may be new, so run it again. Other files in the folder are left alone.
