@@ -24,6 +24,11 @@ pub fn with_fill(channel: Str, fill: Str = playoff_extra, league: Str = league_j
   league.replace("\"id\": \"{channel}\"", "\"id\": \"{channel}\", \"fill\": {fill}")
 }
 
+// Gives one of the league's series a "pinned" field, such as "[1, 3]".
+pub fn with_pins(series: Str, pinned: Str, league: Str = league_json) -> Text {
+  league.replace("\"id\": \"{series}\"", "\"id\": \"{series}\", \"pinned\": {pinned}")
+}
+
 pub fn tv(elements: [Text]) -> Text { "<tv>{elements.join("")}</tv>" }
 
 // `times` are on 18 May 2027 in UTC, as in "1900-2130" or "190015-213045", or "1900" with no stop.

@@ -38,7 +38,8 @@ pub spec fn Broadcaster.has_channel(self, id: Text) -> Bool {
   any channel in @channels { channel.id == id }
 }
 
-data SeriesEntry { id: Id, best_of: BestOf, teams: List<Text> }
+// `pinned` has the numbers of the games that have to stay on the channels where they're listed.
+data SeriesEntry { id: Id, best_of: BestOf, teams: List<Text>, pinned: List<Int> = [] }
 data LeagueFile { series: List<SeriesEntry>, broadcasters: List<Broadcaster> }
 LeagueFile is Json
 
@@ -51,7 +52,7 @@ pub GameId is Shown {
   fn text(self) -> Text { "{@series} game {@number}" }
 }
 
-type Matchup { teams: List<Text>, series: Series }
+type Matchup { teams: List<Text>, series: Series, pinned: List<Int> }
 
 pub type League {
   pub readonly broadcasters: List<Broadcaster>,
@@ -95,7 +96,7 @@ spec fn wins(results: [GameResult], series: Text, team: Text) -> Int {
 }
 
 spec fn is_score(matchup: Matchup, id: Text, results: [GameResult]) -> Bool {
-  Matchup { teams, series } = matchup
+  Matchup { teams, series, .. } = matchup
   teams.size == 2
     and teams[0] != teams[1]
     and series.first_wins == wins(results, id, teams[0])
@@ -107,12 +108,13 @@ spec fn is_score(matchup: Matchup, id: Text, results: [GameResult]) -> Bool {
     }
 }
 
-// The league has just these series, each with its own teams and length.
+// The league has just these series, each with its own teams, length and pins.
 spec fn has_series(matchups: Map<Text, Matchup>, entries: [SeriesEntry]) -> Bool {
   (every entry in entries {
     matchups.get(entry.id) is some(matchup)
       and matchup.teams == entry.teams
       and matchup.series.best_of == entry.best_of
+      and matchup.pinned == entry.pinned
   })
     and every id, _ in matchups {
       any entry in entries { entry.id == id }
@@ -124,6 +126,7 @@ spec fn League.is_set_up_as(self, other: League) -> Bool {
   @broadcasters == other.broadcasters and every id: Text {
     @matchups.get(id)?.teams == other.matchups.get(id)?.teams
       and @matchups.get(id)?.series.best_of == other.matchups.get(id)?.series.best_of
+      and @matchups.get(id)?.pinned == other.matchups.get(id)?.pinned
   }
 }
 
@@ -158,7 +161,17 @@ fn matchups_by_id(entries: [SeriesEntry]) -> Map<Text, Matchup> {
       fail Problem("the series {entry.id} needs two different teams")
     }
 
-    matchups[entry.id] = Matchup { teams: entry.teams, series: Series(entry.best_of) }
+    if entry.pinned.first_where(number => number < 1 or number > entry.best_of) is some(number) {
+      fail Problem(
+        "the series {entry.id} has {number} in \"pinned\", but its games are 1 to {entry.best_of}"
+      )
+    }
+
+    matchups[entry.id] = Matchup {
+      teams: entry.teams,
+      series: Series(entry.best_of),
+      pinned: entry.pinned,
+    }
   }
 
   matchups
@@ -252,12 +265,17 @@ pub fn League.status(self, game: GameId) -> Status? {
     every row in @results { row.series != game.series or row.game < game.number }
   }
 
-  claim if result == :canceled and @matchups.get(game.series) is some(Matchup { teams, series }) {
+  claim if result == :canceled
+      and @matchups.get(game.series) is some(Matchup { teams, series, .. }) {
     any team in teams { 2 * wins(@results, game.series, team) > series.best_of }
   }
 
   matchup = try @matchups.get(game.series)
   if 1 <= game.number <= matchup.series.best_of { matchup.series.status(game.number) } else { none }
+}
+
+pub fn League.is_pinned(self, game: GameId) -> Bool {
+  @matchups.get(game.series) is some(matchup) and matchup.pinned.has(game.number)
 }
 
 pub spec fn League.has_broadcaster(self, channel: Text) -> Bool {
@@ -306,7 +324,7 @@ pub fn League.requires(self, game: GameId) -> Bool { @status(game) == :certain }
 // A line for each series, such as "east: Hawks 2, Owls 1; certain 1-5; possible 6-7".
 pub fn League.standings(self) -> List<Text> {
   @matchups.map((id, matchup) => {
-    Matchup { teams, series } = matchup
+    Matchup { teams, series, .. } = matchup
     "{id}: {teams[0]} {series.first_wins}, {teams[1]} {series.second_wins}; {series.outlook()}"
   })
 }

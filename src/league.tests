@@ -1,4 +1,4 @@
-import ./fixtures { league_json, with_fill }
+import ./fixtures { league_json, with_fill, with_pins }
 
 fn league_after(rows: Str) -> League {
   var league = League.parse(league_json)
@@ -92,6 +92,29 @@ test "a fill that isn't valid is refused, with the name of its field" {
 test "so is one that isn't an object with just those two fields" {
   fill = each("null", "true", "[]", `{"title": "Extra", "min_minutes": 15, "max_minutes": 20}`)
   expect league_problem(`"id": "two"`, `"id": "two", "fill": ` + fill).contains("channels[1].fill")
+}
+
+test "a series has just its own pins, in any order and however often they're given" {
+  (pinned, numbers): (Str, List<Int>) = each(("[]", []), ("[2]", [2]), ("[3, 1, 1]", [1, 3]))
+  var league = League.parse(with_pins("west", pinned))
+  league.record_results("series,game,winner\nwest,1,Bears\n")
+  for number in 0..=4 {
+    expect league.is_pinned(GameId { series: "west", number }) == numbers.has(number)
+    expect not league.is_pinned(GameId { series: "east", number })
+    expect not league.is_pinned(GameId { series: "final", number })
+  }
+}
+
+test "a pin that isn't one of its series' games is refused" {
+  number = each(-1, 0, 4)
+  expect league_problem(`"id": "west"`, "\"id\": \"west\", \"pinned\": [1, {number}, 3]")
+    == "the series west has {number} in \"pinned\", but its games are 1 to 3"
+}
+
+test "so are pins that aren't a list of whole numbers" {
+  pinned = each("null", "1", `"1"`, "\{}", "[null]", "[1.5]", "[1e30]", `["1"]`, "[true]", "[[1]]")
+  expect league_problem(`"id": "west"`, `"id": "west", "pinned": ` + pinned)
+    .contains("series[1].pinned")
 }
 
 test "the standings give each series' score and statuses" {

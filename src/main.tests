@@ -2,7 +2,7 @@
 import json
 import random
 import server/scenarios { CommandResult, check_concurrent, read_file, run_command, write_file }
-import ./fixtures { game, league_json, pregame, programme, tv, with_fill }
+import ./fixtures { game, league_json, pregame, programme, tv, with_fill, with_pins }
 
 const command = "--regular regular.xml --games games.xml --league league.json --results results.csv"
 
@@ -237,6 +237,15 @@ test "so is the field of a fill that isn't valid" with scenarios {
     write_file("league.json", with_fill("one").replace(from, to))
     run = run_command("{command} --out out")
     expect run.exit_code == 2 and run.stdout == "" and run.stderr.contains("fill.{field}")
+    expect read_file("out/guide.xml") is none
+  })
+}
+
+test "so is a pin that isn't valid" with scenarios {
+  with_desk(() => {
+    write_file("league.json", with_pins("west", each("[4]", "null")))
+    run = run_command("{command} --out out")
+    expect run.exit_code == 2 and run.stdout == "" and run.stderr.contains("pinned")
     expect read_file("out/guide.xml") is none
   })
 }
