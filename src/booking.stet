@@ -9,7 +9,8 @@ pub data Booking {
   game: Listing,
   pregame: Listing?,
   status: Status,
-  channels: List<Text>,  // The channel that it's listed on, and then that one's overflow.
+  is_pinned: Bool = false,
+  channels: List<Text>,  // The channel that it's listed on, then its overflow unless it's pinned.
 }
 
 // The booking is of this listing, whose titles say "(if necessary)" just if the game is possible.
@@ -22,13 +23,20 @@ pub spec fn Booking.has_show(self, listed: Listing) -> Bool {
   @pregame is some(show) and show.is_retitled(listed, @status == :possible)
 }
 
-// The booking has its own game's status and pregame show, and its own channel's overflow.
+// The booking has its own game's status, pin and pregame show, and its own channel's overflow
+// unless it's pinned.
 spec fn is_faithful(booking: Booking, listings: [Listing], league: League) -> Bool {
   tag = booking.game.tag else return false
   tag.part == :game
     and league.status(tag.game) == booking.status
+    and league.is_pinned(tag.game) == booking.is_pinned
     and (every channel: Text {
-      booking.channels.has(channel) == league.permits(booking.game.channel, channel)
+      booking.channels.has(channel)
+        == if booking.is_pinned {
+          channel == booking.game.channel
+        } else {
+          league.permits(booking.game.channel, channel)
+        }
     })
     and (every channel in booking.channels { league.has_broadcaster(channel) })
     and (every listed in listings {
@@ -131,11 +139,13 @@ fn book(game: Listing, id: GameId, listings: [Listing], league: League) -> Booki
   }
 
   is_possible = status == :possible
+  is_pinned = league.is_pinned(id)
   Booking {
     game: game.marked_if_necessary(is_possible),
     pregame: pregame.map(show => show.marked_if_necessary(is_possible)),
     status,
-    channels,
+    is_pinned,
+    channels: if is_pinned { [game.channel] } else { channels },
   }
 }
 

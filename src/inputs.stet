@@ -83,9 +83,11 @@ fn to_games(take file: xmltv.File, league: League, regular: Regular) -> Games {
 
   bookings = book_all(file.listings, league)
 
-  // A misspelled overflow channel would always look free, and nobody could watch it.
+  // A misspelled overflow channel would always look free, and nobody could watch it. A pin doesn't
+  // hide that, since it may be lifted.
   for booking in bookings {
-    for channel in booking.channels {
+    channels = league.permitted_channels(booking.game.channel) else panic("it's been booked")
+    for channel in channels {
       if not file.channels.has(channel) and not regular.file.channels.has(channel) {
         fail Problem("{booking.game} may overflow to {channel}, which neither XMLTV file has")
       }

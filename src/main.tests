@@ -709,6 +709,111 @@ test "filler is refused as a regular program, or if nobody could be told that it
   })
 }
 
+// Golf is on one and Darts is on two, from noon to midnight.
+fn set_pinned_day(games: [Text], league: Str) {
+  write_file("league.json", league)
+  write_file("games.xml", tv(games))
+  write_file(
+    "regular.xml",
+    tv(
+      [("one", "Golf"), ("two", "Darts")].map(
+        ((channel, title)) => programme(channel, "1200-2359", title).replace("05182359", "05190000")
+      )
+    ),
+  )
+}
+
+fn clash_with_show() -> List<Text> {
+  [
+    game("one", "1900-2130", "east/1"),
+    pregame("one", "1915-2000", "west/1"),
+    game("one", "2000-2200", "west/1"),
+  ]
+}
+
+const opening_standings = "east: Hawks 0, Owls 0; certain 1-2; possible 3\n"
+  + "west: Bears 0, Wolves 0; certain 1-2; possible 3\n"
+
+test "a game that has no room because of a pin is reported as any other is" with scenarios {
+  no_overflow = league_json.replace(`["two"]`, "[]")
+  (games, league, exit_code, minutes, alert): (List<Text>, Text, u8, Int, Str) = each(
+    (
+      clash_with_show(),
+      with_pins("west", "[2, 1, 1]", no_overflow),
+      1,
+      555,
+      "REQUIRED GAME NOT PLACED: east game 1, on one, Tue 2027-05-18 19:00 to 21:30 +0000\n",
+    ),
+    (
+      [game("one", "1900-2130", "east/1"), game("one", "2000-2200", "west/1")],
+      with_pins("east", "[1]", with_pins("west", "[1]")),
+      1,
+      570,
+      "REQUIRED GAME NOT PLACED: west game 1, on one, Tue 2027-05-18 20:00 to 22:00 +0000\n",
+    ),
+    (
+      [game("one", "1900-2130", "east/3"), game("one", "2000-2200", "west/3")],
+      with_pins("west", "[3]", no_overflow),
+      0,
+      600,
+      "Possible game not placed: east game 3, on one, Tue 2027-05-18 19:00 to 21:30 +0000\n",
+    ),
+    (
+      [game("one", "1900-2130", "east/1"), game("one", "2000-2200", "west/3")],
+      with_pins("west", "[3]", no_overflow),
+      0,
+      570,
+      "Possible game not placed: west game 3, on one, Tue 2027-05-18 20:00 to 22:00 +0000\n",
+    ),
+  )
+
+  with_desk(() => {
+    set_pinned_day(games, league)
+    stdout = "{opening_standings}one: {minutes} min of dead air\n"
+    expect run_command("{command} --out out") == CommandResult { exit_code, stdout, stderr: alert }
+    expect text_of("out/notice-north.txt").contains(alert)
+  })
+}
+
+test "a pin doesn't change a game's status or title" with scenarios {
+  with_desk(() => {
+    games = [game("one", "1900-2130", "east/1"), game("one", "2000-2200", "west/3")]
+    set_pinned_day(games, with_pins("west", "[3]"))
+    expect run_command("{command} --out out") == CommandResult {
+      stdout: "{opening_standings}one: 600 min of dead air\ntwo: 570 min of dead air\n",
+    }
+
+    expect guide_in("out") == ["one: Game west/3 (if necessary)", "two: Game east/1"]
+  })
+}
+
+test "a show is reported if another pinned game has its time" with scenarios {
+  with_desk(() => {
+    games = [
+      game("one", "1600-1930", "west/3"),
+      game("one", "1700-1930", "east/1"),
+      pregame("one", "1900-1930", "east/2"),
+      game("one", "1930-2130", "east/2"),
+    ]
+    set_pinned_day(games, with_pins("east", "[1, 2]", with_pins("west", "[3]")))
+    set_results("west,1,Bears\nwest,2,Bears\n")
+    expect run_command("{command} --out out") == CommandResult {
+      stdout: "east: Hawks 0, Owls 0; certain 1-2; possible 3\n"
+        + "west: Bears 2, Wolves 0; certain 1-2; canceled 3\none: 450 min of dead air\n",
+      stderr: "Pregame show not placed: east game 2 pregame, on one, Tue 2027-05-18 19:00 to 19:30 +0000\n",
+    }
+  })
+}
+
+test "a pin doesn't hide an overflow channel that neither XMLTV file has" with scenarios {
+  with_desk(() => {
+    set_pinned_day([game("one", "1900-2130", "east/1")], with_pins("east", "[1]"))
+    write_file("regular.xml", "<tv/>")
+    run = run_command("{command} --out out")
+    expect run.exit_code == 2 and run.stderr.contains("two, which neither XMLTV file has")
+  })
+}
+
 const output_names = ["notice-north.txt", "notice-south.txt", "guide.xml"]
 
 fn outputs_in(folder: Str) -> List<Text> { output_names.map(name => text_of("{folder}/{name}")) }

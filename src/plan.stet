@@ -335,7 +335,9 @@ fn not_carried(left_out: [Listing], playoffs: Lineup) -> List<Listing> {
   left_out.filter(listing => same_airing(playoffs.listings, listing) is none)
 }
 
-// Certain games come before possible ones, then earlier before later, then in the file's order.
+// Certain games come before possible ones, then pinned before unpinned, then earlier before later,
+// then in the file's order. So a certain game moves aside for a possible one that's pinned, as it
+// would for any game with no other channel, but is never left out for it.
 fn by_priority(bookings: [Booking]) -> List<Booking> {
   claim if are_separate(bookings) { are_separate(result) }
   claim every booking in bookings { booking.status == :canceled or result.has(booking) }
@@ -346,9 +348,9 @@ fn by_priority(bookings: [Booking]) -> List<Booking> {
     }
   }
 
-  in_time_order = bookings.sorted_by(booking => booking.game.slot.start)
-  in_time_order.filter(booking => booking.status == :certain)
-    + in_time_order.filter(booking => booking.status == :possible)
+  in_order = bookings.sorted_by(booking => (not booking.is_pinned, booking.game.slot.start))
+  in_order.filter(booking => booking.status == :certain)
+    + in_order.filter(booking => booking.status == :possible)
 }
 
 // Each of the first games is on the channel that `channels` gives it. If that's none, earlier games

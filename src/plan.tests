@@ -1,12 +1,17 @@
 import ./booking { book_all }
-import ./fixtures { game, league_json, pregame, programme, tv }
+import ./fixtures { game, league_json, pregame, programme, tv, with_pins }
 import ./league { League }
 import ./lineup { in_guide_order }
 import ./xmltv
 
 // Gives each listing of the guide as "channel: title", and then what has no room.
-fn planned(games: [Text], regular: [Text] = [], results: Str = "") -> List<Text> {
-  var league = League.parse(league_json)
+fn planned(
+  games: [Text],
+  regular: [Text] = [],
+  results: Str = "",
+  league_file: Str = league_json,
+) -> List<Text> {
+  var league = League.parse(league_file)
   league.record_results("series,game,winner\n{results}")
   bookings = book_all(xmltv.read(tv(games)).listings, league)
   plan = make(Lineup.of(xmltv.read(tv(regular)).listings), bookings, league)
@@ -109,6 +114,103 @@ test "a game or a show with no room is reported unless it airs there at exactly 
 
   second = [pregame("two", show_times, "east/1"), game("two", game_times, "east/1")]
   expect planned(first + second) == guide + reports
+}
+
+fn pins(east: Str = "[]", west: Str = "[]") -> Text {
+  with_pins("east", east, with_pins("west", west))
+}
+
+test "an earlier game gives way to a pinned one that's as sure to be played, and to its show" {
+  number = each(1, 3)
+  channel = each("one", "solo")
+  games = [
+    game(channel, "1900-2130", "east/{number}"),
+    pregame(channel, "1915-2000", "west/{number}"),
+    game(channel, "2000-2200", "west/{number}"),
+  ]
+
+  fate = if channel == "one" { "two" } else { "no room" }
+  expect planned(games, league_file: pins(west: "[3, 1, 1]")) == [
+    "{channel}: Pre west/{number}",
+    "{channel}: Game west/{number}",
+    "{fate}: Game east/{number}",
+  ]
+}
+
+test "of two pinned games, the surer, earlier or first wins, and the other doesn't overflow" {
+  (east, west_times, winner, loser) = each(
+    ("east/1", "2000-2200", "east/1", "west/1"),
+    ("east/1", "1900-2100", "west/1", "east/1"),
+    ("east/3", "2000-2200", "west/1", "east/3"),
+  )
+
+  games = [game("one", west_times, "west/1"), game("one", "1900-2130", east)]
+  expect planned(games, league_file: pins("[1, 3]", "[1]"))
+    == ["one: Game {winner}", "no room: Game {loser}"]
+}
+
+test "a required game moves for a possible one that's pinned, but is never left out for it" {
+  times = each("1900-2130", "2030-2300")
+  games = [game("one", times, "east/1"), game("one", "2000-2200", "west/3")]
+  league_file = pins(west: "[3]")
+  expect planned(games, league_file: league_file) == ["one: Game west/3", "two: Game east/1"]
+  expect planned(games, league_file: league_file.replace(`["two"]`, "[]"))
+    == ["one: Game east/1", "no room: Game west/3"]
+
+  // The overflow channel goes to a required game before a possible one, but not before another.
+  expect planned(games + [game("two", times, "east/3")], league_file: league_file)
+    == ["one: Game west/3", "two: Game east/1", "no room: Game east/3"]
+  expect planned(games + [game("two", times, "east/2")], league_file: league_file)
+    == ["one: Game east/1", "two: Game east/2", "no room: Game west/3"]
+}
+
+test "a game is pinned on each channel that lists it, even against a game that would overflow" {
+  games = [
+    game("one", "1800-2100", "east/1"),
+    game("one", "1900-2100", "west/1"),
+    game("two", "2000-2200", "west/1"),
+  ]
+
+  expect planned(games, league_file: pins(west: "[1]"))
+    == ["one: Game west/1", "two: Game west/1", "no room: Game east/1"]
+}
+
+test "a pinned game's show doesn't move it, and gives way to any game" {
+  games = [
+    game("one", "1700-1930", "east/3"),
+    pregame("one", "1900-1930", "west/1"),
+    game("one", "1930-2130", "west/1"),
+  ]
+
+  without_show: List<Text> = ["one: Game east/3", "one: Game west/1", "no room: Pre west/1"]
+  expect planned(games, league_file: pins("[3]", "[1]")) == without_show
+  expect planned(games, league_file: pins(west: "[1]").replace(`["two"]`, "[]")) == without_show
+  expect planned(games, league_file: pins(west: "[1]"))
+    == ["one: Pre west/1", "one: Game west/1", "two: Game east/3"]
+}
+
+test "shows rank as their games do" {
+  (west, winner, loser) = each(("west/1", "west/1", "east/1"), ("west/3", "east/1", "west/3"))
+  games = [
+    pregame("solo", "1800-1900", "east/1"),
+    game("solo", "1900-2100", "east/1"),
+    pregame("solo", "1830-1900", west),
+    game("solo", "2100-2300", west),
+  ]
+
+  expect planned(games, league_file: pins(west: "[1, 3]"))
+    == ["solo: Pre {winner}", "solo: Game east/1", "solo: Game {west}", "no room: Pre {loser}"]
+}
+
+test "pinning a game that's canceled, or isn't listed, does nothing" {
+  games = [
+    game("one", "1800-2100", "west/3"),
+    game("one", "1900-2100", "east/1"),
+    game("one", "2000-2200", "east/2"),
+  ]
+
+  expect planned(games, [], "west,1,Bears\nwest,2,Bears", pins(each("[]", "[3]"), "[1, 3]"))
+    == ["one: Game east/1", "two: Game east/2"]
 }
 
 test "if the search gives up, each game takes the first free channel, and the plan says so" {

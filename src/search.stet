@@ -54,10 +54,10 @@ pub fn propose(queue: [Booking], max_steps: Size) -> Proposal {
     _ = search.grant(at, listed[at].slots + [show.slot], listed[at].options)
   }
 
-  displaced = seated.filter(at => not search.pin(at, listed[at].options[0]))
+  displaced = seated.filter(at => not search.confine(at, listed[at].options[0]))
   for at in displaced {
     for channel in listed[at].options[1..] {
-      if search.pin(at, channel) { break }
+      if search.confine(at, channel) { break }
     }
   }
 
@@ -91,7 +91,7 @@ fn to_broadcasts(queue: [Booking], channels: [Text]) -> List<Broadcast> {
   broadcasts
 }
 
-fn Search.pin(edit self, at: Size, channel: Size) -> Bool {
+fn Search.confine(edit self, at: Size, channel: Size) -> Bool {
   @grant(at, @broadcasts[at].slots, [channel])
 }
 
