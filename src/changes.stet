@@ -211,7 +211,7 @@ pub fn since(
     every change in result { league.has_broadcaster(change.listing.channel) }
   }
 
-  pairs = pair_off(playoffs_in(before), listed_in(plan), bookings)
+  pairs = pair_off(playoffs_in(before), listed_in(plan), bookings, league)
   prove every pair in pairs {
     if is_only_in(pair.earlier, before, plan.guide.listings)
         and plan.guide.listings.has(pair.later) {

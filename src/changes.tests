@@ -1,7 +1,7 @@
 import json
 import random
 import ./booking { book_all }
-import ./fixtures { game, league_json, pregame, programme, tv, with_fill }
+import ./fixtures { game, league_json, pregame, programme, tv, with_fill, with_pins }
 import ./xmltv
 
 // The channels that each channel's games may move to.
@@ -12,6 +12,7 @@ data Day {
   results: Text = "",
   overflow: Overflow = Overflow {},
   has_fill: Bool = false,
+  pinned: List<Text> = [],  // The series whose games are all pinned.
 }
 
 fn regular_lineup() -> Lineup {
@@ -36,10 +37,11 @@ fn in_words(changes: [Change]) -> List<Text> {
 
 fn Day.league(self) -> League {
   fill = `{ "title": "Extra", "min_minutes": 45 }`
-  file = (if @has_fill { with_fill("one", fill) } else { league_json })
+  var file = (if @has_fill { with_fill("one", fill) } else { league_json })
     .replace(`["two"]`, json.encode(@overflow.one))
     .replace(`"id": "two"`, `"id": "two", "overflow": ` + json.encode(@overflow.two))
     .replace(`"id": "solo"`, `"id": "solo", "overflow": ` + json.encode(@overflow.solo))
+  for series in @pinned { file = with_pins(series, "[1, 2, 3]", file) }
   var league = League.parse(file)
   league.record_results("series,game,winner\n{@results}")
   league
@@ -204,6 +206,33 @@ test "a broadcast that loses its overflow channel is still listed, though it isn
     == ["solo Game east/1: no_room", "solo Game west/2: added"]
 }
 
+test "a game that's pinned and has no room is said to have lost the use of its overflow channel" {
+  games: List<Text> = [game("one", "0900-1100", "east/1"), game("one", "0900-1100", "west/1")]
+  pinned = Day { games, pinned: ["east", "west"] }
+  expect changes_between(Day { games }, pinned) == ["two Game west/1: not_permitted"]
+  expect changes_between(pinned, Day { games }) == ["two Game west/1: added"]
+  expect changes_from_listed(pinned) == ["one Game west/1: no_room"]
+}
+
+test "each broadcast that a pin brings back has moved from its own overflow channel" {
+  games: List<Text> = [
+    game("one", "0800-1100", "west/1"),
+    game("two", "1200-1500", "west/2"),
+    game("one", "0900-1100", "east/1"),
+    game("two", "1300-1500", "east/1"),
+  ]
+
+  // Both have overflowed to solo. The file's order mustn't decide which is which.
+  first = Day { games, overflow: Overflow { one: ["solo"], two: ["solo"] } }
+  second = Day { ..first, games: each(games, games.reversed()), pinned: ["east"] }
+  moves = changes_of_games(second, first.plan().guide.listings)
+  expect moves.size == 8
+  for Change { listing, event } in moves {
+    expect (event is :moved_to(other) and other.slot == listing.slot)
+      or (event is :moved_from(origin) and origin.slot == listing.slot)
+  }
+}
+
 fn random_day(edit rng: random.Rng) -> Day {
   var day = Day { games: [] }
   for (series, teams) in [("east", ["Hawks", "Owls"]), ("west", ["Bears", "Wolves"])] {
@@ -315,6 +344,22 @@ test "each reason that's given is true, whatever has changed since the previous 
       :added => expect alike <= wanted - aired
       :moved_to(_) | :moved_from(_) => expect alike == 1
       else => expect alike <= left_out
+    }
+  }
+}
+
+test "as pins come and go, nothing is withdrawn, and a pinned game moves only to where it's listed" {
+  var rng = random.new(each(0..300))
+  first = Day { ..crowded_day(edit rng), pinned: some_of(["east", "west"], edit rng) }
+  second = Day { ..first, pinned: some_of(["east", "west"], edit rng) }
+  for Change { listing, event } in changes_of_games(second, first.plan().guide.listings) {
+    expect event is not :withdrawn
+    if event is :added {
+      expect first.plan().left_out.any(missing => missing.tag == listing.tag)
+    }
+
+    if event is :moved_to(other) and second.pinned.has(other.playoff_tag().game.series) {
+      expect second.as_listed().has(other)
     }
   }
 }

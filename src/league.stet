@@ -298,12 +298,13 @@ pub fn League.fill(self, channel: Str) -> Fill? {
   (try @channels.get(channel)).fill
 }
 
-pub spec fn League.permits(self, listed: Text, channel: Text) -> Bool {
+// Whether an unpinned game that's listed on one channel may air on the other.
+pub fn League.permits(self, listed: Str, channel: Str) -> Bool {
   channel == listed or (@channels.get(listed) is some(own) and own.overflow.has(channel))
 }
 
-// The channels that may carry a game that's listed on `channel`, best first. Returns none if the
-// channel belongs to no broadcaster.
+// The channels that may carry an unpinned game that's listed on `channel`, best first. Returns none
+// if the channel belongs to no broadcaster.
 pub fn League.permitted_channels(self, channel: Str) -> List<Text>? {
   claim if result is some(found) {
     every other: Text { found.has(other) == @permits(channel, other) }

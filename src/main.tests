@@ -734,6 +734,39 @@ fn clash_with_show() -> List<Text> {
 const opening_standings = "east: Hawks 0, Owls 0; certain 1-2; possible 3\n"
   + "west: Bears 0, Wolves 0; certain 1-2; possible 3\n"
 
+test "a pin that's lifted or added is told of as any other move is" with scenarios {
+  with_desk(() => {
+    set_pinned_day(clash_with_show(), with_pins("west", "[1]"))
+    expect summary_of("--out sent") == ["one: 555 min of dead air", "two: 570 min of dead air"]
+    expect guide_in("sent") == ["one: Pre west/1", "one: Game west/1", "two: Game east/1"]
+
+    write_file("league.json", with_pins("west", "[]"))
+    expect summary_of("--previous sent/guide.xml --out lifted")
+      == ["one: 570 min of dead air", "two: 555 min of dead air"]
+    expect text_of("lifted/notice-north.txt").ends_with("""
+      one
+        Tue 2027-05-18 19:00 to 21:30 +0000  Moved in   Game east/1 [east game 1], from two
+        Tue 2027-05-18 19:15 to 20:00 +0000  Moved out  Pre west/1 [west game 1 pregame], to two
+        Tue 2027-05-18 20:00 to 22:00 +0000  Moved out  Game west/1 [west game 1], to two
+
+      two
+        Tue 2027-05-18 19:00 to 21:30 +0000  Moved out  Game east/1 [east game 1], to one
+        Tue 2027-05-18 19:15 to 20:00 +0000  Moved in   Pre west/1 [west game 1 pregame], from one
+        Tue 2027-05-18 20:00 to 22:00 +0000  Moved in   Game west/1 [west game 1], from one
+
+      """)
+
+    write_file("league.json", with_pins("west", "[1]"))
+    _ = summary_of("--previous lifted/guide.xml --out added")
+    expect text_of("added/guide.xml") == text_of("sent/guide.xml")
+    expect told_of_one("added") == [
+      "  Tue 2027-05-18 19:00 to 21:30 +0000  Moved out  Game east/1 [east game 1], to two",
+      "  Tue 2027-05-18 19:15 to 20:00 +0000  Moved in   Pre west/1 [west game 1 pregame], from two",
+      "  Tue 2027-05-18 20:00 to 22:00 +0000  Moved in   Game west/1 [west game 1], from two",
+    ]
+  })
+}
+
 test "a game that has no room because of a pin is reported as any other is" with scenarios {
   no_overflow = league_json.replace(`["two"]`, "[]")
   (games, league, exit_code, minutes, alert): (List<Text>, Text, u8, Int, Str) = each(

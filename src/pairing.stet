@@ -4,13 +4,19 @@
 // from. So the airings of each game are paired off with its listings, in the likeliest way.
 import graph
 import ./booking { Booking }
+import ./league { League }
 import ./listing { Listing }
 
 // `later` is from the new plan, where it either airs or has no room.
 pub data Pair { earlier: Listing, later: Listing }
 
 // No listing is in two pairs, and one is left over only if its side has more of that game.
-pub fn pair_off(earlier: [Listing], later: [Listing], bookings: [Booking]) -> List<Pair> {
+pub fn pair_off(
+  earlier: [Listing],
+  later: [Listing],
+  bookings: [Booking],
+  league: League,
+) -> List<Pair> {
   claim every pair in result { is_from(pair, earlier, later) }
   claim are_believable(result, earlier, later, bookings)
 
@@ -20,6 +26,7 @@ pub fn pair_off(earlier: [Listing], later: [Listing], bookings: [Booking]) -> Li
       earlier.filter(listing => listing.tag == tag),
       later.filter(listing => listing.tag == tag),
       bookings,
+      league,
     )
   }
 
@@ -66,12 +73,18 @@ pub spec fn is_from(pair: Pair, earlier: [Listing], later: [Listing]) -> Bool {
   earlier.has(pair.earlier) and later.has(pair.later) and pair.earlier.tag == pair.later.tag
 }
 
-fn likeliest_pairs(earlier: [Listing], later: [Listing], bookings: [Booking]) -> List<Pair> {
+fn likeliest_pairs(
+  earlier: [Listing],
+  later: [Listing],
+  bookings: [Booking],
+  league: League,
+) -> List<Pair> {
   claim every pair in result { earlier.has(pair.earlier) and later.has(pair.later) }
 
   booked = later.map(listing => (listing, booking_of(listing, bookings)))
-  costs =
-    earlier.flat_map(airing => booked.map(((listing, booking)) => doubt(airing, listing, booking)))
+  costs = earlier.flat_map(
+    airing => booked.map(((listing, booking)) => doubt(airing, listing, booking, league))
+  )
   var pairs = List<Pair>()
   for at, partner in graph.min_cost_assignment(earlier.size, later.size, costs) {
     pairs.push(Pair { earlier: earlier[at], later: later[partner else continue] })
@@ -81,8 +94,9 @@ fn likeliest_pairs(earlier: [Listing], later: [Listing], bookings: [Booking]) ->
 }
 
 // How unlikely it is that these are one broadcast. Each cost outweighs many of the smaller ones.
-fn doubt(earlier: Listing, later: Listing, booking: Booking) -> u32 {
-  if not booking.channels.has(earlier.channel) { return 1_000_000 }
+fn doubt(earlier: Listing, later: Listing, booking: Booking, league: League) -> u32 {
+  // A pin counts for nothing here, since the game may have overflowed before it was pinned.
+  if not league.permits(booking.game.channel, earlier.channel) { return 1_000_000 }
   if earlier.slot != later.slot { return 10_000 }
   if earlier.channel == booking.game.channel { return 0 }
   if earlier.channel == later.channel { 1 } else { 100 }
