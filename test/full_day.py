@@ -1,8 +1,8 @@
 #!/usr/bin/env python3
 """Runs the built program on days of 24 games for 8 channels, most of them overbooked.
 
-Each has to get the plan that a plain model finds, within 10 seconds and with no warning. An
-argument sets the number of days.
+Each has to get the plan that a plain model finds, within 10 seconds and with no warning, first with
+no pins and then with some. An argument sets the number of days.
 """
 import json
 import os
@@ -17,7 +17,7 @@ DAYS = int(sys.argv[1]) if len(sys.argv) > 1 else 12
 CHANNELS = [f"c{number}" for number in range(8)]
 
 # Times are in minutes. The pregame show runs from `opening` to `start`, unless those are equal.
-Game = namedtuple("Game", "series is_possible opening start stop channels")
+Game = namedtuple("Game", "series is_possible opening start stop channels is_pinned", defaults=[False])
 
 
 def draw_day(rng):
@@ -50,8 +50,12 @@ def write_inputs(games, overflow):
         for part, start, stop in parts(game)
     ]
     channels = [{"id": id, "overflow": targets} for id, targets in overflow.items()]
+    series = [{"id": game.series, "best_of": 3, "teams": ["A", "B"]} for game in games]
+    for game, entry in zip(games, series):
+        if game.is_pinned:
+            entry["pinned"] = [3 if game.is_possible else 1]
     league = {
-        "series": [{"id": game.series, "best_of": 3, "teams": ["A", "B"]} for game in games],
+        "series": series,
         "broadcasters": [{"id": "a", "name": "A", "channels": channels}],
     }
     for path, text in {
@@ -90,7 +94,8 @@ def best_plan(games):
             needs[game.series] = need
         return is_granted
 
-    queue = sorted(games, key=lambda game: (game.is_possible, game.start))
+    games = [game._replace(channels=game.channels[:1]) if game.is_pinned else game for game in games]
+    queue = sorted(games, key=lambda game: (game.is_possible, not game.is_pinned, game.start))
     airing = [game for game in queue if grant(game, game.start, game.channels)]
     for game in airing:
         grant(game, game.opening, game.channels)
@@ -105,8 +110,8 @@ def best_plan(games):
     }
 
 
-for day in range(DAYS):
-    games, overflow = draw_day(random.Random(day))
+def check(day, games, overflow):
+    """Returns the series whose required games air."""
     write_inputs(games, overflow)
     options = "--regular regular.xml --games games.xml --league league.json --results results.csv --out out".split()
     run = subprocess.run([os.environ["PROGRAM"], *options], capture_output=True, text=True, timeout=10)
@@ -116,3 +121,16 @@ for day in range(DAYS):
         for element in ET.parse("out/guide.xml").findall("programme")
     }
     assert guide == best_plan(games), f"day {day}"
+    return {game.series for game in games if not game.is_possible and f"{game.series} game" in guide}
+
+
+for day in range(DAYS):
+    rng = random.Random(day)
+    games, overflow = draw_day(rng)
+    required = check(day, games, overflow)
+
+    pinned = [game._replace(is_pinned=rng.random() < 0.3) for game in games]
+    check(day, pinned, overflow)
+
+    # Whatever the model says, pinning possible games mustn't cost a required one its place.
+    assert check(day, [game._replace(is_pinned=game.is_possible) for game in games], overflow) == required, f"day {day}"
