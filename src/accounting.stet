@@ -1,4 +1,4 @@
-// Joins the claims on booking and planning into one rule, about the listings as the desk gave them.
+// Joins the claims on booking and planning into rules about the listings as the desk gave them.
 import ./booking { Booking, are_bookings_of, are_separate }
 import ./league { League }
 import ./lineup { Lineup }
@@ -52,6 +52,29 @@ pub proof fn nothing_is_lost(
       or is_carried(plan.guide.listings, listed)
       or is_reported(listed, plan)
   }
+}
+
+// If it's a pinned game or its pregame show, the games file lists it on this very channel.
+pub spec fn keeps_pin(airing: Listing, listings: [Listing], league: League) -> Bool {
+  tag = airing.tag else return true
+  not league.is_pinned(tag.game) or any listed in listings {
+    listed.tag == airing.tag and listed.channel == airing.channel and listed.slot == airing.slot
+  }
+}
+
+pub proof fn pins_are_kept(
+  airing: Listing,
+  listings: [Listing],
+  league: League,
+  regular: Lineup,
+  bookings: [Booking],
+  plan: Plan,
+) {
+  require every program in regular.listings { program.is_regular() }
+  require are_bookings_of(bookings, listings, league) and are_separate(bookings)
+  require make(regular, bookings, league) == plan
+  require plan.guide.listings.has(airing)
+  claim keeps_pin(airing, listings, league)
 }
 
 // There's a broadcaster to tell of each game or pregame show, whether it airs or has no room.

@@ -121,6 +121,10 @@ spec fn has_series(matchups: Map<Text, Matchup>, entries: [SeriesEntry]) -> Bool
     }
 }
 
+spec fn pins_own_games(entry: SeriesEntry) -> Bool {
+  every number in entry.pinned { 1 <= number <= entry.best_of }
+}
+
 // The two leagues differ only in their results.
 spec fn League.is_set_up_as(self, other: League) -> Bool {
   @broadcasters == other.broadcasters and every id: Text {
@@ -136,7 +140,16 @@ pub fn League.parse(source: [u8]) -> League {
     json.decode_strict<LeagueFile>(source) returns file
       and result.broadcasters == file.broadcasters
       and has_series(result.matchups, file.series)
+      and (every entry in file.series { pins_own_games(entry) })
       and result.results.is_empty()
+  }
+
+  // Just the games that the file pins are pinned.
+  claim if succeeds {
+    json.decode_strict<LeagueFile>(source) returns file and every game: GameId {
+      result.is_pinned(game)
+        == any entry in file.series { entry.id == game.series and entry.pinned.has(game.number) }
+    }
   }
 
   file = json.decode_strict<LeagueFile>(source) catch e { fail Problem("{e}") }
@@ -150,6 +163,10 @@ pub fn League.parse(source: [u8]) -> League {
 
 fn matchups_by_id(entries: [SeriesEntry]) -> Map<Text, Matchup> {
   claim if succeeds { has_series(result, entries) }
+  claim if succeeds {
+    every entry in entries { pins_own_games(entry) }
+  }
+
   claim if succeeds {
     every id, matchup in result { is_score(matchup, id, []) }
   }

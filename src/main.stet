@@ -2,7 +2,7 @@ import cli
 import io
 import printf
 import system
-import ./accounting { is_accounted_for, nothing_is_lost }
+import ./accounting { is_accounted_for, keeps_pin, nothing_is_lost, pins_are_kept }
 import ./changes { Change }
 import ./inputs { Guide }
 import ./league { League }
@@ -65,6 +65,15 @@ fn reconcile(options: Options) -> Outcome {
         and identical(league, result.league)
         and plan.make(bookings: games.bookings, league: league) returned result.plan
         and every listed in games.file.listings { is_accounted_for(listed, result.plan, league) }
+    }
+  }
+
+  // A pinned game or its show never airs on a channel where the games file doesn't list it.
+  claim if succeeds {
+    any inputs.read_games(file, _, _) returned games {
+      file == options.games and every airing in result.plan.guide.listings {
+        keeps_pin(airing, games.file.listings, result.league)
+      }
     }
   }
 
@@ -147,6 +156,12 @@ fn reconcile(options: Options) -> Outcome {
   schedule = plan.make(regular.lineup, games.bookings, league)
   prove every listed in games.file.listings { is_accounted_for(listed, schedule, league) } by {
     nothing_is_lost(listed, games.file.listings, league, regular.lineup, games.bookings, schedule)
+  }
+
+  prove every airing in schedule.guide.listings {
+    keeps_pin(airing, games.file.listings, league)
+  } by {
+    pins_are_kept(airing, games.file.listings, league, regular.lineup, games.bookings, schedule)
   }
 
   // What's reported comes from a booking, whose channels all have a broadcaster.

@@ -50,10 +50,19 @@ spec fn is_part_of(listing: Listing, booking: Booking, guide: [Listing]) -> Bool
     and (listing == game or (booking.pregame is some(show) and listing == show.on(listing.channel)))
 }
 
-// A game that's at least as sure to be played is using the channel at the booking's time.
+// The rival is surer to be played. Or it's as sure, and is pinned if the booking is.
+spec fn may_keep_out(rival: Booking, booking: Booking) -> Bool {
+  if rival.status == booking.status {
+    rival.is_pinned or not booking.is_pinned
+  } else {
+    rival.status == :certain
+  }
+}
+
+// A game that may keep this one out is using the channel at the booking's time.
 spec fn is_taken(channel: Text, booking: Booking, bookings: [Booking], guide: [Listing]) -> Bool {
   any rival in bookings {
-    (rival.status == :certain or rival.status == booking.status)
+    may_keep_out(rival, booking)
       and guide.has(rival.game.on(channel))
       and collide(rival.game.on(channel), booking.game.on(channel))
   }
@@ -114,6 +123,7 @@ pub fn make(
   }
 
   // It's left out only if other games have all of its channels, and never for a less certain one.
+  // A pinned game is left out for an unpinned one only if that's required and it's just possible.
   claim every booking in bookings {
     booking.status == :canceled
       or airs(result.guide.listings, booking)
@@ -343,9 +353,7 @@ fn by_priority(bookings: [Booking]) -> List<Booking> {
   claim every booking in bookings { booking.status == :canceled or result.has(booking) }
   claim every booking in result { booking.status != :canceled and bookings.has(booking) }
   claim every j in 0..result.size {
-    every i in 0..j {
-      result[i].status == :certain or result[j].status == :possible
-    }
+    every i in 0..j { may_keep_out(result[i], result[j]) }
   }
 
   in_order = bookings.sorted_by(booking => (not booking.is_pinned, booking.game.slot.start))
