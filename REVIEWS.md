@@ -50,3 +50,51 @@ Each was seen, and could hurt a user. None is ruled out by README.md or NOTES.md
 - Bad, repeated and misspelled pins. Odd CSV headers, quotes and line ends. Other encodings, namespaces, the years 0 and 9999, and titles that are empty, huge, or like the program's own marks and records.
 - A previous guide that's cut short, doubled, nested, piped in or reached through a link. A guide given as either listings file, a save that fails halfway, and eight runs at once into one folder.
 - 240 MB of listings took 30 seconds, and 56 games that are each on 200 channels took 14.
+
+## 2027-01-08, at d865a2d
+This looked where the review above didn't. Two bugs were found, and neither gives a wrong guide. The code hasn't changed, so the bug above is still there. Times and series are as above, except in the cases from example/.
+
+### Bug 1: a large XML comment makes a run take minutes
+**Input.** Regular listings of the largest size that README.md names: two weeks of half-hour programs on 744 channels, each with a `<desc>` of 340 characters (499,968 programs, 236 MB). The first week is commented out, with one `<!--` and one `-->`. The games file has one game.
+
+**Right answer.** The guide, in seconds. The same run takes 10 seconds with that week deleted, and 23 with it left in. Python's `ElementTree.fromstring` reads the commented file in 2.
+
+**What it did.** It wrote the right guide, after 262 seconds. The delay grows with the square of the comment's size, so small files hardly show it. This was with Python 3.11.7 and Expat 2.5.0.
+
+| Programs | With no comment | With half in a comment |
+|-|-|-|
+| 40,320 | 1 s | 2 s |
+| 100,800 | 4 s | 12 s |
+| 201,600 | 8 s | 46 s |
+| 499,968 | 23 s | 262 s |
+
+### Bug 2 (minor): the previous guide's folder is accepted for `--out` if that guide has another name
+**Input.** Do Monday's run from README.md, and copy `tmp/monday/guide.xml` to `tmp/monday/sent.xml`. Then do Tuesday's with `--previous tmp/monday/sent.xml --out tmp/monday`.
+
+**Right answer.** Exit code 2, and nothing written. README.md says of the `--out` folder, "It can't be the previous guide's."
+
+**What it did.** The exit code was 0, and Monday's two notices and `guide.xml` were overwritten. `sent.xml` was left alone.
+
+### For the owner to decide
+Each was seen, and could hurt a user, but an owner could fairly have wanted it.
+
+1. **If an option is given twice, the first file is ignored without a word.** Split example/games.xml by series, and give `--games west.xml --games east.xml` with Tuesday's results. West game 4 is required, but it isn't in the guide or in any notice. The exit code is 0, with nothing on standard error. `--regular` and `--results` do the same. Many commands let the last one win, but a desk with a file for each series or broadcaster would lose listings.
+2. **A broadcaster's own airing of a game can be replaced by another's, under "No changes."** North's `one` overflows to Metro's `two`. Both have east/1 at 19:00, and Metro's is "Hawks at Owls, en español". Then west/1 is added on `one` from 18:00 to 20:30. North's "Hawks at Owls" moves to `two`, and the Spanish listing is gone from the guide. Metro isn't told, and the exit code is 0.
+3. **A certain game still says "(if necessary)" if that isn't at the very end of its title.** With the series at 1–1, east/3 stays "Game 3 (if necessary): A at B" in the guide and on its "Confirmed" line. A no-break space inside the mark, or after it, does the same. README.md speaks only of how a title ends, but rule 9 in NOTES.md reads as if it covered this.
+4. **A program with no stop is displaced by the game that it left room for.** News starts at 18:00 with no stop, and the next regular program is at 21:30, since a game has 19:00 to 21:30. Without `fill`, News is dropped, and its hour is dead air.
+5. **One odd listing on any channel stops the whole run.** Two programs that share a slot by XMLTV's `clumpidx` ("0/2" and "1/2") are refused as overlapping, with exit code 2, even on a channel that isn't in the league file. So is a program of no length.
+6. **An older results file brings a canceled game back, with no warning.** After a run at 2–0, give a file with only game 1's result. East game 3 is "Added", the program that had been restored is displaced, and the exit code is 0.
+7. **The alarm goes on after a game has been played.** If two games clashed with no overflow, and both now have results, one is still "REQUIRED GAME NOT PLACED", with exit code 1, while both are in the games file. That could hide a new one.
+
+### What else was tried
+Nothing was wrong with these:
+- 2,000 drawn days of 6 games for 4 broadcasters, with gaps between shows and their games, pins, fill, six zones, odd seconds, New Year's Eve and programs with no stop. Each plan was the best of all arrangements, down to which games move and where. A second run, with the regular listings shuffled, gave the same guide and no changes.
+- About 10,000 days of 24 games on 8 channels, drawn and then altered step by step to slow the search. None had the warning, and the slowest took half a second. Thirty such days in one file took 13 seconds.
+- 20,000 channels for 2,000 broadcasters (4 seconds), and four clashing games on each of 200 channels that share their overflow (under a second).
+- A game across the end of summer time. Titles in Japanese and Persian, or with comments, instructions or CDATA inside. Odd game numbers, repeated JSON names and CSV columns, and the largest `best_of`.
+- An `--out` that's empty, a file, not UTF-8 or reached through `..`. An empty or misleading environment, and starting the program through a link.
+
+These were seen, and are too slight or unlikely to count:
+- A full standard output gives exit code 101, after the files are saved. So does a program with 300,000 nested elements, before any is.
+- A line break or a direction mark in a title is shown as U+FFFD in a notice.
+- In a file with XMLTV's DOCTYPE, an undeclared entity in an attribute is dropped, so `role="Ren&eacute;e"` becomes "Rene".
