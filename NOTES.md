@@ -1,15 +1,14 @@
 # Notes
 
 ## Open questions about the spec
-- Should a pin on a possible game ever keep a required game off the air? The ticket on pins says that an unpinned game gives way, but it doesn't name rule 5, so that stands. The required game moves to overflow for the pinned one if it can. If it can't, it airs, and the pinned game is left out and reported.
-- Shows rank "as their games do". Does that hold there too? It's taken to, so a required game's show comes before the show of a possible game that's pinned.
+None.
 
 ## Rules that must always hold
 1. Programs never overlap on one channel.
 2. A game is canceled only when the results make it unnecessary, and is called certain only when it will be played whoever wins.
 3. A canceled game isn't in the guide, and a pregame show is never there without its game.
 4. Every other game airs at its full length, on its own channel or a permitted overflow channel, or else it's reported. Its pregame show airs with it, or else is reported. Either counts as airing if another listing of it airs on its own channel at exactly its times.
-5. A required game never loses its place to a possible game, even a pinned one, or to a pregame show or a regular program.
+5. A required game never loses its place to a possible game, even a pinned one, or to a pregame show or a regular program. It moves to overflow for a pinned one if it can. If it can't, it airs, and the pinned game is left out and reported.
 6. A regular program is missing only while a game or a pregame show is using its time.
 7. A broadcaster is told of each playoff change on its channels, and of every program of theirs that the playoffs displace.
 8. No listing is reported as not placed if it airs or is canceled, or on a channel where the guide has its game or show at those times. The exit code is 1 just when a required game is reported.
@@ -35,6 +34,7 @@
 - A possible game that has no room is left out of the guide and reported, and is tried again on every run.
 - A game and its pregame show move together if that makes room for both. Otherwise the game airs and the show is reported.
 - Carrying everything comes before staying put, so a certain game may move to make room for a possible one or for a pregame show.
+- Shows rank as their games do even under rule 5, so a required game's show comes before the show of a possible game that's pinned.
 - Regular listings that overlap each other, or a program that doesn't stop after it starts, are refused.
 - An XMLTV file is refused if it has a listing that isn't a `<programme>` directly inside `<tv>`, as when one file is pasted into another. Anything else in `<tv>` that isn't a `<channel>` is ignored.
 - A regular program that a game or a pregame show overlaps at all is displaced. Each unbroken stretch of its time that they leave is dead air, unless its channel has `fill`. Then one of at least `min_minutes` airs as a part of the program, and a shorter one gets filler.
