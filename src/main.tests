@@ -275,6 +275,25 @@ test "a command line without all of the files is refused" with scenarios {
   with_desk(() => { expect run_command(command).exit_code == 2 })
 }
 
+test "so is one that gives an option twice, even with the same value" with scenarios {
+  (option, value) = each(
+    ("--games", "west.xml"),
+    ("--games", "games.xml"),
+    ("--regular", "regular.xml"),
+    ("--league", "league.json"),
+    ("--results", "results.csv"),
+    ("--previous", "west.xml"),
+    ("--out", "out"),
+  )
+
+  with_desk(() => {
+    write_file("west.xml", tv([game("two", "1900-2130", "west/1")]))
+    run = run_command("{command} --previous west.xml --out out {option}{each(" ", "=")}{value}")
+    expect run.exit_code == 2 and run.stdout == "" and read_file("out/guide.xml") is none
+    expect run.stderr.contains("{option} was given twice")
+  })
+}
+
 test "a merged guide is neither taken for regular listings nor overwritten as an input"
     with scenarios {
   with_desk(() => {
