@@ -305,7 +305,7 @@ fn main() -> u8 {
   claim before save(_, _) { reconcile returned _ }
   claim never uses files except [files.read, save]
 
-  options = cli.read<Options>("reconcile") catch e { return cli.report(e) }
+  options = cli.read<Options>("reconcile", reject_repeats: true) catch e { return cli.report(e) }
   outcome = reconcile(options) catch e { return io.report(Exit.bad_input.code, "reconcile: {e}") }
   save(outcome.outputs, options.out.path()) catch e {
     return io.report(Exit.not_written.code, "reconcile: {e}")
