@@ -1,7 +1,7 @@
 """The Python side of element_tree.stet."""
 import copy
-import io
 import xml.etree.ElementTree as ET
+from types import SimpleNamespace
 
 from stet import Document, EpisodeNumber, PatchRecord, Programme
 
@@ -10,17 +10,33 @@ DISPLACED = "playoff-displaced"
 PATCH = "playoff-patch"
 
 
+def read(source):
+    """Returns the root element, and each processing instruction's target and text."""
+    builder, instructions = ET.TreeBuilder(), []
+
+    # The builder isn't told of comments, since it would copy the text before them for each.
+    handlers = SimpleNamespace(
+        start=builder.start,
+        end=builder.end,
+        data=builder.data,
+        close=builder.close,
+        comment=lambda _: None,
+        pi=lambda target, text: instructions.append((target, text)),
+    )
+
+    # The source goes in whole, since Expat reads an unfinished comment again for each new piece.
+    return ET.fromstring(source, ET.XMLParser(target=handlers)), instructions
+
+
 def parse(source):
-    reader = ET.iterparse(io.BytesIO(source), events=["pi"])
-    instructions = [instruction.text.partition(" ") for _, instruction in reader]
-    root = reader.root
+    root, instructions = read(source)
     if root.tag != "tv":
         raise ValueError(f"the root element is <{root.tag}>, and not <tv>")
     programmes = root.findall("programme")
     refuse_strays(root, set(programmes))
     channel_ids = [channel.get("id", "") for channel in root.findall("channel")]
-    displaced = [from_instruction(target, text)[0] for target, _, text in instructions if target == DISPLACED]
-    patches = [PatchRecord(*from_instruction(target, text)) for target, _, text in instructions if target == PATCH]
+    displaced = [from_instruction(target, text)[0] for target, text in instructions if target == DISPLACED]
+    patches = [PatchRecord(*from_instruction(target, text)) for target, text in instructions if target == PATCH]
     return Document(channel_ids, [describe(element) for element in programmes], displaced, patches)
 
 
@@ -68,7 +84,7 @@ def from_instruction(target, text):
 
 
 def merge(sources, entries, displaced):
-    roots = [ET.fromstring(source) for source in sources]
+    roots = [read(source)[0] for source in sources]
     channels = {}
     for root in roots:
         for channel in root.findall("channel"):

@@ -43,6 +43,13 @@ test "a file is read in the encoding that it declares" {
   expect read(source).listings[0].title() == "Café"
 }
 
+test "a long comment is skipped in any encoding, whatever it holds" {
+  declaration = "<?xml version=\"1.0\" encoding=\"{each("UTF-8", "ISO-8859-1")}\"?>"
+  comment = "<!--{"&amp;".repeat(2000)}<?playoff-displaced?>-->"
+  file = read(declaration + tv([comment, programme("one", "1800", "Ne{comment}ws")]))
+  expect file.listings.map(listing => listing.titles) == [["News"]]
+}
+
 test "a file that isn't XMLTV is refused" {
   expect problem_with("<tv>").contains("it isn't XMLTV")
   expect problem_with("<rss/>").contains("the root element is <rss>, and not <tv>")
