@@ -669,6 +669,32 @@ test "parts and filler are added with a game, and removed when it's canceled" wi
   })
 }
 
+test "a displaced program that's shortened out of a game's way is restored, once" with scenarios {
+  (league, summary, removals): (Text, Text, List<Text>) = each(
+    (
+      with_fill("one"),
+      "one: cut short 1, joined 0, filler 0; 60 min covered",
+      ["  Tue 2027-05-18 18:00 to 19:00 +0000  Removed    Film (cut short)"],
+    ),
+    (league_json, "one: 60 min of dead air", []),
+  )
+
+  with_desk(() => {
+    write_file("league.json", league)
+    write_file("games.xml", tv([game("one", "1900-2130", "east/1")]))
+    set_regular([programme("one", "1800-2000", "Film")])
+    expect summary_of("--out sent") == [summary]
+
+    set_regular([programme("one", "1800-1900", "Film")])
+    expect summary_of("--previous sent/guide.xml --out out").is_empty()
+    expect told_of_one("out")
+      == removals + ["  Tue 2027-05-18 18:00 to 19:00 +0000  Restored   Film"]
+
+    _ = summary_of("--previous out/guide.xml --out again")
+    expect told_of_one("again") == ["  No changes."]
+  })
+}
+
 test "those that stay get no line, even in another zone, but are still counted" with scenarios {
   with_desk(() => {
     send_filled_guide(each("Playoff Extra", " Q & A?> "))
