@@ -51,6 +51,11 @@ spec fn is_covered(program: Listing, listings: [Listing]) -> Bool {
   any airing in listings { airing.tag is not none and collide(airing, program) }
 }
 
+// A part or a filler is using some of it.
+spec fn is_patched(program: Listing, listings: [Listing]) -> Bool {
+  any listing in listings { listing.patch is not none and collide(listing, program) }
+}
+
 // A program with the same channel, start and first title was displaced last time.
 spec fn was_displaced(program: Listing, were_displaced: Set<ProgramId>) -> Bool {
   were_displaced.has(ProgramId {
@@ -102,6 +107,8 @@ spec fn has_changed_cover(
     not was_displaced(program, were_displaced)
   } else {
     is_covered(program, before)
+      or is_patched(program, before)
+      or was_displaced(program, were_displaced)
   }
 }
 
