@@ -20,6 +20,7 @@ None.
 14. A pinned game, or its pregame show, never airs on a channel where it isn't listed.
 15. A pinned game never loses its place to an unpinned one, except under rule 5.
 16. With no pins, every answer is as it was before there were pins.
+17. A broadcaster is told of every regular program that airs where the previous guide had a part or a filler.
 
 ## Other rules
 - A series is best of an odd number of games. A game that has been played counts as certain.
@@ -47,7 +48,6 @@ None.
 - The guide is in UTF-8, by channel and then by time. It keeps all that a `<programme>` or a `<channel>` held, apart from comments and processing instructions. If both files declare a channel, the regular one's is used.
 - With no `--previous`, "(if necessary)" is compared with how each game stood before any was played, whatever its listed title says.
 - Notices cover what the playoffs change, and not new titles or other edits to the listings. Every broadcaster gets one, and what has no room is repeated in each until it's placed. If its game is canceled instead, the alert just stops, with no "Canceled" line unless the previous guide had it.
-- A regular program is "Restored" if it airs whole where the previous guide had a game or a show. One that the desk has moved or shortened out of the way gets no line.
 - A programme is a part or a filler only if its file has a `<?playoff-patch?>` with its channel, start and first title. One is refused in the regular listings, and in a previous guide on a channel that has no broadcaster, as a game is.
 - A file with a damaged `<?playoff-displaced?>` or `<?playoff-patch?>` is refused.
 - A game that leaves one channel and comes to another has moved, even if the desk or the league file moved it. It's "no longer listed" only if the games file has fewer listings of it than there were airings. If a game is on several channels, a notice goes by the likeliest match, since a guide doesn't say where a game was listed.

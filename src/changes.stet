@@ -213,8 +213,10 @@ pub fn since(
     }
   }
 
-  // Each is on a channel that had or has a game, a show or a patch, so there's someone to tell.
-  claim if have_broadcasters(before, league) and have_broadcasters(plan.guide.listings, league) {
+  // Each is on a channel that the playoffs have touched, so there's someone to tell.
+  claim if have_broadcasters(before, league)
+      and have_broadcasters(plan.guide.listings, league)
+      and (every id in were_displaced { league.has_broadcaster(id.channel) }) {
     every change in result { league.has_broadcaster(change.listing.channel) }
   }
 
@@ -332,7 +334,7 @@ fn regular_changes(
 
   claim every change in result { change.is_regular(before, were_displaced, guide, regular) }
 
-  had = playoffs_in(before)
+  had = before.filter(listing => not listing.is_regular())
   has = playoffs_in(guide)
   regular.filter_map(listing => Change {
     listing,
@@ -347,11 +349,16 @@ fn regular_event(
   has: [Listing],
   were_displaced: Set<ProgramId>,
 ) -> Event? {
+  is_recorded = were_displaced.has(program.program_id())
   airing = has.first_where(other => other.clashes(program)) else {
-    return if had.any(earlier => earlier.clashes(program)) { :restored } else { none }
+    return if is_recorded or had.any(earlier => earlier.clashes(program)) {
+      :restored
+    } else {
+      none
+    }
   }
 
-  if were_displaced.has(program.program_id()) { none } else { :displaced(by: airing) }
+  if is_recorded { none } else { :displaced(by: airing) }
 }
 
 fn patch_changes(before: [Listing], guide: [Listing]) -> List<Change> {

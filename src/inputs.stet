@@ -59,6 +59,9 @@ pub fn read_games(file: cli.File, league: League, regular: Regular) -> Games {
 
 pub fn read_guide(file: cli.File, league: League) -> Guide {
   claim if succeeds { have_broadcasters(result.listings, league) }
+  claim if succeeds {
+    every id in result.displaced { league.has_broadcaster(id.channel) }
+  }
 
   to_guide(xmltv.read(io.read(file.path())), league) catch Problem(problem) {
     fail in_file(file, problem)
@@ -106,6 +109,8 @@ fn to_guide(take file: xmltv.File, league: League) -> Guide {
     }
   }
 
+  // A record by itself keeps nothing on the air, and there's nobody to tell of its program.
+  file.displaced.retain(id => league.has_channel(id.channel))
   Guide { listings: file.listings, displaced: file.displaced }
 }
 

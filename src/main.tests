@@ -695,7 +695,30 @@ test "a displaced program that's shortened out of a game's way is restored, once
   })
 }
 
-test "those that stay get no line, even in another zone, but are still counted" with scenarios {
+test "so is any program in a part's or a filler's time, but other edits get no line"
+    with scenarios {
+  with_desk(() => {
+    send_filled_guide()
+    set_regular([
+      programme("one", "1700-1800", "Film"),
+      programme("one", "1859-1900", "Weather"),
+      programme("one", "2139-2200", "News"),
+      programme("one", "2200-2300", "Quiz"),
+      programme("two", "1800-1900", "Film"),
+    ])
+    _ = summary_of("--previous sent/guide.xml --out out")
+    expect told_of_one("out") == [
+      "  Tue 2027-05-18 18:00 to 19:00 +0000  Removed    Film (cut short)",
+      "  Tue 2027-05-18 18:59 to 19:00 +0000  Restored   Weather",
+      "  Tue 2027-05-18 21:30 to 21:40 +0000  Removed    Playoff Extra",
+      "  Tue 2027-05-18 21:39 to 22:00 +0000  Restored   News",
+    ]
+    expect text_of("out/notice-north.txt").ends_with("two\n  No changes.\n")
+  })
+}
+
+test "parts and filler that stay get no line, even in another zone, but are still counted"
+    with scenarios {
   with_desk(() => {
     send_filled_guide(each("Playoff Extra", " Q & A?> "))
     write_file("regular.xml", text_of("regular.xml").replace("180000 +0000", "190000 +0100"))
@@ -732,7 +755,9 @@ test "a regular program that looks like a part or filler isn't taken for one" wi
     expect guide_in("alike") == guide_in("sent")[..3]
     expect told_of_one("alike") == [
       "  Tue 2027-05-18 18:00 to 19:00 +0000  Removed    Film (cut short)",
+      "  Tue 2027-05-18 18:00 to 19:00 +0000  Restored   Film (cut short)",
       "  Tue 2027-05-18 21:30 to 21:40 +0000  Removed    Playoff Extra",
+      "  Tue 2027-05-18 21:30 to 21:40 +0000  Restored   Playoff Extra",
     ]
 
     write_file("regular.xml", original)
