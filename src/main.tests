@@ -340,6 +340,23 @@ test "each broadcaster is told what differs from the listings as given" with sce
   })
 }
 
+test "a mark in the middle of a title is taken off, or isn't given again" with scenarios {
+  with_desk(() => {
+    (east, west) =
+      ("Game 3 (if necessary): Hawks at Owls", "Game 3 (If Necessary): Bears at Wolves")
+    set_regular([])
+    write_file("games.xml", tv([
+      game("one", "1900-2130", "east/3").replace("Game east/3", east),
+      game("two", "1900-2130", "west/3").replace("Game west/3", west),
+    ]))
+    set_results("east,1,Hawks\neast,2,Owls\n")
+    expect summary_of("--out out").is_empty()
+    expect guide_in("out") == ["one: Game 3: Hawks at Owls", "two: {west}"]
+    expect text_of("out/notice-north.txt")
+      .ends_with("Confirmed  Game 3: Hawks at Owls [east game 3]\n\ntwo\n  No changes.\n")
+  })
+}
+
 test "a title can't add a line to a notice" with scenarios {
   with_desk(() => {
     write_file("regular.xml", text_of("regular.xml").replace("Darts", "Darts&#10;Canceled"))
