@@ -114,30 +114,46 @@ pub fn Listing.on(self, channel: Str) -> Listing {
 
 const if_necessary = "(if necessary)"
 
-pub spec fn says_if_necessary(title: [u8]) -> Bool {
-  spec mark = "(if necessary)"
-  title.size >= mark.size and title[title.size - mark.size..].equals_no_case_ascii(mark)
+spec fn ends_in(text: [u8], words: [u8]) -> Bool {
+  text.size >= words.size and text[text.size - words.size..].equals_no_case_ascii(words)
 }
 
-spec fn unmarked(title: [u8]) -> [u8] {
-  decreases title.size
+// The size of the mark that the text ends in, or else 0.
+spec fn final_mark(text: [u8]) -> Int {
+  if ends_in(text, "(if necessary)") { return 14 }
+  if ends_in(text, "(if\u{a0}necessary)") { 15 } else { 0 }
+}
 
-  if says_if_necessary(title) {
-    unmarked(title[..title.size - if_necessary.size].trim())
-  } else {
-    title
-  }
+pub spec fn says_if_necessary(title: [u8]) -> Bool {
+  any end in 0..=title.size { final_mark(title[..end]) > 0 }
+}
+
+// Each mark goes with the spaces before it, even one that only appears once another has gone.
+spec fn unmarked(title: [u8]) -> [u8] {
+  last = title.last() else return []
+  kept = unmarked(title[..title.size - 1]) + [last]
+  if final_mark(kept) == 0 { kept } else { trimmed_end(kept[..kept.size - final_mark(kept)]) }
+}
+
+spec fn trimmed_end(text: [u8]) -> [u8] {
+  if text.last() is some(last) and last.is_space() { return trimmed_end(text[..text.size - 1]) }
+  if text.ends_with("\u{a0}") { trimmed_end(text[..text.size - 2]) } else { text }
+}
+
+spec fn trimmed_start(text: [u8]) -> [u8] {
+  if text.first() is some(first) and first.is_space() { return trimmed_start(text[1..]) }
+  if text.starts_with("\u{a0}") { trimmed_start(text[2..]) } else { text }
 }
 
 // The title has the mark just if it's wanted, and is otherwise as it was listed.
 spec fn is_marked_as(title: Str, listed: Str, is_wanted: Bool) -> Bool {
   says_if_necessary(title) == is_wanted
-    and if not is_wanted {
-      title.bytes == unmarked(listed)
-    } else if says_if_necessary(listed) {
+    and if says_if_necessary(listed) == is_wanted {
       title == listed
-    } else {
+    } else if is_wanted {
       title == if listed.is_empty() { "(if necessary)" } else { listed + " (if necessary)" }
+    } else {
+      title.bytes == trimmed_start(trimmed_end(unmarked(listed)))
     }
 }
 
