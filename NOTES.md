@@ -12,7 +12,7 @@ None.
 6. A regular program is missing only while a game or a pregame show is using its time.
 7. A broadcaster is told of each playoff change on its channels, and of every program of theirs that the playoffs displace.
 8. No listing is reported as not placed if it airs or is canceled, or on a channel where the guide has its game or show at those times. The exit code is 1 just when a required game is reported.
-9. A game and its pregame show say "(if necessary)" just when the game is possible.
+9. A game and its pregame show say "(if necessary)" just when the game is possible. A certain one has it nowhere in any title.
 10. On a day within README.md's limit for the search, a game is left out only if no arrangement has room for it beside the games that air and come before it in priority.
 11. On a channel with `fill`, every moment that had a regular program has exactly one program in the guide.
 12. A part airs only in its own program's time, and filler only in displaced programs' time.
@@ -30,7 +30,7 @@ None.
 - A channel's overflow has to be in the XMLTV files even if all of its games are pinned.
 - Overflow isn't passed on: a game may use its own channel's list, and not the lists of the channels on it.
 - A game may be listed on several channels, once on each, with at most one pregame show on each. They're placed separately. One that counts as placed because another airs on its channel gets no report, but an overflow channel that it had is still told that there's no room for it.
-- A listed title may already end in "(if necessary)", in any case and any number of times. A possible game keeps that as it is, and a certain one loses all of it.
+- A tab or a line break counts as a space beside "(if necessary)", but not inside it. A title that loses a mark loses all the spaces at both its ends, and one that had no mark keeps any no-break spaces there.
 - A required game that isn't in the games file isn't reported, since the listings may cover only a few days.
 - A possible game that has no room is left out of the guide and reported, and is tried again on every run.
 - A game and its pregame show move together if that makes room for both. Otherwise the game airs and the show is reported.

@@ -113,6 +113,7 @@ pub fn Listing.on(self, channel: Str) -> Listing {
 }
 
 const if_necessary = "(if necessary)"
+const if_necessary_unbroken = "(if\u{a0}necessary)"
 
 spec fn ends_in(text: [u8], words: [u8]) -> Bool {
   text.size >= words.size and text[text.size - words.size..].equals_no_case_ascii(words)
@@ -170,7 +171,7 @@ pub fn Listing.is_marked_if_necessary(self) -> Bool {
   is_marked(@title())
 }
 
-// Ends each title with "(if necessary)", or takes that off.
+// Ends each title with "(if necessary)" unless it has that already, or takes all of those off.
 pub fn Listing.marked_if_necessary(self, is_wanted: Bool) -> Listing {
   claim result.is_retitled(self, is_wanted)
 
@@ -180,15 +181,24 @@ pub fn Listing.marked_if_necessary(self, is_wanted: Bool) -> Listing {
 fn is_marked(title: Str) -> Bool {
   claim result == says_if_necessary(title)
 
-  title.last_bytes(if_necessary.size).equals_no_case_ascii(if_necessary)
+  any end in 0..=title.size { final_mark_size(title.bytes[..end]) > 0 }
+}
+
+fn final_mark_size(text: [u8]) -> Size {
+  claim result == final_mark(text)
+
+  for mark in [if_necessary, if_necessary_unbroken] {
+    if text.last_items(mark.size).equals_no_case_ascii(mark) { return mark.size }
+  }
+
+  0
 }
 
 fn with_mark(title: Str, is_wanted: Bool) -> Text {
   claim is_marked_as(result, title, is_wanted)
 
-  if not is_wanted { return without_marks(title) }
-  if is_marked(title) { return title }
-  with_suffix(title, if_necessary)
+  if is_marked(title) == is_wanted { return title }
+  if is_wanted { with_suffix(title, if_necessary) } else { without_marks(title) }
 }
 
 // A title is read without the spaces around it, so an empty one gets none.
@@ -196,11 +206,66 @@ pub fn with_suffix(title: Str, suffix: Str) -> Text {
   if title.is_empty() { suffix } else { "{title} {suffix}" }
 }
 
-fn without_marks(title: Str) -> Str {
-  claim result.bytes == unmarked(title) and not says_if_necessary(result)
+fn without_marks(title: Str) -> Text {
+  claim result.bytes == trimmed_start(trimmed_end(unmarked(title)))
+  claim not says_if_necessary(result)
 
-  var rest = title
-  while is_marked(rest) { rest = rest[..rest.size - if_necessary.size].trim() }
+  var kept = List<u8>()
+  for at, byte in title.bytes {
+    invariant kept == unmarked(title.bytes[..at])
+    invariant not says_if_necessary(kept)
 
-  rest
+    kept.push(byte)
+    mark_size = final_mark_size(kept)
+    if mark_size > 0 { kept.truncate(trim_end(kept[..kept.size - mark_size]).size) }
+  }
+
+  front = trim_end(kept)
+  rest = trim_start(front)
+  proof cutting_makes_no_mark(kept, front.size - rest.size, front.size)
+  rest.utf8() else panic("only whole characters were taken out")
+}
+
+proof fn cutting_makes_no_mark(text: [u8], start: Int, stop: Int) {
+  require 0 <= start <= stop <= text.size and not says_if_necessary(text)
+  claim not says_if_necessary(text[start..stop])
+
+  prove every end in 0..=stop - start { final_mark(text[start..stop][..end]) == 0 } by {
+    prove final_mark(text[..start + end]) == 0
+  }
+}
+
+// Unlike the prelude's, these two take off no-break spaces as well.
+fn trim_end(text: [u8]) -> [u8] {
+  claim result == trimmed_end(text)
+  claim result.size <= text.size and result == text[..result.size]
+
+  var rest = text
+  loop {
+    invariant trimmed_end(rest) == trimmed_end(text)
+    invariant rest.size <= text.size and rest == text[..rest.size]
+
+    if rest.last() is some(last) and last.is_space() {
+      rest = rest[..rest.size - 1]
+    } else {
+      rest = rest.strip_suffix("\u{a0}") else return rest
+    }
+  }
+}
+
+fn trim_start(text: [u8]) -> [u8] {
+  claim result == trimmed_start(text)
+  claim result.size <= text.size and result == text[text.size - result.size..]
+
+  var rest = text
+  loop {
+    invariant trimmed_start(rest) == trimmed_start(text)
+    invariant rest.size <= text.size and rest == text[text.size - rest.size..]
+
+    if rest.first() is some(first) and first.is_space() {
+      rest = rest[1..]
+    } else {
+      rest = rest.strip_prefix("\u{a0}") else return rest
+    }
+  }
 }

@@ -135,6 +135,7 @@ test "an odd title survives being marked and written" {
     " a&#13;b ",
     "a\u{a0}(if necessary)",
     "(if necessary)",
+    "(if necessary)&#10;\u{a0}&#9;a",
     "a <b>bold</b> one",
     "ééééééééx",
   )
