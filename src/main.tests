@@ -207,6 +207,52 @@ test "a listing with no room is placed if its game airs on its channel at its ti
   })
 }
 
+// The listing as South TV gives it, with its own title and details.
+fn in_spanish(listing: Str) -> Text {
+  listing.replace("</title>", ", en español</title><desc>En vivo</desc>")
+}
+
+test "a channel keeps its own game and show when another's listing shares them" with scenarios {
+  north: List<Text> = [game("one", "1800-2030", "west/1"), game("one", "1900-2130", "east/1")]
+  south = [pregame("solo", "1830-1900", "east/1"), game("solo", "1900-2130", "east/1")].map(
+    listing => in_spanish(listing)
+  )
+  (shows, stderr, show_lines): (List<Text>, Text, List<Text>) = each(
+    ([], "", []),
+    (
+      [pregame("one", "1830-1900", "east/1")],
+      "",
+      [
+        "  Tue 2027-05-18 18:30 to 19:00 +0000  Moved out  Pre east/1 [east game 1 pregame], to solo",
+      ],
+    ),
+    (
+      [pregame("one", "1815-1900", "east/1")],
+      "Pregame show not placed: east game 1 pregame, on one, Tue 2027-05-18 18:15 to 19:00 +0000\n",
+      [
+        "  Tue 2027-05-18 18:15 to 19:00 +0000  Removed    Pre east/1 [east game 1 pregame], as there's no room for it",
+      ],
+    ),
+  )
+
+  with_desk(() => {
+    write_file("league.json", league_json.replace(`["two"]`, `["solo"]`))
+    write_file("games.xml", tv(shows + each(north + south, south + north)))
+    set_regular([programme("solo", "1800-1900", "Quiz")])
+    expect run_command("{command} --out out")
+      == CommandResult { stdout: "{opening_standings}solo: 30 min of dead air\n", stderr }
+    expect guide_in("out")
+      == ["one: Game west/1", "solo: Pre east/1, en español", "solo: Game east/1, en español"]
+    expect south.all(listing => text_of("out/guide.xml").contains(listing))
+    expect told_of_one("out")
+      == show_lines
+        + ["  Tue 2027-05-18 19:00 to 21:30 +0000  Moved out  Game east/1 [east game 1], to solo"]
+    expect text_of("out/notice-south.txt").ends_with(
+      "given\n\nsolo\n  Tue 2027-05-18 18:00 to 19:00 +0000  Displaced  Quiz, by east game 1 pregame\n"
+    )
+  })
+}
+
 test "a bad input is named, and nothing is written" with scenarios {
   (path, contents, message) = each(
     (
