@@ -17,9 +17,9 @@ pub data Plan {
   was_cut_short: Bool,       // The search gave up somewhere, so there may be a better plan.
 }
 
-// The guide has the game, at its listed times, on a channel that it may use.
+// The game counts as placed: the guide has it, at its listed times, on a channel that it may use.
 spec fn airs(guide: [Listing], booking: Booking) -> Bool {
-  any channel in booking.channels { guide.has(booking.game.on(channel)) }
+  any channel in booking.channels { is_carried(guide, booking.game.on(channel)) }
 }
 
 pub spec fn airs_anywhere(guide: [Listing], listing: Listing) -> Bool {
@@ -38,7 +38,7 @@ pub spec fn is_carried(guide: [Listing], listing: Listing) -> Bool {
 // The guide has the show, at its listed times, on its game's channel.
 spec fn airs_with_game(guide: [Listing], show: Listing, booking: Booking) -> Bool {
   any channel in booking.channels {
-    guide.has(booking.game.on(channel)) and guide.has(show.on(channel))
+    is_carried(guide, booking.game.on(channel)) and is_carried(guide, show.on(channel))
   }
 }
 
@@ -46,7 +46,7 @@ spec fn airs_with_game(guide: [Listing], show: Listing, booking: Booking) -> Boo
 spec fn is_part_of(listing: Listing, booking: Booking, guide: [Listing]) -> Bool {
   game = booking.game.on(listing.channel)
   booking.channels.has(listing.channel)
-    and guide.has(game)
+    and is_carried(guide, game)
     and (listing == game or (booking.pregame is some(show) and listing == show.on(listing.channel)))
 }
 
@@ -63,7 +63,7 @@ spec fn may_keep_out(rival: Booking, booking: Booking) -> Bool {
 spec fn is_taken(channel: Text, booking: Booking, bookings: [Booking], guide: [Listing]) -> Bool {
   any rival in bookings {
     may_keep_out(rival, booking)
-      and guide.has(rival.game.on(channel))
+      and is_carried(guide, rival.game.on(channel))
       and collide(rival.game.on(channel), booking.game.on(channel))
   }
 }
@@ -77,10 +77,15 @@ spec fn is_shut_out(
 ) -> Bool {
   any other in guide {
     booking.channels.has(other.channel)
-      and guide.has(booking.game.on(other.channel))
+      and is_carried(guide, booking.game.on(other.channel))
       and collide(other, show.on(other.channel))
       and any rival in bookings { is_part_of(other, rival, guide) }
   }
+}
+
+// The show is in the guide, or else a game or another show is using its time.
+spec fn has_had_turn(show: Listing, guide: [Listing]) -> Bool {
+  any other in guide { other.tag is not none and collide(other, show) }
 }
 
 spec fn has_program(listings: [Listing], channel: Text, moment: Moment) -> Bool {
@@ -142,8 +147,21 @@ pub fn make(
   claim every booking in bookings {
     if booking.status != :canceled and booking.pregame is some(show) {
       airs_with_game(result.guide.listings, show, booking)
-        or result.left_out.has(booking.game)
+        or not airs(result.guide.listings, booking)
         or is_shut_out(show, booking, bookings, result.guide.listings)
+    }
+  }
+
+  // A channel that airs a game at the times that it lists it has its own listing, and its own show
+  // unless a game or another show has that time.
+  claim every booking in bookings {
+    if booking.status != :canceled and is_carried(result.guide.listings, booking.game) {
+      result.guide.listings.has(booking.game)
+        and if booking.pregame is some(show) {
+          has_had_turn(show, result.guide.listings)
+        } else {
+          true
+        }
     }
   }
 
@@ -159,6 +177,10 @@ pub fn make(
   // There are no false alarms, on a channel where the guide has it at those times or anywhere else.
   claim every missing in result.unplaced {
     result.left_out.has(missing) and not is_carried(result.guide.listings, missing)
+  }
+
+  claim every booking in bookings {
+    if airs(result.guide.listings, booking) { not result.unplaced.has(booking.game) }
   }
 
   // All else that's left out is reported.

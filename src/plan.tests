@@ -1,3 +1,4 @@
+import random
 import ./booking { book_all }
 import ./fixtures { game, league_json, pregame, programme, tv, with_pins }
 import ./league { League }
@@ -223,6 +224,81 @@ test "if the search gives up, each game takes the first free channel, and the pl
   plan = make(Lineup.empty(), bookings, league, max_steps: 0)
   expect plan.guide.listings == [bookings[0].game, bookings[1].game.on("two")]
   expect plan.unplaced == [bookings[2].game] and plan.was_cut_short
+}
+
+// Three games, each on up to three channels and often at the same times. Shows vary in length, and
+// some end before their games start.
+fn simulcasts(edit rng: random.Rng, league: League) -> List<Booking> {
+  var listings = List<Text>()
+  for id in ["east/1", "west/1", "west/3"] {
+    usual_hour = 15 + rng.below(5)
+    for channel in ["one", "two", "solo"] {
+      if rng.below(3) == 0 { continue }
+      hour = usual_hour + rng.below(5) / 4
+      listings.push(game(channel, "{hour}00-{hour + 2}00", id))
+      shows = ["{hour - 1}30-{hour}00", "{hour - 1}00-{hour}00", "{hour - 3}00-{hour - 2}00"]
+      if shows.get(rng.below(4)) is some(times) { listings.push(pregame(channel, times, id)) }
+    }
+  }
+
+  rng.shuffle(edit listings)
+  book_all(xmltv.read(tv(listings)).listings, league)
+}
+
+// A plain model of README.md's rules for shared airings. It takes the search's word for which games
+// air where, and returns the guide and what's reported.
+fn shared_out(queue: [Booking]) -> (List<Listing>, List<Listing>) {
+  choices = search.propose(queue, search.default_max_steps).choices
+  var airings = List<Listing>()
+  for at, booking in queue {
+    airings.push(booking.game.on(booking.channels[choices[at] else continue]))
+  }
+
+  var shares = List<(Booking, Listing)>(), lost = List<Listing>()
+  for at, booking in queue {
+    places = booking.channels.map(channel => booking.game.on(channel))
+    if choices[at] is some(choice) {
+      shares.push((booking, booking.game.on(booking.channels[choice])))
+    } else if places.first_where(place => same_airing(airings, place) is not none) is some(airing) {
+      shares.push((booking, airing))
+    } else {
+      lost.push(booking.game)
+      lost.push(booking.pregame else continue)
+    }
+
+    shares.push((booking, same_airing(airings, booking.game) else continue))
+  }
+
+  listed = queue.map(booking => booking.game)
+  var guide: List<Listing> = airings.map(airing => same_airing(listed, airing) else airing)
+  shares.sort_by(((booking, airing)) => {
+    is_guest = booking.game.channel != airing.channel
+    (booking.status != :certain, not booking.is_pinned, airing.slot.start, is_guest)
+  })
+
+  for (booking, airing) in shares {
+    show = booking.pregame else continue
+    moved = show.on(airing.channel)
+    if not guide.any(other => other.clashes(moved)) { guide.push(moved) }
+    if same_airing(guide, moved) is none { lost.push(show) }
+  }
+
+  lost.retain(listing => not guide.any(airing => airing.position == listing.position))
+  (guide, lost.filter(listing => same_airing(guide, listing) is none))
+}
+
+test "drawn simulcasts have the plain model's listings, shows and reports" {
+  var rng = random.new(each(0..500)), file = pins(west: ["[]", "[]", "[1]", "[3]"][rng.below(4)])
+  file = file.replace(`["two"]`, [`["two"]`, `["two", "solo"]`, `["solo", "two"]`][rng.below(3)])
+  overflow = ["[]", `["one"]`, `["solo"]`][rng.below(3)]
+  league = League.parse(file.replace(`"id": "two"`, `"id": "two", "overflow": ` + overflow))
+  bookings = simulcasts(edit rng, league)
+
+  plan = make(Lineup.empty(), bookings, league)
+  (guide, reported) = shared_out(by_priority(bookings))
+  expect in_guide_order(plan.guide.listings) == in_guide_order(guide)
+  expect plan.unplaced.sorted_by(listing => listing.position)
+    == reported.sorted_by(listing => listing.position)
 }
 
 expect planned([]).is_empty()
