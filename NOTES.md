@@ -7,7 +7,7 @@ None.
 1. Programs never overlap on one channel.
 2. A game is canceled only when the results make it unnecessary, and is called certain only when it will be played whoever wins.
 3. A canceled game isn't in the guide, and a pregame show is never there without its game.
-4. Every other game airs at its full length, on its own channel or a permitted overflow channel, or else it's reported. Its pregame show airs with it, or else is reported. Either counts as airing if another listing of it airs on its own channel at exactly its times.
+4. Every other game airs at its full length, on its own channel or a permitted overflow channel, or else it's reported. Its pregame show airs with it, or else is reported. A game counts as airing if another listing of it airs at exactly its times on a channel that it may use. So does a show, on its own channel or the one that its game shares.
 5. A required game never loses its place to a possible game, even a pinned one, or to a pregame show or a regular program. It moves to overflow for a pinned one if it can. If it can't, it airs, and the pinned game is left out and reported.
 6. A regular program is missing only while a game or a pregame show is using its time.
 7. A broadcaster is told of each playoff change on its channels, and of every program of theirs that the playoffs displace.
@@ -21,6 +21,8 @@ None.
 15. A pinned game never loses its place to an unpinned one, except under rule 5.
 16. With no pins, every answer is as it was before there were pins.
 17. A broadcaster is told of every regular program that airs where the previous guide had a part or a filler.
+18. A channel that airs a game at just the times that it lists it has its own listing of it.
+19. A pregame show whose game counts as placed never loses its time to a regular program.
 
 ## Other rules
 - A series is best of an odd number of games. A game that has been played counts as certain.
@@ -29,7 +31,10 @@ None.
 - Each channel with a game, and each overflow channel, belongs to exactly one broadcaster. An overflow channel may be another broadcaster's, and has to appear in one of the XMLTV files.
 - A channel's overflow has to be in the XMLTV files even if all of its games are pinned.
 - Overflow isn't passed on: a game may use its own channel's list, and not the lists of the channels on it.
-- A game may be listed on several channels, once on each, with at most one pregame show on each. They're placed separately. One that counts as placed because another airs on its channel gets no report, but an overflow channel that it had is still told that there's no room for it.
+- A game may be listed on several channels, once on each, with at most one pregame show on each. They're placed separately. If one loses its overflow channel while its own was already airing the game, it gets no report, but the overflow channel is told that there's no room for it.
+- A listing that overflows onto a channel's own listing of the game shares as one with no room does, whatever the file's order: on its own channel if that airs the game, or else on the first overflow channel that does. If its show has no room there, it may still air on the channel that the listing overflowed onto.
+- If a listing has moved to overflow, and another then brings its game to its own channel, it airs on both. Its show airs on each that has room, and is reported only if neither has.
+- Shows that share an airing all air if their times don't overlap.
 - A tab or a line break counts as a space beside "(if necessary)", but not inside it. A title that loses a mark loses all the spaces at both its ends, and one that had no mark keeps any no-break spaces there.
 - A required game that isn't in the games file isn't reported, since the listings may cover only a few days.
 - A possible game that has no room is left out of the guide and reported, and is tried again on every run.

@@ -5,8 +5,8 @@ import ./lineup { Lineup, collide }
 import ./listing {
   Listing, ProgramId, have_broadcasters, patches_in, same_airing, says_if_necessary,
 }
-import ./pairing { Pair, are_believable, is_from, is_listed_at, pair_off }
-import ./plan { Plan }
+import ./pairing { Pair, are_believable, is_from, is_listed_at, pair_by_game, pair_off }
+import ./plan { Plan, is_carried }
 
 pub type Event =
   | canceled
@@ -119,7 +119,7 @@ spec fn Change.is_departure(self, before: [Listing], plan: Plan, league: League)
     and (@event is :canceled) == (league.status(tag.game) == :canceled)
     and match @event {
       :canceled | :withdrawn => true
-      :moved_to(other) => other.tag == tag and plan.guide.listings.has(other)
+      :moved_to(other) => other.tag == tag and is_carried(plan.guide.listings, other)
       :no_room | :not_permitted => any missing in plan.left_out { missing.tag == tag }
       else => false
     }
@@ -232,8 +232,11 @@ pub fn since(
     }
   }
 
-  departures(before, plan, pairs, bookings, league)
-    + arrivals(before, plan.guide.listings, pairs)
+  // One that got no channel has moved all the same, if it's newly on the air where it's listed.
+  came = only_in(plan.guide.listings, before)
+  stranded = plan.left_out.filter(listing => not came.has(listing))
+  departures(before, plan, pairs, stranded, bookings, league)
+    + arrivals(before, plan.guide.listings, pairs.filter(pair => not stranded.has(pair.later)))
     + regular_changes(before, were_displaced, plan.guide.listings, regular.listings)
     + patch_changes(before, plan.guide.listings)
 }
@@ -242,6 +245,7 @@ fn departures(
   before: [Listing],
   plan: Plan,
   pairs: [Pair],
+  stranded: [Listing],
   bookings: [Booking],
   league: League,
 ) -> List<Change> {
@@ -260,8 +264,10 @@ fn departures(
     change.is_departure(before, plan, league) and change.follows(pairs)
   }
 
-  only_in(before, plan.guide.listings)
-    .map(listing => Change { listing, event: departure(listing, pairs, plan, bookings, league) })
+  only_in(before, plan.guide.listings).map(listing => Change {
+    listing,
+    event: departure(listing, pairs, stranded, bookings, league),
+  })
 }
 
 fn arrivals(before: [Listing], guide: [Listing], pairs: [Pair]) -> List<Change> {
@@ -290,7 +296,7 @@ fn only_in(listings: [Listing], others: [Listing]) -> List<Listing> {
 }
 
 // Each game and pregame show that isn't canceled, whether or not it airs.
-fn listed_in(plan: Plan) -> List<Listing> { playoffs_in(plan.guide.listings) + plan.left_out }
+fn listed_in(plan: Plan) -> List<Listing> { plan.placed + plan.left_out }
 
 fn playoffs_in(listings: [Listing]) -> List<Listing> {
   listings.filter(listing => listing.tag is not none)
@@ -299,20 +305,24 @@ fn playoffs_in(listings: [Listing]) -> List<Listing> {
 fn departure(
   gone: Listing,
   pairs: [Pair],
-  plan: Plan,
+  stranded: [Listing],
   bookings: [Booking],
   league: League,
 ) -> Event {
   if league.status(gone.playoff_tag().game) == :canceled { return :canceled }
-  pair = pairs.first_where(pair => pair.earlier == gone) else return :withdrawn
-  if not plan.left_out.has(pair.later) { return :moved_to(pair.later) }
+  pair = pairs.first_where(pair => pair.earlier == gone)
+    else pair_by_game(gone, pairs, bookings)
+    else return :withdrawn
+  if not stranded.has(pair.later) { return :moved_to(pair.later) }
   if pair.may_stay(bookings) { :no_room } else { :not_permitted }
 }
 
 // Returns none if nothing about this airing has changed.
 fn arrival(airing: Listing, had: [Listing], pairs: [Pair]) -> Event? {
   earlier = same_airing(had, airing) else {
-    pair = pairs.first_where(pair => pair.later == airing) else return :added
+    pair = pairs.first_where(pair => pair.later == airing)
+      else pairs.first_where(pair => pair.later.is_same_airing(airing))
+      else return :added
     return :moved_from(pair.earlier)
   }
 

@@ -131,16 +131,17 @@ test "a game that loses its only overflow channel isn't said to be no longer lis
     == ["two Game west/1: not_permitted"]
 }
 
-test "of two broadcasts that share an overflow channel, only the one that gets it has moved" {
+test "of two broadcasts that need one overflow channel, both move only if their times are equal" {
+  (times, fate) = each(("0900-1100", "to two"), ("0900-1101", "no_room"))
   games: List<Text> = [
     game("one", "0800-1100", "west/1"),
     game("solo", "0800-1100", "west/2"),
     game("one", "0900-1100", "east/1"),
-    game("solo", "0900-1100", "east/1"),
+    game("solo", times, "east/1"),
   ]
 
   expect changes_from_listed(Day { games, overflow: Overflow { solo: ["two"] } })
-    == ["one Game east/1: to two", "solo Game east/1: no_room", "two Game east/1: from one"]
+    == ["one Game east/1: to two", "solo Game east/1: {fate}", "two Game east/1: from one"]
 }
 
 test "a broadcast that takes over an overflow channel from another of its game has moved" {
@@ -204,6 +205,66 @@ test "a broadcast that loses its overflow channel is still listed, though it isn
   expect later.plan().unplaced.is_empty()
   expect changes_between(Day { games, overflow }, later)
     == ["solo Game east/1: no_room", "solo Game west/2: added"]
+}
+
+test "a broadcast with no room moves to the first overflow channel that airs it, unless it's pinned" {
+  (first, second) = each(("two", "solo"), ("solo", "two"))
+  games = ["one", "two", "solo"].map(channel => game(channel, "0900-1100", "east/1"))
+  free = Day { games, overflow: Overflow { one: [first, second] } }
+  full = games + [game("one", "0800-1100", "west/1")]
+  day = Day { ..free, games: each(full, full.reversed()) }
+  expect changes_between(free, day) == ["one Game east/1: to {first}", "one Game west/1: added"]
+  expect changes_between(day, day).is_empty() and day.plan().unplaced.is_empty()
+
+  pinned = Day { ..day, pinned: ["east", "west"] }
+  expect changes_from_listed(pinned) == ["one Game east/1: no_room"]
+  expect pinned.plan().unplaced.size == 1
+}
+
+test "a broadcast moves in under a channel's own listing, if that's new or has a new time" {
+  east = game("one", "0900-1100", "east/1")
+  games: List<Text> = [east, game("two", "0900-1100", "east/1"), game("one", "0800-1100", "west/1")]
+  later = Day { games: each(games, games.reversed()) }
+  expect changes_between(Day { games: [east] }, later)
+    == ["one Game east/1: to two", "one Game west/1: added", "two Game east/1: from one"]
+  expect changes_between(Day { games: [east, game("two", "1200-1400", "east/1")] }, later) == [
+    "one Game east/1: to two",
+    "two Game east/1: to two",
+    "one Game west/1: added",
+    "two Game east/1: from two",
+  ]
+}
+
+test "a show that airs on its own channel and on overflow comes back with its game" {
+  games: List<Text> = [
+    game("one", "0800-1100", "west/1"),
+    game("one", "0900-1100", "east/1"),
+    pregame("two", "0830-0900", "east/1"),
+    game("two", "0900-1100", "east/1"),
+  ]
+
+  day = Day { games, overflow: Overflow { two: ["solo"] } }
+  expect changes_between(day, Day { ..day, games: games[1..] }) == [
+    "one Game west/1: withdrawn",
+    "solo Game east/1: to two",
+    "solo Pre east/1: to two",
+    "one Game east/1: from two",
+  ]
+  expect changes_between(day, Day { ..day, games: games + [game("solo", "0700-0900", "west/2")] })
+    == ["solo Pre east/1: no_room", "solo Game west/2: added"]
+}
+
+test "a show that's withdrawn from overflow hasn't moved to another channel that has it" {
+  games: List<Text> = [
+    pregame("one", "0830-0900", "east/1"),
+    game("one", "0800-1100", "west/1"),
+    game("one", "0900-1100", "east/1"),
+    pregame("solo", "0830-0900", "east/1"),
+    game("solo", "0900-1100", "east/1"),
+  ]
+
+  day = Day { games, overflow: Overflow { solo: ["two"] } }
+  expect changes_between(day, Day { ..day, games: games[1..] }) == ["two Pre east/1: withdrawn"]
 }
 
 test "a game that's pinned and has no room is said to have lost the use of its overflow channel" {
@@ -318,7 +379,8 @@ test "each listing as given is said to have gone where it did go" {
   day = crowded_day(edit rng)
   for Change { listing, event } in changes_of_games(day, day.as_listed()) {
     match event {
-      :moved_to(other) => expect own_airing(listing, day.plan().guide.listings) == other
+      :moved_to(other) => expect own_airing(listing, day.plan().placed) == other
+        and same_airing(day.plan().guide.listings, other) is not none
       :moved_from(other) => expect own_airing(listing, day.as_listed()) == other
       else => expect event is :no_room and day.plan().left_out.has(listing)
     }
@@ -333,15 +395,20 @@ test "each reason that's given is true, whatever has changed since the previous 
 
   before = first.plan().guide.listings
   listed = second.as_listed()
+  airings = playoffs_in(second.plan().guide.listings)
   changes = changes_of_games(second, before)
   for Change { listing, event } in changes {
     aired = before.count(earlier => earlier.tag == listing.tag)
     wanted = listed.count(given => given.tag == listing.tag)
+    doubled = listed.count(given => {
+      given.tag == listing.tag and airings.count(airing => airing.position == given.position) == 2
+    })
+
     left_out = second.plan().left_out.count(missing => missing.tag == listing.tag)
     alike = changes.count(change => change.listing.tag == listing.tag and change.event == event)
     match event {
       :withdrawn => expect alike <= aired - wanted and same_airing(listed, listing) is none
-      :added => expect alike <= wanted - aired
+      :added => expect alike <= wanted + doubled - aired
       :moved_to(_) | :moved_from(_) => expect alike == 1
       else => expect alike <= left_out
     }
@@ -355,7 +422,10 @@ test "as pins come and go, nothing is withdrawn, and a pinned game moves only to
   for Change { listing, event } in changes_of_games(second, first.plan().guide.listings) {
     expect event is not :withdrawn
     if event is :added {
-      expect first.plan().left_out.any(missing => missing.tag == listing.tag)
+      // Some listing of it had no airing to itself.
+      guide = first.plan().guide.listings
+      expect first.as_listed()
+        .any(given => given.tag == listing.tag and own_airing(given, guide) is none)
     }
 
     if event is :moved_to(other) and second.pinned.has(other.playoff_tag().game.series) {

@@ -114,8 +114,9 @@ def element_for(entry, programmes):
         ET.SubElement(element, "title")
         return element
     element = programmes[entry.source][entry.position]
+    if entry.start is not None or entry.channel != element.get("channel"):
+        element = copy.deepcopy(element)  # One programme may air in several parts, or on two channels.
     if entry.start is not None:
-        element = copy.deepcopy(element)  # One programme may air in several parts.
         element.set("start", entry.start)
     return element
 

@@ -253,6 +253,30 @@ test "a channel keeps its own game and show when another's listing shares them" 
   })
 }
 
+test "it keeps them even if they've also moved to its own overflow" with scenarios {
+  with_desk(() => {
+    write_file(
+      "league.json",
+      league_json.replace(`"id": "two"`, `"id": "two", "overflow": ["solo"]`),
+    )
+    write_file("games.xml", tv([
+      game("one", "1800-2030", "west/1"),
+      game("one", "1900-2130", "east/1"),
+      in_spanish(pregame("two", "1830-1900", "east/1")),
+      in_spanish(game("two", "1900-2130", "east/1")),
+    ]))
+    set_regular(["two", "solo"].map(channel => programme(channel, "1830-1900", "Quiz")))
+    expect summary_of("--out out").is_empty()
+    expect guide_in("out") == [
+      "one: Game west/1",
+      "solo: Pre east/1, en español",
+      "solo: Game east/1, en español",
+      "two: Pre east/1, en español",
+      "two: Game east/1, en español",
+    ]
+  })
+}
+
 test "a bad input is named, and nothing is written" with scenarios {
   (path, contents, message) = each(
     (

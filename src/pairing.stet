@@ -69,6 +69,41 @@ pub fn is_listed_at(planned: Listing, airing: Listing, bookings: [Booking]) -> B
   })
 }
 
+// One listing of a show may have aired both on its own channel and on an overflow one. Only the
+// first has a pair, so the other goes by the pair of its game.
+pub fn pair_by_game(show: Listing, pairs: [Pair], bookings: [Booking]) -> Pair? {
+  claim if result is some(pair) {
+    pair.earlier == show and pair.goes_with_game(pairs, bookings)
+  }
+
+  twin = try pairs.first_where(twin => is_second_airing(show, twin, pairs, bookings))
+  Pair { earlier: show, later: twin.later }
+}
+
+pub spec fn Pair.goes_with_game(self, pairs: [Pair], bookings: [Booking]) -> Bool {
+  any twin in pairs {
+    twin.later == @later and is_second_airing(@earlier, twin, pairs, bookings)
+  }
+}
+
+// `twin` had the very same show where it's listed, and this airing was with that listing's game.
+fn is_second_airing(show: Listing, twin: Pair, pairs: [Pair], bookings: [Booking]) -> Bool {
+  first = twin.earlier
+  if first.tag != show.tag or first.slot != show.slot or first.titles != show.titles {
+    return false
+  }
+
+  bookings.any(booking => {
+    booking.pregame?.position == twin.later.position
+      and booking.game.channel == first.channel
+      and pairs.any(game => {
+        game.later.position == booking.game.position
+          and game.earlier.channel == show.channel
+          and game.earlier.slot == booking.game.slot
+      })
+  })
+}
+
 pub spec fn is_from(pair: Pair, earlier: [Listing], later: [Listing]) -> Bool {
   earlier.has(pair.earlier) and later.has(pair.later) and pair.earlier.tag == pair.later.tag
 }

@@ -10,8 +10,9 @@ import ./stretch { Stretch, are_disjoint, is_shared_out }
 
 pub data Plan {
   guide: Lineup,
-  left_out: List<Listing>,   // Games and pregame shows that aren't canceled, but have no room.
-  unplaced: List<Listing>,   // Those of them to report, as no other listing airs in their place.
+  placed: List<Listing>,     // Each game and show on the channel that it got, which it may share.
+  left_out: List<Listing>,   // Those that aren't canceled, but got none.
+  unplaced: List<Listing>,   // Those of them to report, as they don't air where they're listed.
   displaced: List<Listing>,  // The regular programs that aren't in the guide whole.
   stretches: List<Stretch>,  // What the games and shows leave of their time.
   was_cut_short: Bool,       // The search gave up somewhere, so there may be a better plan.
@@ -25,6 +26,12 @@ spec fn airs(guide: [Listing], booking: Booking) -> Bool {
 pub spec fn airs_anywhere(guide: [Listing], listing: Listing) -> Bool {
   any airing in guide {
     airing.tag == listing.tag and airing.position == listing.position
+  }
+}
+
+spec fn airs_elsewhere(guide: [Listing], listing: Listing) -> Bool {
+  any airing in guide {
+    airing.tag == listing.tag and airing.position == listing.position and airing != listing
   }
 }
 
@@ -165,14 +172,17 @@ pub fn make(
     }
   }
 
-  // What's called left out isn't canceled, and doesn't air on any channel.
+  // What's called left out isn't canceled, and airs nowhere unless it's where it's listed.
   claim every missing in result.left_out {
     any booking in bookings {
       booking.status != :canceled and (missing == booking.game or missing == booking.pregame)
     }
   }
 
-  claim every missing in result.left_out { not airs_anywhere(result.guide.listings, missing) }
+  claim every missing in result.left_out { not airs_elsewhere(result.guide.listings, missing) }
+
+  // What's called placed is on the air, from its own listing or another.
+  claim every listing in result.placed { is_carried(result.guide.listings, listing) }
 
   // There are no false alarms, on a channel where the guide has it at those times or anywhere else.
   claim every missing in result.unplaced {
@@ -242,7 +252,9 @@ pub fn make(
   proposal = search.propose(queue, max_steps)
   var playoffs = Lineup.empty()
   channels = place_games(edit playoffs, queue, proposal.choices)
-  left_out = games_without(channels, queue) + place_pregames(edit playoffs, queue, channels)
+  games = fates_of_games(playoffs, queue, channels)
+  shows = place_pregames(edit playoffs, queue, channels)
+  left_out = games.left_out + shows.left_out
   displaced = playoffs.shut_out(regular)
   stretches = stretch.find_all(displaced, playoffs)
   guide = merge(playoffs, regular, stretches, league)
@@ -271,12 +283,14 @@ pub fn make(
 
   prove every at, booking in queue {
     if booking.pregame is some(show) and channels[at] is some(channel) {
-      guide.listings.has(show.on(channel)) or is_shut_out(show, booking, bookings, guide.listings)
+      is_carried(guide.listings, show.on(channel))
+        or is_shut_out(show, booking, bookings, guide.listings)
     }
   }
 
   Plan {
     guide,
+    placed: games.placed + shows.placed,
     left_out,
     unplaced: not_carried(left_out, playoffs),
     displaced,
@@ -364,7 +378,7 @@ fn not_carried(left_out: [Listing], playoffs: Lineup) -> List<Listing> {
     result.has(listing) == (left_out.has(listing) and not is_carried(playoffs.listings, listing))
   }
 
-  left_out.filter(listing => same_airing(playoffs.listings, listing) is none)
+  left_out.filter(listing => not carries(playoffs, listing))
 }
 
 // Certain games come before possible ones, then pinned before unpinned, then earlier before later,
@@ -388,7 +402,7 @@ fn by_priority(bookings: [Booking]) -> List<Booking> {
 spec fn are_placed(queue: [Booking], channels: [Text?], listings: [Listing]) -> Bool {
   channels.size <= queue.size and every at in 0..channels.size {
     if channels[at] is some(channel) {
-      queue[at].channels.has(channel) and listings.has(queue[at].game.on(channel))
+      queue[at].channels.has(channel) and is_carried(listings, queue[at].game.on(channel))
     } else {
       every channel in queue[at].channels {
         any rival in 0..at {
@@ -399,114 +413,150 @@ spec fn are_placed(queue: [Booking], channels: [Text?], listings: [Listing]) -> 
   }
 }
 
+fn carries(lineup: Lineup, listing: Listing) -> Bool {
+  claim result == is_carried(lineup.listings, listing)
+
+  same_airing(lineup.listings, listing) is not none
+}
+
+// The booking that lists this game on this very channel, at just these times.
+fn host(airing: Listing, queue: [Booking]) -> read Booking? {
+  queue.first_where(booking => booking.game.is_same_airing(airing))
+}
+
+// What the guide has if the game airs on this channel, which is that channel's own listing if any.
+fn listing_on(channel: Text, booking: Booking, queue: [Booking]) -> Listing {
+  proved require are_separate(queue)
+  claim stands_for(result, booking.game.on(channel), queue)
+
+  moved = booking.game.on(channel)
+  if host(moved, queue) is some(own) { own.game } else { moved }
+}
+
+spec fn stands_for(listing: Listing, game: Listing, queue: [Booking]) -> Bool {
+  listing.is_same_airing(game)
+    and replaces_none(listing, queue)
+    and (listing == game or any booking in queue { listing == booking.game })
+}
+
+spec fn replaces_none(listing: Listing, queue: [Booking]) -> Bool {
+  every booking in queue {
+    listing == booking.game or not listing.is_same_airing(booking.game)
+  }
+}
+
 spec fn is_placed_game(listing: Listing, queue: [Booking], channels: [Text?]) -> Bool {
-  any at in 0..min(queue.size, channels.size) {
-    channels[at] == listing.channel and listing == queue[at].game.on(listing.channel)
-  }
+  (any booking in queue { listing == booking.game })
+    or any at in 0..min(queue.size, channels.size) {
+      channels[at] == listing.channel and listing == queue[at].game.on(listing.channel)
+    }
 }
 
-spec fn is_placed_pregame(listing: Listing, queue: [Booking], channels: [Text?]) -> Bool {
-  any at in 0..min(queue.size, channels.size) {
-    channels[at] == listing.channel
-      and queue[at].pregame is some(show)
-      and listing == show.on(listing.channel)
-  }
-}
-
-// Returns each game's channel.
+// Returns the channel where each game has room.
 fn place_games(edit lineup: Lineup, queue: [Booking], choices: [Size?]) -> List<Text?> {
   require lineup.listings.is_empty()
+  proved require are_separate(queue)
   claim result.size == queue.size and are_placed(queue, result, lineup.listings)
   claim every listing in lineup.listings { is_placed_game(listing, queue, result) }
+  claim every listing in lineup.listings { replaces_none(listing, queue) }
 
   var channels = List<Text?>()
   for at, booking in queue {
     invariant every listing in lineup.listings { is_placed_game(listing, queue, channels) }
 
-    channels.push(place(edit lineup, booking, choices[at]))
+    channels.push(place(edit lineup, booking, choices[at], queue))
   }
 
   channels
 }
 
 // Adds the game on the proposed channel, or else on the first that has room for all of it.
-fn place(edit lineup: Lineup, booking: Booking, choice: Size?) -> Text? {
+fn place(edit lineup: Lineup, booking: Booking, choice: Size?, queue: [Booking]) -> Text? {
+  proved require are_separate(queue)
   claim if result is some(channel) {
     booking.channels.has(channel)
-      and lineup.listings == old lineup.listings + [booking.game.on(channel)]
+      and lineup.listings.last() is some(added)
+      and lineup.listings == old lineup.listings + [added]
+      and stands_for(added, booking.game.on(channel), queue)
   } else {
     lineup.listings == old lineup.listings and every channel in booking.channels {
       any other in lineup.listings { collide(other, booking.game.on(channel)) }
     }
   }
 
-  if choice is some(at) and lineup.add(booking.game.on(booking.channels[at])) {
+  if choice is some(at) and lineup.add(listing_on(booking.channels[at], booking, queue)) {
     return booking.channels[at]
   }
 
   for channel in booking.channels {
-    if lineup.add(booking.game.on(channel)) { return channel }
+    if lineup.add(listing_on(channel, booking, queue)) { return channel }
   }
 
   none
 }
 
-fn games_without(channels: [Text?], queue: [Booking]) -> List<Listing> {
-  require channels.size == queue.size
-  claim every at, booking in queue { channels[at] is not none or result.has(booking.game) }
-  claim every game in result {
-    any at, booking in queue { game == booking.game and channels[at] is none }
-  }
-
-  var games = List<Listing>()
-  for at, booking in queue {
-    if channels[at] is none { games.push(booking.game) }
-  }
-
-  games
+// Where the game counts as placed. That's where it had room, if its own listing airs there.
+// Otherwise it shares the first airing that's at its times and on one of its channels.
+fn channel_of(booking: Booking, room: Text?, lineup: Lineup) -> Text? {
+  if room is some(channel) and lineup.listings.has(booking.game.on(channel)) { return channel }
+  booking.channels.first_where(channel => carries(lineup, booking.game.on(channel)))
 }
 
-// Returns the shows that have no room.
-fn place_pregames(edit lineup: Lineup, queue: [Booking], channels: [Text?]) -> List<Listing> {
+data Fates { placed: List<Listing> = [], left_out: List<Listing> = [] }
+
+// With no room, a listing that only shares its own channel's airing hasn't gone anywhere.
+fn Fates.record(edit self, listing: Listing, channel: Text?, room: Text?) {
+  if channel is some(found) and (room is not none or found != listing.channel) {
+    @placed.push(listing.on(found))
+  } else {
+    @left_out.push(listing)
+  }
+}
+
+fn fates_of_games(lineup: Lineup, queue: [Booking], channels: [Text?]) -> Fates {
   require channels.size == queue.size
-  proved require are_separate(queue)
-  proved require every listing in lineup.listings { listing.tag?.part == :game }
-  claim every show in result {
-    (any booking in queue { booking.pregame == show }) and not airs_anywhere(lineup.listings, show)
-  }
 
-  claim every listing in old lineup.listings { lineup.listings.has(listing) }
-  claim every listing in lineup.listings {
-    (old lineup.listings).has(listing) or is_placed_pregame(listing, queue, channels)
-  }
-
-  claim every at, booking in queue {
-    if booking.pregame is some(show) {
-      if channels[at] is some(channel) {
-        lineup.listings.has(show.on(channel))
-          or (result.has(show)
-            and any other in lineup.listings { collide(other, show.on(channel)) })
-      } else {
-        result.has(show)
-      }
-    }
-  }
-
-  var left_out = List<Listing>()
+  var fates = Fates {}
   for at, booking in queue {
-    invariant every show in left_out {
-      (any done in 0..at { queue[done].pregame == show })
-        and not airs_anywhere(lineup.listings, show)
-    }
-
-    invariant every later in at..queue.size {
-      if queue[later].pregame is some(show) { not airs_anywhere(lineup.listings, show) }
-    }
-
-    show = booking.pregame else continue
-    is_placed = channels[at] is some(channel) and lineup.add(show.on(channel))
-    if not is_placed { left_out.push(show) }
+    fates.record(booking.game, channel_of(booking, channels[at], lineup), channels[at])
   }
 
-  left_out
+  fates
+}
+
+fn place_pregames(edit lineup: Lineup, queue: [Booking], channels: [Text?]) -> Fates {
+  require channels.size == queue.size
+
+  var fates = Fates {}
+  for at, booking in queue {
+    show = booking.pregame else continue
+    fates.record(show, place_pregame(edit lineup, show, booking, channels[at], queue), channels[at])
+  }
+
+  fates
+}
+
+// Adds the show where its game counts as placed. Failing that, it keeps any channel that its game
+// had room on, which the search may have chosen for the show's sake.
+fn place_pregame(
+  edit lineup: Lineup,
+  show: Listing,
+  booking: Booking,
+  room: Text?,
+  queue: [Booking],
+) -> Text? {
+  // Its own channel has it too, if that airs the game though the listing has gone to overflow.
+  if carries(lineup, booking.game) { _ = lineup.add(show) }
+
+  channel = try channel_of(booking, room, lineup)
+  if join(edit lineup, show, booking.game.on(channel), queue) { return channel }
+  if join(edit lineup, show, booking.game.on(try room), queue) { room } else { none }
+}
+
+// Offers the show for this airing, after the channel's own, and returns whether its game now has a
+// show there at its times. All that share an airing rank alike, so no other game's is overtaken.
+fn join(edit lineup: Lineup, show: Listing, airing: Listing, queue: [Booking]) -> Bool {
+  if host(airing, queue)?.pregame is some(own) { _ = lineup.add(own) }
+  moved = show.on(airing.channel)
+  lineup.add(moved) or carries(lineup, moved)
 }

@@ -117,6 +117,27 @@ test "a game or a show with no room is reported unless it airs there at exactly 
   expect planned(first + second) == guide + reports
 }
 
+test "a show goes to the first airing that its game may share, or else keeps the room it had" {
+  games: List<Text> = [
+    game("one", "1800-2100", "west/1"),
+    pregame("one", "1830-1900", "east/1"),
+    game("one", "1900-2130", "east/1"),
+    game("two", "1900-2130", "east/1"),
+    game("solo", "1900-2130", "east/1"),
+  ]
+
+  league_file = league_json.replace(`["two"]`, `["two", "solo"]`)
+  expect planned(each(games, games.reversed()), league_file: league_file)
+    == ["one: Game west/1", "solo: Game east/1", "two: Pre east/1", "two: Game east/1"]
+  expect planned(games + [game("two", "1700-1900", "west/2")], league_file: league_file) == [
+    "one: Game west/1",
+    "solo: Pre east/1",
+    "solo: Game east/1",
+    "two: Game west/2",
+    "two: Game east/1",
+  ]
+}
+
 fn pins(east: Str = "[]", west: Str = "[]") -> Text {
   with_pins("east", east, with_pins("west", west))
 }
@@ -254,36 +275,37 @@ fn shared_out(queue: [Booking]) -> (List<Listing>, List<Listing>) {
     airings.push(booking.game.on(booking.channels[choices[at] else continue]))
   }
 
-  var shares = List<(Booking, Listing)>(), lost = List<Listing>()
-  for at, booking in queue {
-    places = booking.channels.map(channel => booking.game.on(channel))
-    if choices[at] is some(choice) {
-      shares.push((booking, booking.game.on(booking.channels[choice])))
-    } else if places.first_where(place => same_airing(airings, place) is not none) is some(airing) {
-      shares.push((booking, airing))
-    } else {
-      lost.push(booking.game)
-      lost.push(booking.pregame else continue)
-    }
-
-    shares.push((booking, same_airing(airings, booking.game) else continue))
-  }
-
   listed = queue.map(booking => booking.game)
   var guide: List<Listing> = airings.map(airing => same_airing(listed, airing) else airing)
-  shares.sort_by(((booking, airing)) => {
-    is_guest = booking.game.channel != airing.channel
-    (booking.status != :certain, not booking.is_pinned, airing.slot.start, is_guest)
-  })
 
-  for (booking, airing) in shares {
-    show = booking.pregame else continue
-    moved = show.on(airing.channel)
-    if not guide.any(other => other.clashes(moved)) { guide.push(moved) }
-    if same_airing(guide, moved) is none { lost.push(show) }
+  // Each show is offered for its own channel's airing, then its listing's, then the search's.
+  var offers = List<(Booking, Listing, Int)>(), lost = List<Listing>()
+  for at, booking in queue {
+    places = booking.channels.map(channel => booking.game.on(channel))
+    shared = places.filter(place => same_airing(airings, place) is not none)
+    if booking.pregame is some(show) { lost.push(show) }
+    if shared.is_empty() {
+      lost.push(booking.game)
+      continue
+    }
+
+    if shared.has(booking.game) { offers.push((booking, booking.game, 0)) }
+    offers.push((booking, shared.last_where(place => guide.has(place)) else shared[0], 1))
+    offers.push((booking, places[choices[at] else continue], 2))
   }
 
-  lost.retain(listing => not guide.any(airing => airing.position == listing.position))
+  offers.sort_by(((booking, airing, turn)) => {
+    (booking.status != :certain, not booking.is_pinned, airing.slot.start, turn > 0)
+  })
+
+  for (booking, airing, turn) in offers {
+    show = booking.pregame else continue
+    if turn == 2 and not lost.has(show) { continue }
+    moved = show.on(airing.channel)
+    if not guide.any(other => other.clashes(moved)) { guide.push(moved) }
+    if same_airing(guide, moved) is not none { lost.retain(other => other != show) }
+  }
+
   (guide, lost.filter(listing => same_airing(guide, listing) is none))
 }
 
