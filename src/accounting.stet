@@ -3,7 +3,7 @@ import ./booking { Booking, are_bookings_of, are_separate }
 import ./league { League }
 import ./lineup { Lineup }
 import ./listing { Listing, are_numbered }
-import ./plan { Plan, airs_anywhere, is_carried, make }
+import ./plan { Plan, airs_anywhere, airs_elsewhere, is_carried, make }
 
 spec fn is_reported(listed: Listing, plan: Plan) -> Bool {
   any missing in plan.unplaced {
@@ -11,15 +11,27 @@ spec fn is_reported(listed: Listing, plan: Plan) -> Bool {
   }
 }
 
+// The guide has the same game or show, at its times, on a channel that it may overflow to.
+spec fn airs_on_overflow(listed: Listing, guide: [Listing], league: League) -> Bool {
+  listed.tag is some(tag) and not league.is_pinned(tag.game) and any airing in guide {
+    airing.tag == tag
+      and airing.slot == listed.slot
+      and league.permits(listed.channel, airing.channel)
+  }
+}
+
 // A provisional listing is just one of three things: canceled, on the air, or reported. It's also
-// on the air if another listing of its game airs in its place.
+// on the air if another listing of its game airs in its place. On overflow, that always counts for
+// a game, and may for a show.
 pub spec fn is_accounted_for(listed: Listing, plan: Plan, league: League) -> Bool {
   tag = listed.tag else return false
   airs = airs_anywhere(plan.guide.listings, listed) or is_carried(plan.guide.listings, listed)
   if league.status(tag.game) == :canceled {
     not airs and not is_reported(listed, plan)
+  } else if is_reported(listed, plan) {
+    not airs and (tag.part == :pregame or not airs_on_overflow(listed, plan.guide.listings, league))
   } else {
-    airs != is_reported(listed, plan)
+    airs or airs_on_overflow(listed, plan.guide.listings, league)
   }
 }
 
@@ -44,14 +56,45 @@ pub proof fn nothing_is_lost(
     own = if booking.is_of(listed) { booking.game } else { booking.pregame else booking.game }
     prove own.tag == listed.tag and own.position == listed.position
     prove own.channel == listed.channel and own.slot == listed.slot
+    guide = plan.guide.listings
+    channels_are_the_leagues(listed, own, booking, listings, league, bookings, guide)
     prove booking.status == :canceled
-      or airs_anywhere(plan.guide.listings, listed)
+      or airs_on_any(booking.channels, own, guide)
       or plan.left_out.has(own)
-    prove booking.status == :canceled
-      or airs_anywhere(plan.guide.listings, listed)
-      or is_carried(plan.guide.listings, listed)
-      or is_reported(listed, plan)
+    prove every missing in plan.unplaced {
+      if missing.tag == listed.tag and missing.position == listed.position { missing == own }
+    }
+
+    prove is_reported(listed, plan) == plan.unplaced.has(own)
+    prove if plan.unplaced.has(own) {
+      not is_carried(guide, own) and not airs_elsewhere(guide, own)
+    }
+
+    prove if plan.unplaced.has(own) { not airs_anywhere(guide, listed) }
+    prove if plan.unplaced.has(own) and tag.part == :game {
+      not airs_on_any(booking.channels, own, guide)
+    }
   }
+}
+
+spec fn airs_on_any(channels: [Text], listing: Listing, guide: [Listing]) -> Bool {
+  any channel in channels { is_carried(guide, listing.on(channel)) }
+}
+
+proof fn channels_are_the_leagues(
+  listed: Listing,
+  own: Listing,
+  booking: Booking,
+  listings: [Listing],
+  league: League,
+  bookings: [Booking],
+  guide: [Listing],
+) {
+  require are_bookings_of(bookings, listings, league) and bookings.has(booking)
+  require own.is_same_airing(listed) and own.channel == booking.game.channel
+  require own.tag?.game == booking.game.tag?.game and booking.channels.has(own.channel)
+  claim airs_on_any(booking.channels, own, guide)
+    == (is_carried(guide, listed) or airs_on_overflow(listed, guide, league))
 }
 
 // If it's a pinned game or its pregame show, the games file lists it on this very channel.

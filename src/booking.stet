@@ -54,11 +54,13 @@ spec fn is_faithful(booking: Booking, listings: [Listing], league: League) -> Bo
     }
 }
 
-// No game or pregame show is in two bookings, or could be taken for the other kind.
+// No game or pregame show is in two bookings, or could be taken for the other kind. Each booking
+// may use its own channel, which has no other of its game.
 pub spec fn are_separate(bookings: [Booking]) -> Bool {
-  (every booking in bookings { is_tagged(booking) }) and every j in 0..bookings.size {
-    every i in 0..j { share_nothing(bookings[i], bookings[j]) }
-  }
+  (every booking in bookings { is_tagged(booking) and has_own_channel(booking) })
+    and every j in 0..bookings.size {
+      every i in 0..j { share_nothing(bookings[i], bookings[j]) }
+    }
 }
 
 spec fn is_tagged(booking: Booking) -> Bool {
@@ -66,8 +68,14 @@ spec fn is_tagged(booking: Booking) -> Bool {
     and (booking.pregame is none or booking.pregame?.tag?.part == :pregame)
 }
 
+spec fn has_own_channel(booking: Booking) -> Bool {
+  booking.channels.has(booking.game.channel)
+    and (booking.pregame is none or booking.pregame?.channel == booking.game.channel)
+}
+
 spec fn share_nothing(a: Booking, b: Booking) -> Bool {
   a.game.position != b.game.position
+    and (a.game.tag != b.game.tag or a.game.channel != b.game.channel)
     and (a.pregame is none or a.pregame?.position != b.pregame?.position)
 }
 

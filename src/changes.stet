@@ -137,11 +137,16 @@ spec fn Change.is_arrival(self, before: [Listing], guide: [Listing]) -> Bool {
   }
 }
 
-// If it's a move, its two ends are one of the pairs.
-spec fn Change.follows(self, pairs: [Pair]) -> Bool {
+// If it's a move, its two ends are one of the pairs, or it's a show's second airing.
+spec fn Change.follows(self, pairs: [Pair], bookings: [Booking]) -> Bool {
   match @event {
-    :moved_to(other) => pairs.has(Pair { earlier: @listing, later: other })
-    :moved_from(other) => pairs.has(Pair { earlier: other, later: @listing })
+    :moved_to(other) => {
+      move = Pair { earlier: @listing, later: other }
+      pairs.has(move) or move.goes_with_game(pairs, bookings)
+    }
+    :moved_from(other) => any pair in pairs {
+      pair.earlier == other and is_same_airing(pair.later, @listing)
+    }
     else => true
   }
 }
@@ -181,6 +186,8 @@ pub fn since(
   bookings: [Booking],
   league: League,
 ) -> List<Change> {
+  proved require every listing in plan.placed { is_carried(plan.guide.listings, listing) }
+
   // No change is left out.
   claim every listing: Listing {
     if is_news(listing, before, were_displaced, plan.guide.listings, regular.listings) {
@@ -200,14 +207,14 @@ pub fn since(
   claim any pairs: List<Pair> {
     (every pair in pairs { is_from(pair, playoffs_in(before), listed_in(plan)) })
       and are_believable(pairs, playoffs_in(before), listed_in(plan), bookings)
-      and every change in result { change.follows(pairs) }
+      and every change in result { change.follows(pairs, bookings) }
   }
 
   // So if a game has one listing left, and that airs where the game aired before, an airing that's
   // gone has moved there only if it was that very listing, on its own channel.
   claim every change in result {
-    if change.event is :moved_to(other) {
-      is_only_in(other, plan.guide.listings, before)
+    if change.event is :moved_to(other) and other.tag?.part == :game {
+      not is_carried(before, other)
         or is_listed_at(other, change.listing, bookings)
         or any rival in listed_in(plan) { rival.tag == other.tag and rival != other }
     }
@@ -223,8 +230,8 @@ pub fn since(
   pairs = pair_off(playoffs_in(before), listed_in(plan), bookings, league)
   prove every pair in pairs {
     if is_only_in(pair.earlier, before, plan.guide.listings)
-        and plan.guide.listings.has(pair.later) {
-      is_only_in(pair.later, plan.guide.listings, before)
+        and is_carried(plan.guide.listings, pair.later) {
+      not is_carried(before, pair.later)
         or is_listed_at(pair.later, pair.earlier, bookings)
         or any other in pairs {
           other.later.tag == pair.later.tag and other.later != pair.later
@@ -251,8 +258,10 @@ fn departures(
 ) -> List<Change> {
   proved require every pair in pairs {
     pair.earlier.tag == pair.later.tag
-      and (plan.guide.listings.has(pair.later) or plan.left_out.has(pair.later))
+      and (is_carried(plan.guide.listings, pair.later) or stranded.has(pair.later))
   }
+
+  proved require every listing in stranded { plan.left_out.has(listing) }
 
   claim every listing in before {
     if is_only_in(listing, before, plan.guide.listings) {
@@ -261,7 +270,7 @@ fn departures(
   }
 
   claim every change in result {
-    change.is_departure(before, plan, league) and change.follows(pairs)
+    change.is_departure(before, plan, league) and change.follows(pairs, bookings)
   }
 
   only_in(before, plan.guide.listings).map(listing => Change {
@@ -281,7 +290,9 @@ fn arrivals(before: [Listing], guide: [Listing], pairs: [Pair]) -> List<Change> 
     }
   }
 
-  claim every change in result { change.is_arrival(before, guide) and change.follows(pairs) }
+  claim every change in result {
+    change.is_arrival(before, guide) and change.follows(pairs, [])
+  }
 
   had = playoffs_in(before)
   playoffs_in(guide)

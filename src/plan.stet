@@ -29,7 +29,7 @@ pub spec fn airs_anywhere(guide: [Listing], listing: Listing) -> Bool {
   }
 }
 
-spec fn airs_elsewhere(guide: [Listing], listing: Listing) -> Bool {
+pub spec fn airs_elsewhere(guide: [Listing], listing: Listing) -> Bool {
   any airing in guide {
     airing.tag == listing.tag and airing.position == listing.position and airing != listing
   }
@@ -42,10 +42,15 @@ pub spec fn is_carried(guide: [Listing], listing: Listing) -> Bool {
   }
 }
 
-// The guide has the show, at its listed times, on its game's channel.
-spec fn airs_with_game(guide: [Listing], show: Listing, booking: Booking) -> Bool {
+// The guide has the show, at its listed times, on a channel where its game counts as placed.
+spec fn airs_with_game(
+  show: Listing,
+  booking: Booking,
+  games: [Listing],
+  guide: [Listing],
+) -> Bool {
   any channel in booking.channels {
-    is_carried(guide, booking.game.on(channel)) and is_carried(guide, show.on(channel))
+    is_carried(games, booking.game.on(channel)) and is_carried(guide, show.on(channel))
   }
 }
 
@@ -75,24 +80,18 @@ spec fn is_taken(channel: Text, booking: Booking, bookings: [Booking], guide: [L
   }
 }
 
-// The game airs, but a game or another show is using its channel at this show's time.
-spec fn is_shut_out(
-  show: Listing,
-  booking: Booking,
-  bookings: [Booking],
-  guide: [Listing],
-) -> Bool {
-  any other in guide {
-    booking.channels.has(other.channel)
-      and is_carried(guide, booking.game.on(other.channel))
-      and collide(other, show.on(other.channel))
-      and any rival in bookings { is_part_of(other, rival, guide) }
-  }
-}
-
 // The show is in the guide, or else a game or another show is using its time.
 spec fn has_had_turn(show: Listing, guide: [Listing]) -> Bool {
   any other in guide { other.tag is not none and collide(other, show) }
+}
+
+// That's so on a channel where its game counts as placed, if there is one, and on its own if the
+// game airs there.
+spec fn was_offered(show: Listing, booking: Booking, games: [Listing], guide: [Listing]) -> Bool {
+  (not is_carried(games, booking.game) or has_had_turn(show, guide))
+    and (not airs(games, booking) or any channel in booking.channels {
+      is_carried(games, booking.game.on(channel)) and has_had_turn(show.on(channel), guide)
+    })
 }
 
 spec fn has_program(listings: [Listing], channel: Text, moment: Moment) -> Bool {
@@ -147,28 +146,21 @@ pub fn make(
   // Its pregame show airs with it, or else is left out. It never gives way to a regular program.
   claim every booking in bookings {
     if booking.status != :canceled and booking.pregame is some(show) {
-      airs_with_game(result.guide.listings, show, booking) or result.left_out.has(show)
+      airs_with_game(show, booking, result.guide.listings, result.guide.listings)
+        or result.left_out.has(show)
     }
   }
 
   claim every booking in bookings {
     if booking.status != :canceled and booking.pregame is some(show) {
-      airs_with_game(result.guide.listings, show, booking)
-        or not airs(result.guide.listings, booking)
-        or is_shut_out(show, booking, bookings, result.guide.listings)
+      was_offered(show, booking, result.guide.listings, result.guide.listings)
     }
   }
 
-  // A channel that airs a game at the times that it lists it has its own listing, and its own show
-  // unless a game or another show has that time.
+  // A channel that airs a game at the times that it lists it has its own listing.
   claim every booking in bookings {
     if booking.status != :canceled and is_carried(result.guide.listings, booking.game) {
       result.guide.listings.has(booking.game)
-        and if booking.pregame is some(show) {
-          has_had_turn(show, result.guide.listings)
-        } else {
-          true
-        }
     }
   }
 
@@ -250,11 +242,16 @@ pub fn make(
 
   queue = by_priority(bookings)
   proposal = search.propose(queue, max_steps)
-  var playoffs = Lineup.empty()
-  channels = place_games(edit playoffs, queue, proposal.choices)
-  games = fates_of_games(playoffs, queue, channels)
-  shows = place_pregames(edit playoffs, queue, channels)
-  left_out = games.left_out + shows.left_out
+  var games = Lineup.empty()
+  channels = place_games(edit games, queue, proposal.choices)
+  game_fates = fates_of_games(games, queue, channels)
+  prove every game in game_fates.left_out {
+    game.tag?.part == :game and not airs_elsewhere(games.listings, game)
+  }
+
+  var playoffs = copy games
+  show_fates = place_pregames(edit playoffs, games, queue, channels)
+  prove every show in show_fates.left_out { show.tag?.part == :pregame }
   displaced = playoffs.shut_out(regular)
   stretches = stretch.find_all(displaced, playoffs)
   guide = merge(playoffs, regular, stretches, league)
@@ -281,21 +278,57 @@ pub fn make(
     any booking in queue { is_part_of(listing, booking, guide.listings) }
   }
 
-  prove every at, booking in queue {
-    if booking.pregame is some(show) and channels[at] is some(channel) {
-      is_carried(guide.listings, show.on(channel))
-        or is_shut_out(show, booking, bookings, guide.listings)
+  prove every listing in games.listings { guide.listings.has(listing) }
+  prove every listing in guide.listings { listing.tag is none or playoffs.listings.has(listing) }
+  prove every listing in guide.listings {
+    listing.tag?.part != :game or games.listings.has(listing)
+  }
+
+  prove every booking in queue {
+    airs(guide.listings, booking) == airs(games.listings, booking)
+  }
+
+  prove every booking in queue {
+    if booking.pregame is some(show) {
+      was_offered(show, booking, guide.listings, guide.listings)
+        and (airs_with_game(show, booking, guide.listings, guide.listings)
+          or show_fates.left_out.has(show))
+    }
+  } by {
+    if booking.pregame is some(show) {
+      merging_keeps_shows(show, booking, games.listings, playoffs.listings, guide.listings)
     }
   }
 
+  prove every game in game_fates.left_out { not airs_elsewhere(guide.listings, game) }
+  prove every show in show_fates.left_out { not airs_elsewhere(guide.listings, show) }
+
+  left_out = game_fates.left_out + show_fates.left_out
   Plan {
     guide,
-    placed: games.placed + shows.placed,
+    placed: game_fates.placed + show_fates.placed,
     left_out,
     unplaced: not_carried(left_out, playoffs),
     displaced,
     stretches,
     was_cut_short: proposal.was_cut_short,
+  }
+}
+
+proof fn merging_keeps_shows(
+  show: Listing,
+  booking: Booking,
+  games: [Listing],
+  playoffs: [Listing],
+  guide: [Listing],
+) {
+  require booking.game.tag?.part == :game
+  require every listing in games { guide.has(listing) }
+  require every listing in playoffs { guide.has(listing) }
+  require every listing in guide { listing.tag?.part != :game or games.has(listing) }
+  claim if was_offered(show, booking, games, playoffs) { was_offered(show, booking, guide, guide) }
+  claim if airs_with_game(show, booking, games, playoffs) {
+    airs_with_game(show, booking, guide, guide)
   }
 }
 
@@ -433,23 +466,18 @@ fn listing_on(channel: Text, booking: Booking, queue: [Booking]) -> Listing {
   if host(moved, queue) is some(own) { own.game } else { moved }
 }
 
+// The listing is this airing of the game, and is the channel's own if it has one.
 spec fn stands_for(listing: Listing, game: Listing, queue: [Booking]) -> Bool {
   listing.is_same_airing(game)
-    and replaces_none(listing, queue)
-    and (listing == game or any booking in queue { listing == booking.game })
-}
-
-spec fn replaces_none(listing: Listing, queue: [Booking]) -> Bool {
-  every booking in queue {
-    listing == booking.game or not listing.is_same_airing(booking.game)
-  }
+    and (listing == game or any own in queue { listing == own.game })
+    and every own in queue { listing == own.game or not listing.is_same_airing(own.game) }
 }
 
 spec fn is_placed_game(listing: Listing, queue: [Booking], channels: [Text?]) -> Bool {
-  (any booking in queue { listing == booking.game })
-    or any at in 0..min(queue.size, channels.size) {
-      channels[at] == listing.channel and listing == queue[at].game.on(listing.channel)
-    }
+  any at in 0..min(queue.size, channels.size) {
+    channels[at] == listing.channel
+      and stands_for(listing, queue[at].game.on(listing.channel), queue)
+  }
 }
 
 // Returns the channel where each game has room.
@@ -458,10 +486,10 @@ fn place_games(edit lineup: Lineup, queue: [Booking], choices: [Size?]) -> List<
   proved require are_separate(queue)
   claim result.size == queue.size and are_placed(queue, result, lineup.listings)
   claim every listing in lineup.listings { is_placed_game(listing, queue, result) }
-  claim every listing in lineup.listings { replaces_none(listing, queue) }
 
   var channels = List<Text?>()
   for at, booking in queue {
+    invariant channels.size == at and are_placed(queue, channels, lineup.listings)
     invariant every listing in lineup.listings { is_placed_game(listing, queue, channels) }
 
     channels.push(place(edit lineup, booking, choices[at], queue))
@@ -497,9 +525,18 @@ fn place(edit lineup: Lineup, booking: Booking, choice: Size?, queue: [Booking])
 
 // Where the game counts as placed. That's where it had room, if its own listing airs there.
 // Otherwise it shares the first airing that's at its times and on one of its channels.
-fn channel_of(booking: Booking, room: Text?, lineup: Lineup) -> Text? {
-  if room is some(channel) and lineup.listings.has(booking.game.on(channel)) { return channel }
-  booking.channels.first_where(channel => carries(lineup, booking.game.on(channel)))
+fn channel_of(booking: Booking, room: Text?, games: Lineup) -> Text? {
+  proved require can_air_on(room, booking, games)
+  claim can_air_on(result, booking, games) and (result is none) != airs(games.listings, booking)
+
+  if room is some(channel) and games.listings.has(booking.game.on(channel)) { return channel }
+  booking.channels.first_where(channel => carries(games, booking.game.on(channel)))
+}
+
+// If there's a channel, the booking may use it, and its game airs there at its times.
+spec fn can_air_on(channel: Text?, booking: Booking, games: Lineup) -> Bool {
+  id = channel else return true
+  booking.channels.has(id) and is_carried(games.listings, booking.game.on(id))
 }
 
 data Fates { placed: List<Listing> = [], left_out: List<Listing> = [] }
@@ -513,24 +550,105 @@ fn Fates.record(edit self, listing: Listing, channel: Text?, room: Text?) {
   }
 }
 
-fn fates_of_games(lineup: Lineup, queue: [Booking], channels: [Text?]) -> Fates {
+fn fates_of_games(games: Lineup, queue: [Booking], channels: [Text?]) -> Fates {
   require channels.size == queue.size
+  proved require every at, booking in queue { can_air_on(channels[at], booking, games) }
+  claim every game in result.placed { is_carried(games.listings, game) }
+  claim every booking in queue {
+    airs(games.listings, booking) or result.left_out.has(booking.game)
+  }
+
+  claim every game in result.left_out {
+    any at, booking in queue {
+      game == booking.game
+        and channels[at] is none
+        and (is_carried(games.listings, game) or not airs(games.listings, booking))
+    }
+  }
 
   var fates = Fates {}
   for at, booking in queue {
-    fates.record(booking.game, channel_of(booking, channels[at], lineup), channels[at])
+    fates.record(booking.game, channel_of(booking, channels[at], games), channels[at])
   }
 
   fates
 }
 
-fn place_pregames(edit lineup: Lineup, queue: [Booking], channels: [Text?]) -> Fates {
+// It's a booking's show, on a channel where that booking's game can air.
+spec fn is_placed_pregame(listing: Listing, queue: [Booking], games: Lineup) -> Bool {
+  any booking in queue {
+    booking.pregame is some(show)
+      and listing == show.on(listing.channel)
+      and can_air_on(listing.channel, booking, games)
+  }
+}
+
+spec fn adds_only_pregames(
+  after: [Listing],
+  before: [Listing],
+  queue: [Booking],
+  games: Lineup,
+) -> Bool {
+  (every listing in before { after.has(listing) }) and every listing in after {
+    before.has(listing) or is_placed_pregame(listing, queue, games)
+  }
+}
+
+fn place_pregames(
+  edit lineup: Lineup,
+  games: Lineup,
+  queue: [Booking],
+  channels: [Text?],
+) -> Fates {
   require channels.size == queue.size
+  proved require are_separate(queue)
+  proved require every at, booking in queue { can_air_on(channels[at], booking, games) }
+  proved require every listing in lineup.listings { listing.tag?.part == :game }
+  claim adds_only_pregames(lineup.listings, old lineup.listings, queue, games)
+  claim every show in result.placed { is_carried(lineup.listings, show) }
+  claim every show in result.left_out {
+    (any booking in queue { booking.pregame == show }) and not airs_elsewhere(lineup.listings, show)
+  }
+
+  claim every booking in queue {
+    if booking.pregame is some(show) { was_offered(show, booking, games.listings, lineup.listings) }
+  }
+
+  claim every booking in queue {
+    if booking.pregame is some(show) {
+      airs_with_game(show, booking, games.listings, lineup.listings) or result.left_out.has(show)
+    }
+  }
 
   var fates = Fates {}
   for at, booking in queue {
+    invariant adds_only_pregames(lineup.listings, old lineup.listings, queue, games)
+    invariant every show in fates.placed { is_carried(lineup.listings, show) }
+    invariant every show in fates.left_out {
+      (any done in 0..at { queue[done].pregame == show })
+        and not airs_elsewhere(lineup.listings, show)
+    }
+
+    invariant every later in at..queue.size {
+      if queue[later].pregame is some(show) { not airs_elsewhere(lineup.listings, show) }
+    }
+
+    invariant every done in 0..at {
+      if queue[done].pregame is some(show) {
+        was_offered(show, queue[done], games.listings, lineup.listings)
+      }
+    }
+
+    invariant every done in 0..at {
+      if queue[done].pregame is some(show) {
+        airs_with_game(show, queue[done], games.listings, lineup.listings)
+          or fates.left_out.has(show)
+      }
+    }
+
     show = booking.pregame else continue
-    fates.record(show, place_pregame(edit lineup, show, booking, channels[at], queue), channels[at])
+    channel = place_pregame(edit lineup, show, booking, channels[at], games, queue)
+    fates.record(show, channel, channels[at])
   }
 
   fates
@@ -543,12 +661,28 @@ fn place_pregame(
   show: Listing,
   booking: Booking,
   room: Text?,
+  games: Lineup,
   queue: [Booking],
 ) -> Text? {
-  // Its own channel has it too, if that airs the game though the listing has gone to overflow.
-  if carries(lineup, booking.game) { _ = lineup.add(show) }
+  proved require are_separate(queue) and queue.has(booking) and booking.pregame == show
+  proved require can_air_on(room, booking, games)
+  proved require every listing in lineup.listings { listing.tag is not none }
+  claim adds_only_pregames(lineup.listings, old lineup.listings, queue, games)
+  claim was_offered(show, booking, games.listings, lineup.listings)
+  claim if result is some(channel) {
+    can_air_on(channel, booking, games) and is_carried(lineup.listings, show.on(channel))
+  }
 
-  channel = try channel_of(booking, room, lineup)
+  claim every listing in lineup.listings {
+    (old lineup.listings).has(listing)
+      or (any other in queue { other.pregame == listing })
+      or (result == listing.channel and listing == show.on(listing.channel))
+  }
+
+  // Its own channel has it too, if that airs the game though the listing has gone to overflow.
+  if carries(games, booking.game) { _ = lineup.add(show) }
+
+  channel = try channel_of(booking, room, games)
   if join(edit lineup, show, booking.game.on(channel), queue) { return channel }
   if join(edit lineup, show, booking.game.on(try room), queue) { room } else { none }
 }
@@ -556,6 +690,16 @@ fn place_pregame(
 // Offers the show for this airing, after the channel's own, and returns whether its game now has a
 // show there at its times. All that share an airing rank alike, so no other game's is overtaken.
 fn join(edit lineup: Lineup, show: Listing, airing: Listing, queue: [Booking]) -> Bool {
+  claim every listing in old lineup.listings { lineup.listings.has(listing) }
+  claim every listing in lineup.listings {
+    (old lineup.listings).has(listing)
+      or (any own in queue { own.pregame == listing and own.game.is_same_airing(airing) })
+      or (result and listing == show.on(airing.channel))
+  }
+
+  claim result == is_carried(lineup.listings, show.on(airing.channel))
+  claim any other in lineup.listings { collide(other, show.on(airing.channel)) }
+
   if host(airing, queue)?.pregame is some(own) { _ = lineup.add(own) }
   moved = show.on(airing.channel)
   lineup.add(moved) or carries(lineup, moved)
