@@ -3,7 +3,8 @@ import ./booking { Booking, are_bookings_of, are_separate }
 import ./league { League }
 import ./lineup { Lineup }
 import ./listing { Listing, are_numbered }
-import ./plan { Plan, airs_anywhere, airs_elsewhere, is_carried, make }
+import ./placing { airs_elsewhere, is_carried }
+import ./plan { Plan, airs_anywhere, make }
 
 spec fn is_reported(listed: Listing, plan: Plan) -> Bool {
   any missing in plan.unplaced {

@@ -6,7 +6,8 @@ import ./listing {
   Listing, ProgramId, have_broadcasters, patches_in, same_airing, says_if_necessary,
 }
 import ./pairing { Pair, are_believable, is_from, is_listed_at, pair_by_game, pair_off }
-import ./plan { Plan, is_carried }
+import ./placing { is_carried }
+import ./plan { Plan }
 
 pub type Event =
   | canceled

@@ -3,6 +3,7 @@ import ./booking { book_all }
 import ./fixtures { game, league_json, pregame, programme, tv, with_pins }
 import ./league { League }
 import ./lineup { in_guide_order }
+import ./listing { same_airing }
 import ./xmltv
 
 // Gives each listing of the guide as "channel: title", and then what has no room.
