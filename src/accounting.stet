@@ -56,7 +56,6 @@ pub proof fn nothing_is_lost(
     prove if is_reported(listed, plan) { booking.status != :canceled }
     own = if booking.is_of(listed) { booking.game } else { booking.pregame else booking.game }
     prove own.tag == listed.tag and own.position == listed.position
-    prove own.channel == listed.channel and own.slot == listed.slot
     guide = plan.guide.listings
     channels_are_the_leagues(listed, own, booking, listings, league, bookings, guide)
     prove booking.status == :canceled

@@ -243,7 +243,16 @@ pub fn since(
   // One that got no channel has moved all the same, if it's newly on the air where it's listed.
   came = only_in(plan.guide.listings, before)
   stranded = plan.left_out.filter(listing => not came.has(listing))
-  departures(before, plan, pairs, stranded, bookings, league)
+  gone = departures(before, plan, pairs, stranded, bookings, league)
+
+  // Only a show can move without a pair of its own.
+  prove every change in gone {
+    if change.event is :moved_to(other) and other.tag?.part == :game {
+      pairs.has(Pair { earlier: change.listing, later: other })
+    }
+  }
+
+  gone
     + arrivals(before, plan.guide.listings, pairs.filter(pair => not stranded.has(pair.later)))
     + regular_changes(before, were_displaced, plan.guide.listings, regular.listings)
     + patch_changes(before, plan.guide.listings)

@@ -213,7 +213,7 @@ fn without_marks(title: Str) -> Text {
   var kept = List<u8>()
   for at, byte in title.bytes {
     invariant kept == unmarked(title.bytes[..at])
-    invariant not says_if_necessary(kept)
+    invariant not says_if_necessary(kept)  // So a new mark can only be at its end.
 
     kept.push(byte)
     mark_size = final_mark_size(kept)
@@ -230,9 +230,7 @@ proof fn cutting_makes_no_mark(text: [u8], start: Int, stop: Int) {
   require 0 <= start <= stop <= text.size and not says_if_necessary(text)
   claim not says_if_necessary(text[start..stop])
 
-  prove every end in 0..=stop - start { final_mark(text[start..stop][..end]) == 0 } by {
-    prove final_mark(text[..start + end]) == 0
-  }
+  prove every end in 0..=stop - start { final_mark(text[start..stop][..end]) == 0 }
 }
 
 // Unlike the prelude's, these two take off no-break spaces as well.
@@ -242,9 +240,6 @@ fn trim_end(text: [u8]) -> [u8] {
 
   var rest = text
   loop {
-    invariant trimmed_end(rest) == trimmed_end(text)
-    invariant rest.size <= text.size and rest == text[..rest.size]
-
     if rest.last() is some(last) and last.is_space() {
       rest = rest[..rest.size - 1]
     } else {
@@ -259,9 +254,6 @@ fn trim_start(text: [u8]) -> [u8] {
 
   var rest = text
   loop {
-    invariant trimmed_start(rest) == trimmed_start(text)
-    invariant rest.size <= text.size and rest == text[text.size - rest.size..]
-
     if rest.first() is some(first) and first.is_space() {
       rest = rest[1..]
     } else {

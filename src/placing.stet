@@ -248,7 +248,6 @@ pub fn place_pregames(
   var fates = Fates {}
   for at, booking in queue {
     invariant adds_only_pregames(lineup.listings, old lineup.listings, queue, games)
-    invariant every show in fates.placed { is_carried(lineup.listings, show) }
     invariant every show in fates.left_out {
       (any done in 0..at { queue[done].pregame == show })
         and not airs_elsewhere(lineup.listings, show)
@@ -261,13 +260,6 @@ pub fn place_pregames(
     invariant every done in 0..at {
       if queue[done].pregame is some(show) {
         was_offered(show, queue[done], games.listings, lineup.listings)
-      }
-    }
-
-    invariant every done in 0..at {
-      if queue[done].pregame is some(show) {
-        airs_with_game(show, queue[done], games.listings, lineup.listings)
-          or fates.left_out.has(show)
       }
     }
 
