@@ -19,7 +19,7 @@ None.
 13. A broadcaster is told of every part and filler that comes or goes on its channels.
 14. A pinned game, or its pregame show, never airs on a channel where it isn't listed.
 15. A pinned game never loses its place to an unpinned one, except under rule 5.
-16. With no pins, every answer is as it was before there were pins.
+16. With no pins, the rules for pins change no answer.
 17. A broadcaster is told of every regular program that airs where the previous guide had a part or a filler.
 18. A channel that airs a game at just the times that it lists it has its own listing of it.
 19. A pregame show whose game counts as placed never loses its time to a regular program.
