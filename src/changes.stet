@@ -152,6 +152,20 @@ spec fn Change.follows(self, pairs: [Pair], bookings: [Booking]) -> Bool {
   }
 }
 
+// If a game moved out, it went somewhere new, left where it's listed, or has another listing.
+spec fn Change.is_true_move(
+  self,
+  before: [Listing],
+  listed: [Listing],
+  bookings: [Booking],
+) -> Bool {
+  :moved_to(other) = @event else return true
+  other.tag?.part != :game
+    or not is_carried(before, other)
+    or is_listed_at(other, @listing, bookings)
+    or any rival in listed { rival.tag == other.tag and rival != other }
+}
+
 // The regular program has lost its time, or got it back.
 spec fn Change.is_regular(
   self,
@@ -213,13 +227,7 @@ pub fn since(
 
   // So if a game has one listing left, and that airs where the game aired before, an airing that's
   // gone has moved there only if it was that very listing, on its own channel.
-  claim every change in result {
-    if change.event is :moved_to(other) and other.tag?.part == :game {
-      not is_carried(before, other)
-        or is_listed_at(other, change.listing, bookings)
-        or any rival in listed_in(plan) { rival.tag == other.tag and rival != other }
-    }
-  }
+  claim every change in result { change.is_true_move(before, listed_in(plan), bookings) }
 
   // Each is on a channel that the playoffs have touched, so there's someone to tell.
   claim if have_broadcasters(before, league)
@@ -229,33 +237,42 @@ pub fn since(
   }
 
   pairs = pair_off(playoffs_in(before), listed_in(plan), bookings, league)
-  prove every pair in pairs {
-    if is_only_in(pair.earlier, before, plan.guide.listings)
-        and is_carried(plan.guide.listings, pair.later) {
-      not is_carried(before, pair.later)
-        or is_listed_at(pair.later, pair.earlier, bookings)
-        or any other in pairs {
-          other.later.tag == pair.later.tag and other.later != pair.later
-        }
-    }
-  }
 
   // One that got no channel has moved all the same, if it's newly on the air where it's listed.
   came = only_in(plan.guide.listings, before)
   stranded = plan.left_out.filter(listing => not came.has(listing))
   gone = departures(before, plan, pairs, stranded, bookings, league)
-
-  // Only a show can move without a pair of its own.
-  prove every change in gone {
-    if change.event is :moved_to(other) and other.tag?.part == :game {
-      pairs.has(Pair { earlier: change.listing, later: other })
-    }
+  prove every change in gone { change.is_true_move(before, listed_in(plan), bookings) } by {
+    pairs_make_true_moves(change, pairs, before, plan, bookings, league)
   }
 
   gone
     + arrivals(before, plan.guide.listings, pairs.filter(pair => not stranded.has(pair.later)))
     + regular_changes(before, were_displaced, plan.guide.listings, regular.listings)
     + patch_changes(before, plan.guide.listings)
+}
+
+proof fn pairs_make_true_moves(
+  change: Change,
+  pairs: [Pair],
+  before: [Listing],
+  plan: Plan,
+  bookings: [Booking],
+  league: League,
+) {
+  require every pair in pairs { is_from(pair, playoffs_in(before), listed_in(plan)) }
+  require are_believable(pairs, playoffs_in(before), listed_in(plan), bookings)
+  require change.is_departure(before, plan, league) and change.follows(pairs, bookings)
+  claim change.is_true_move(before, listed_in(plan), bookings)
+
+  if change.event is :moved_to(other) and other.tag?.part == :game {
+    // Only a show can move without a pair of its own.
+    prove pairs.has(Pair { earlier: change.listing, later: other })
+    prove not change.listing.is_same_airing(other)
+    prove not is_carried(before, other)
+      or is_listed_at(other, change.listing, bookings)
+      or any pair in pairs { pair.later.tag == other.tag and pair.later != other }
+  }
 }
 
 fn departures(
