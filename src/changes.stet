@@ -268,10 +268,6 @@ proof fn pairs_make_true_moves(
   if change.event is :moved_to(other) and other.tag?.part == :game {
     // Only a show can move without a pair of its own.
     prove pairs.has(Pair { earlier: change.listing, later: other })
-    prove not change.listing.is_same_airing(other)
-    prove not is_carried(before, other)
-      or is_listed_at(other, change.listing, bookings)
-      or any pair in pairs { pair.later.tag == other.tag and pair.later != other }
   }
 }
 

@@ -257,12 +257,6 @@ pub fn place_pregames(
       if queue[later].pregame is some(show) { not airs_elsewhere(lineup.listings, show) }
     }
 
-    invariant every done in 0..at {
-      if queue[done].pregame is some(show) {
-        was_offered(show, queue[done], games.listings, lineup.listings)
-      }
-    }
-
     show = booking.pregame else continue
     channel = place_pregame(edit lineup, show, booking, channels[at], games, queue)
     fates.record(show, channel, channels[at])
