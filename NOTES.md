@@ -7,44 +7,34 @@ None.
 1. Programs never overlap on one channel.
 2. A game is canceled only when the results make it unnecessary, and is called certain only when it will be played whoever wins.
 3. A canceled game isn't in the guide, and a pregame show is never there without its game.
-4. Every other game airs at its full length, on its own channel or a permitted overflow channel, or else it's reported. Its pregame show airs with it, or else is reported. A game counts as airing if another listing of it airs at exactly its times on a channel that it may use. So does a show, on its own channel or the one that its game shares.
-5. A required game never loses its place to a possible game, even a pinned one, or to a pregame show or a regular program. It moves to overflow for a pinned one if it can. If it can't, it airs, and the pinned game is left out and reported.
-6. A regular program is missing only while a game or a pregame show is using its time.
-7. A broadcaster is told of each playoff change on its channels, and of every program of theirs that the playoffs displace.
-8. No listing is reported as not placed if it airs or is canceled, or on a channel where the guide has its game or show at those times. The exit code is 1 just when a required game is reported.
+4. Every other game airs at its full length, on its own channel or a permitted overflow channel, or else it's reported. Its pregame show airs with it, or else is reported. A game counts as airing if another listing of it airs at exactly its times on a channel that it may use. So does a show, on its own channel or the one that its game shares. Nothing that airs or is canceled is reported, and the exit code is 1 just when a required game is.
+5. A required game never loses its place to a possible game, a pregame show or a regular program. A pinned game never loses its place to an unpinned one, unless it's only possible and the other is a required game that can't move to overflow. A pregame show whose game counts as placed never loses its time to a regular program.
+6. On a day within README.md's limit for the search, a game is left out only if no arrangement has room for it beside the games that air and come before it in priority.
+7. A pinned game, or its pregame show, never airs on a channel where it isn't listed.
+8. A channel that airs a game at just the times that it lists it has its own listing of it.
 9. A game and its pregame show say "(if necessary)" just when the game is possible. A certain one has it nowhere in any title.
-10. On a day within README.md's limit for the search, a game is left out only if no arrangement has room for it beside the games that air and come before it in priority.
-11. On a channel with `fill`, every moment that had a regular program has exactly one program in the guide.
-12. A part airs only in its own program's time, and filler only in displaced programs' time.
-13. A broadcaster is told of every part and filler that comes or goes on its channels.
-14. A pinned game, or its pregame show, never airs on a channel where it isn't listed.
-15. A pinned game never loses its place to an unpinned one, except under rule 5.
-16. With no pins, the rules for pins change no answer.
-17. A broadcaster is told of every regular program that airs where the previous guide had a part or a filler.
-18. A channel that airs a game at just the times that it lists it has its own listing of it.
-19. A pregame show whose game counts as placed never loses its time to a regular program.
+10. A regular program is missing only while a game or a pregame show is using its time.
+11. On a channel with `fill`, every moment that had a regular program has exactly one program in the guide. A part airs only in its own program's time, and filler only in displaced programs' time.
+12. A broadcaster is told of each playoff change on its channels. That includes every program that's displaced, every part and filler that comes or goes, and every regular program that airs where the previous guide had a part or a filler.
 
 ## Other rules
 - A series is best of an odd number of games. A game that has been played counts as certain.
 - Results may be in any order. One that skips a game, repeats one, names another team or comes after the series ended is refused.
 - An id of a series or a broadcaster has only lower-case letters, digits, `-` and `_`.
-- Each channel with a game, and each overflow channel, belongs to exactly one broadcaster. An overflow channel may be another broadcaster's, and has to appear in one of the XMLTV files.
-- A channel's overflow has to be in the XMLTV files even if all of its games are pinned.
+- Each channel with a game, and each overflow channel, belongs to exactly one broadcaster. An overflow channel may be another broadcaster's, and has to appear in one of the XMLTV files, even if all of the games that could use it are pinned.
 - Overflow isn't passed on: a game may use its own channel's list, and not the lists of the channels on it.
-- A game may be listed on several channels, once on each, with at most one pregame show on each. They're placed separately. If one loses its overflow channel while its own was already airing the game, it gets no report, but the overflow channel is told that there's no room for it.
+- A game may be listed on several channels, once on each, with at most one pregame show on each. If one listing loses its overflow channel while its own was already airing the game, it gets no report, but the overflow channel is told that there's no room for it.
 - A listing that overflows onto a channel's own listing of the game shares as one with no room does, whatever the file's order: on its own channel if that airs the game, or else on the first overflow channel that does. If its show has no room there, it may still air on the channel that the listing overflowed onto.
 - If a listing has moved to overflow, and another then brings its game to its own channel, it airs on both. Its show airs on each that has room, and is reported only if neither has.
 - Shows that share an airing all air if their times don't overlap.
 - A tab or a line break counts as a space beside "(if necessary)", but not inside it. A title that loses a mark loses all the spaces at both its ends, and one that had no mark keeps any no-break spaces there.
 - A required game that isn't in the games file isn't reported, since the listings may cover only a few days.
-- A possible game that has no room is left out of the guide and reported, and is tried again on every run.
+- A possible game that had no room is tried again on every run.
 - A game and its pregame show move together if that makes room for both. Otherwise the game airs and the show is reported.
 - Carrying everything comes before staying put, so a certain game may move to make room for a possible one or for a pregame show.
-- Shows rank as their games do even under rule 5, so a required game's show comes before the show of a possible game that's pinned.
 - Regular listings that overlap each other, or a program that doesn't stop after it starts, are refused.
 - An XMLTV file is refused if it has a listing that isn't a `<programme>` directly inside `<tv>`, as when one file is pasted into another. Anything else in `<tv>` that isn't a `<channel>` is ignored.
-- A regular program that a game or a pregame show overlaps at all is displaced. Each unbroken stretch of its time that they leave is dead air, unless its channel has `fill`. Then one of at least `min_minutes` airs as a part of the program, and a shorter one gets filler.
-- Fillers that touch become one, which stays filler even if it then lasts `min_minutes` or more.
+- Fillers that have become one stay filler, even if that lasts `min_minutes` or more.
 - A fill title is blank if it's all Unicode white space, and otherwise loses the spaces around it, as listed titles do. One with U+FFFE or U+FFFF is refused, since XML can't hold them. So is `"fill": null`.
 - An empty title becomes just "(cut short)" or "(joined in progress)" in a part.
 - The times of a part or a filler are written in full, with a numeric zone. If that would take one past the year 9999, the run is refused.
