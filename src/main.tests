@@ -277,8 +277,51 @@ test "it keeps them even if they've also moved to its own overflow" with scenari
   })
 }
 
+test "a game and show that air on two channels displace the programs of both" with scenarios {
+  with_desk(() => {
+    write_file(
+      "league.json",
+      league_json.replace(`"id": "two"`, `"id": "two", "overflow": ["solo"]`),
+    )
+    write_file("games.xml", tv([
+      game("one", "1800-2030", "west/1"),
+      game("one", "1900-2130", "east/1"),
+      pregame("two", "1830-1900", "east/1"),
+      game("two", "1900-2130", "east/1"),
+    ]))
+    set_regular([programme("two", "1800-1900", "Quiz"), programme("solo", "1745-1900", "Opera")])
+    expect summary_of("--out out") == ["two: 30 min of dead air", "solo: 45 min of dead air"]
+    expect guide_in("out") == [
+      "one: Game west/1",
+      "solo: Pre east/1",
+      "solo: Game east/1",
+      "two: Pre east/1",
+      "two: Game east/1",
+    ]
+  })
+}
+
+// README.md gives this as a limit.
+test "a withdrawn listing can be told as a move if another only shares an airing" with scenarios {
+  with_desk(() => {
+    games = [
+      game("solo", "1900-2130", "east/1"),
+      game("one", "1800-2030", "west/1"),
+      game("one", "1900-2130", "east/1"),
+      game("two", "1900-2130", "east/1"),
+    ]
+    write_file("games.xml", tv(games))
+    _ = summary_of("--out sent")
+
+    write_file("games.xml", tv(games[1..]))
+    _ = summary_of("--previous sent/guide.xml --out out")
+    expect text_of("out/notice-south.txt")
+      .ends_with("Moved out  Game east/1 [east game 1], to two\n")
+  })
+}
+
 test "a bad input is named, and nothing is written" with scenarios {
-  (path, contents, message) = each(
+  (path, contents, message): (Str, Text, Str) = each(
     (
       "results.csv",
       "series,game,winner\neast,2,Owls",
@@ -290,6 +333,11 @@ test "a bad input is named, and nothing is written" with scenarios {
       "regular.xml",
       "<tv/>",
       "games.xml: programme 2 (\"Game east/3 (if necessary)\" on one) may overflow",
+    ),
+    (
+      "regular.xml",
+      tv([programme("one", "1800-2000", "Film"), programme("one", "1959-2100", "Quiz")]),
+      `regular.xml: programme 1 ("Film" on one) overlaps programme 2 ("Quiz" on one)`,
     ),
   )
 
@@ -611,10 +659,28 @@ test "after one more run it can be, though it has regular programs" with scenari
 test "the previous guide is never overwritten" with scenarios {
   with_desk(() => {
     expect run_command("{command} --out out").exit_code == 0
+    sent = outputs_in("out")
     expect run_command("{command} --previous out/guide.xml --out out") == CommandResult {
       exit_code: 2,
       stderr: "reconcile: out/guide.xml would be overwritten, so choose another folder for --out\n",
     }
+
+    expect outputs_in("out") == sent
+  })
+}
+
+// README.md gives this as a limit.
+test "earlier notices are replaced if the previous guide beside them has another name"
+    with scenarios {
+  with_desk(() => {
+    write_file("games.xml", tv([game("one", "1900-2130", "east/1")]))
+    set_regular([programme("one", "1800-2000", "Film")])
+    write_file("sent/monday.xml", text_of("games.xml"))
+    write_file("sent/notice-north.txt", "Monday's notice")
+    expect summary_of("--previous sent/monday.xml --out sent") == ["one: 60 min of dead air"]
+    expect guide_in("sent") == ["one: Game east/1"]
+    expect text_of("sent/notice-north.txt").starts_with("Change notice for North TV")
+    expect text_of("sent/monday.xml") == text_of("games.xml")
   })
 }
 
@@ -696,6 +762,19 @@ test "a part keeps all that its program held, filler has just a title, and each 
           + "<title>Darts (joined in progress)</title></programme>",
         programme("one", "2000-2100", "News"),
       ]
+  })
+}
+
+test "a program with no stop is displaced by a game that starts before the next program"
+    with scenarios {
+  with_desk(() => {
+    write_file("games.xml", tv([game("one", "1900-2130", "east/1")]))
+    set_regular([
+      `<programme start="202705182200" stop="202705182230" channel="one"><title>News</title></programme>`,
+      `<programme start="20270518140000 -0400" channel="one"><title>Film</title></programme>`,
+    ])
+    expect summary_of("--out out") == ["one: 90 min of dead air"]
+    expect guide_in("out") == ["one: Game east/1", "one: News"]
   })
 }
 
@@ -962,6 +1041,40 @@ test "a game that has no room because of a pin is reported as any other is" with
     stdout = "{opening_standings}one: {minutes} min of dead air\n"
     expect run_command("{command} --out out") == CommandResult { exit_code, stdout, stderr: alert }
     expect text_of("out/notice-north.txt").contains(alert)
+  })
+}
+
+test "a required game with no overflow airs in place of an earlier pinned one that's possible"
+    with scenarios {
+  with_desk(() => {
+    games = [game("one", "1800-2000", "west/3"), game("one", "1900-2130", "east/1")]
+    set_pinned_day(games, with_pins("west", "[3]", league_json.replace(`["two"]`, "[]")))
+    expect run_command("{command} --out out") == CommandResult {
+      stdout: "{opening_standings}one: 570 min of dead air\n",
+      stderr: "Possible game not placed: west game 3, on one, Tue 2027-05-18 18:00 to 20:00 +0000\n",
+    }
+
+    expect guide_in("out") == ["one: Game east/1", "two: Darts"]
+  })
+}
+
+test "a pinned listing with no room is reported, though its overflow channel airs the game"
+    with scenarios {
+  with_desk(() => {
+    write_file("league.json", with_pins("east", "[1]", with_pins("west", "[1]")))
+    write_file("games.xml", tv([
+      game("one", "1800-2030", "west/1"),
+      game("one", "1900-2130", "east/1"),
+      game("two", "1900-2130", "east/1"),
+    ]))
+    set_regular([])
+    expect run_command("{command} --out out") == CommandResult {
+      exit_code: 1,
+      stdout: opening_standings,
+      stderr: "REQUIRED GAME NOT PLACED: east game 1, on one, Tue 2027-05-18 19:00 to 21:30 +0000\n",
+    }
+
+    expect guide_in("out") == ["one: Game west/1", "two: Game east/1"]
   })
 }
 
