@@ -3,11 +3,11 @@ import ./booking { Booking, are_bookings_of, are_separate }
 import ./league { League }
 import ./lineup { Lineup }
 import ./listing { Listing, are_numbered }
-import ./placing { airs_elsewhere, is_carried }
+import ./placing { airs_elsewhere, has_no_channel, is_carried }
 import ./plan { Plan, airs_anywhere, make }
 
 spec fn is_reported(listed: Listing, plan: Plan) -> Bool {
-  any missing in plan.unplaced {
+  any missing in plan.unplaced() {
     missing.tag == listed.tag and missing.position == listed.position
   }
 }
@@ -60,18 +60,22 @@ pub proof fn nothing_is_lost(
     channels_are_the_leagues(listed, own, booking, listings, league, bookings, guide)
     prove booking.status == :canceled
       or airs_on_any(booking.channels, own, guide)
-      or plan.left_out.has(own)
-    prove every missing in plan.unplaced {
+      or has_no_channel(own, plan.placements)
+    prove every missing in plan.unplaced() {
+      any other in bookings { missing == other.game or missing == other.pregame }
+    }
+
+    prove every missing in plan.unplaced() {
       if missing.tag == listed.tag and missing.position == listed.position { missing == own }
     }
 
-    prove is_reported(listed, plan) == plan.unplaced.has(own)
-    prove if plan.unplaced.has(own) {
+    prove is_reported(listed, plan) == plan.unplaced().has(own)
+    prove if plan.unplaced().has(own) {
       not is_carried(guide, own) and not airs_elsewhere(guide, own)
     }
 
-    prove if plan.unplaced.has(own) { not airs_anywhere(guide, listed) }
-    prove if plan.unplaced.has(own) and tag.part == :game {
+    prove if plan.unplaced().has(own) { not airs_anywhere(guide, listed) }
+    prove if plan.unplaced().has(own) and tag.part == :game {
       not airs_on_any(booking.channels, own, guide)
     }
   }
@@ -133,7 +137,7 @@ pub proof fn has_broadcaster(
   require every program in regular.listings { program.is_regular() }
   require are_bookings_of(bookings, listings, league) and are_separate(bookings)
   require make(regular, bookings, league) == plan
-  require plan.unplaced.has(listing)
+  require plan.unplaced().has(listing)
     or (plan.guide.listings.has(listing) and listing.tag is not none)
   claim league.has_broadcaster(listing.channel)
 

@@ -6,7 +6,7 @@ import ./listing {
   Listing, ProgramId, have_broadcasters, patches_in, same_airing, says_if_necessary,
 }
 import ./pairing { Pair, are_believable, is_from, is_listed_at, pair_by_game, pair_off }
-import ./placing { is_carried }
+import ./placing { Placement, is_carried }
 import ./plan { Plan }
 
 pub type Event =
@@ -121,7 +121,9 @@ spec fn Change.is_departure(self, before: [Listing], plan: Plan, league: League)
     and match @event {
       :canceled | :withdrawn => true
       :moved_to(other) => other.tag == tag and is_carried(plan.guide.listings, other)
-      :no_room | :not_permitted => any missing in plan.left_out { missing.tag == tag }
+      :no_room | :not_permitted => any placement in plan.placements {
+        placement.listing.tag == tag and placement.fate != :given_channel
+      }
       else => false
     }
 }
@@ -193,6 +195,13 @@ spec fn Change.is_of_patch(self, before: [Listing], guide: [Listing]) -> Bool {
   }
 }
 
+// All that counts as placed is in the guide.
+spec fn are_on_air(plan: Plan) -> Bool {
+  every placement in plan.placements {
+    placement.fate == :unplaced or is_carried(plan.guide.listings, placement.listing)
+  }
+}
+
 pub fn since(
   before: [Listing],
   were_displaced: Set<ProgramId>,
@@ -201,7 +210,7 @@ pub fn since(
   bookings: [Booking],
   league: League,
 ) -> List<Change> {
-  proved require every listing in plan.placed { is_carried(plan.guide.listings, listing) }
+  proved require are_on_air(plan)
 
   // No change is left out.
   claim every listing: Listing {
@@ -237,17 +246,14 @@ pub fn since(
   }
 
   pairs = pair_off(playoffs_in(before), listed_in(plan), bookings, league)
-
-  // One that got no channel has moved all the same, if it's newly on the air where it's listed.
-  came = only_in(plan.guide.listings, before)
-  stranded = plan.left_out.filter(listing => not came.has(listing))
-  gone = departures(before, plan, pairs, stranded, bookings, league)
+  destinations = destinations_in(plan, before)
+  gone = departures(before, plan, pairs, destinations, bookings, league)
   prove every change in gone { change.is_true_move(before, listed_in(plan), bookings) } by {
     pairs_make_true_moves(change, pairs, before, plan, bookings, league)
   }
 
   gone
-    + arrivals(before, plan.guide.listings, pairs.filter(pair => not stranded.has(pair.later)))
+    + arrivals(before, plan.guide.listings, pairs.filter(pair => destinations.has(pair.later)))
     + regular_changes(before, were_displaced, plan.guide.listings, regular.listings)
     + patch_changes(before, plan.guide.listings)
 }
@@ -271,20 +277,45 @@ proof fn pairs_make_true_moves(
   }
 }
 
+// They're all on the air, and include each listing that was given a channel.
+spec fn are_destinations_in(listings: [Listing], plan: Plan) -> Bool {
+  (every listing in listings { is_carried(plan.guide.listings, listing) })
+    and every placement in plan.placements {
+      placement.fate != :given_channel or listings.has(placement.listing)
+    }
+}
+
+// The listings that an earlier airing can be said to have moved to.
+fn destinations_in(plan: Plan, before: [Listing]) -> List<Listing> {
+  proved require are_on_air(plan)
+  claim are_destinations_in(result, plan)
+
+  new_airings = only_in(plan.guide.listings, before)
+  plan.placements
+    .filter(placement => is_destination(placement, new_airings))
+    .map(placement => placement.listing)
+}
+
+fn is_destination(placement: Placement, new_airings: [Listing]) -> Bool {
+  match placement.fate {
+    :given_channel => true
+    // If its own channel had that airing already, the listing has only lost another.
+    :airs_anyway => new_airings.has(placement.listing)
+    :unplaced => false
+  }
+}
+
 fn departures(
   before: [Listing],
   plan: Plan,
   pairs: [Pair],
-  stranded: [Listing],
+  destinations: [Listing],
   bookings: [Booking],
   league: League,
 ) -> List<Change> {
-  proved require every pair in pairs {
-    pair.earlier.tag == pair.later.tag
-      and (is_carried(plan.guide.listings, pair.later) or stranded.has(pair.later))
-  }
+  proved require every pair in pairs { is_from(pair, playoffs_in(before), listed_in(plan)) }
 
-  proved require every listing in stranded { plan.left_out.has(listing) }
+  proved require are_destinations_in(destinations, plan)
 
   claim every listing in before {
     if is_only_in(listing, before, plan.guide.listings) {
@@ -298,7 +329,7 @@ fn departures(
 
   only_in(before, plan.guide.listings).map(listing => Change {
     listing,
-    event: departure(listing, pairs, stranded, bookings, league),
+    event: departure(listing, pairs, destinations, bookings, league),
   })
 }
 
@@ -329,8 +360,17 @@ fn only_in(listings: [Listing], others: [Listing]) -> List<Listing> {
   playoffs_in(listings).filter(listing => same_airing(airings, listing) is none)
 }
 
-// Each game and pregame show that isn't canceled, whether or not it airs.
-fn listed_in(plan: Plan) -> List<Listing> { plan.placed + plan.left_out }
+// Each game and pregame show that isn't canceled, whether or not it airs. Those that were given a
+// channel come first, as the order decides between pairings that are equally likely.
+fn listed_in(plan: Plan) -> List<Listing> {
+  claim every listing: Listing {
+    result.has(listing) == any placement in plan.placements { placement.listing == listing }
+  }
+
+  plan.placements
+    .sorted_by(placement => placement.fate != :given_channel)
+    .map(placement => placement.listing)
+}
 
 fn playoffs_in(listings: [Listing]) -> List<Listing> {
   listings.filter(listing => listing.tag is not none)
@@ -339,7 +379,7 @@ fn playoffs_in(listings: [Listing]) -> List<Listing> {
 fn departure(
   gone: Listing,
   pairs: [Pair],
-  stranded: [Listing],
+  destinations: [Listing],
   bookings: [Booking],
   league: League,
 ) -> Event {
@@ -347,7 +387,7 @@ fn departure(
   pair = pairs.first_where(pair => pair.earlier == gone)
     else pair_by_game(gone, pairs, bookings)
     else return :withdrawn
-  if not stranded.has(pair.later) { return :moved_to(pair.later) }
+  if destinations.has(pair.later) { return :moved_to(pair.later) }
   if pair.may_stay(bookings) { :no_room } else { :not_permitted }
 }
 

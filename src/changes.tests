@@ -2,6 +2,7 @@ import json
 import random
 import ./booking { book_all }
 import ./fixtures { game, league_json, pregame, programme, tv, with_fill, with_pins }
+import ./placing { Fate }
 import ./xmltv
 
 // The channels that each channel's games may move to.
@@ -50,6 +51,14 @@ fn Day.league(self) -> League {
 fn Day.bookings(self) -> List<Booking> { book_all(xmltv.read(tv(@games)).listings, @league()) }
 
 fn Day.plan(self) -> Plan { plan.make(regular_lineup(), @bookings(), @league()) }
+
+fn Day.listings_with(self, fate: Fate) -> List<Listing> {
+  @plan().placements.filter(placement => placement.fate == fate).map(placement => placement.listing)
+}
+
+fn Day.without_channel(self) -> List<Listing> {
+  @listings_with(:airs_anyway) + @listings_with(:unplaced)
+}
 
 fn Day.as_listed(self) -> List<Listing> {
   @bookings().flat_map(booking => {
@@ -202,7 +211,7 @@ test "a broadcast that loses its overflow channel is still listed, though it isn
 
   overflow = Overflow { two: ["solo"] }
   later = Day { games: games + [game("solo", "0800-1100", "west/2")], overflow }
-  expect later.plan().unplaced.is_empty()
+  expect later.plan().unplaced().is_empty()
   expect changes_between(Day { games, overflow }, later)
     == ["solo Game east/1: no_room", "solo Game west/2: added"]
 }
@@ -214,11 +223,11 @@ test "a broadcast with no room moves to the first overflow channel that airs it,
   full = games + [game("one", "0800-1100", "west/1")]
   day = Day { ..free, games: each(full, full.reversed()) }
   expect changes_between(free, day) == ["one Game east/1: to {first}", "one Game west/1: added"]
-  expect changes_between(day, day).is_empty() and day.plan().unplaced.is_empty()
+  expect changes_between(day, day).is_empty() and day.plan().unplaced().is_empty()
 
   pinned = Day { ..day, pinned: ["east", "west"] }
   expect changes_from_listed(pinned) == ["one Game east/1: no_room"]
-  expect pinned.plan().unplaced.size == 1
+  expect pinned.plan().unplaced().size == 1
 }
 
 test "a broadcast moves in under a channel's own listing, if that's new or has a new time" {
@@ -379,10 +388,10 @@ test "each listing as given is said to have gone where it did go" {
   day = crowded_day(edit rng)
   for Change { listing, event } in changes_of_games(day, day.as_listed()) {
     match event {
-      :moved_to(other) => expect own_airing(listing, day.plan().placed) == other
+      :moved_to(other) => expect own_airing(listing, day.listings_with(:given_channel)) == other
         and same_airing(day.plan().guide.listings, other) is not none
       :moved_from(other) => expect own_airing(listing, day.as_listed()) == other
-      else => expect event is :no_room and day.plan().left_out.has(listing)
+      else => expect event is :no_room and day.without_channel().has(listing)
     }
   }
 }
@@ -404,7 +413,7 @@ test "each reason that's given is true, whatever has changed since the previous 
       given.tag == listing.tag and airings.count(airing => airing.position == given.position) == 2
     })
 
-    left_out = second.plan().left_out.count(missing => missing.tag == listing.tag)
+    left_out = second.without_channel().count(missing => missing.tag == listing.tag)
     alike = changes.count(change => change.listing.tag == listing.tag and change.event == event)
     match event {
       :withdrawn => expect alike <= aired - wanted and same_airing(listed, listing) is none

@@ -79,7 +79,7 @@ fn reconcile(options: Options) -> Outcome {
 
   // What isn't placed is in the notice of its channel's broadcaster, and there always is one.
   claim if succeeds {
-    every missing in result.plan.unplaced {
+    every missing in result.plan.unplaced() {
       result.league.has_broadcaster(missing.channel)
         and is_told(
           notice.alert(missing, result.league),
@@ -92,7 +92,7 @@ fn reconcile(options: Options) -> Outcome {
 
   // So is the warning, if the search gave up.
   claim if succeeds and result.plan.was_cut_short {
-    every missing in result.plan.unplaced {
+    every missing in result.plan.unplaced() {
       is_told(notice.warning, missing.channel, result.outputs, result.league)
     }
   }
@@ -165,7 +165,7 @@ fn reconcile(options: Options) -> Outcome {
   }
 
   // What's reported comes from a booking, whose channels all have a broadcaster.
-  prove every missing in schedule.unplaced { league.has_broadcaster(missing.channel) } by {
+  prove every missing in schedule.unplaced() { league.has_broadcaster(missing.channel) } by {
     accounting.has_broadcaster(
       missing, games.file.listings, league, regular.lineup, games.bookings, schedule,
     )
@@ -198,13 +198,13 @@ fn reconcile(options: Options) -> Outcome {
 }
 
 fn notices(league: League, baseline: Str, news: [Change], schedule: Plan) -> List<Output> {
-  claim every missing in schedule.unplaced {
+  claim every missing in schedule.unplaced() {
     if league.has_broadcaster(missing.channel) {
       is_told(notice.alert(missing, league), missing.channel, result, league)
     }
   }
 
-  claim every missing in schedule.unplaced {
+  claim every missing in schedule.unplaced() {
     if schedule.was_cut_short { is_told(notice.warning, missing.channel, result, league) }
   }
 
@@ -212,9 +212,9 @@ fn notices(league: League, baseline: Str, news: [Change], schedule: Plan) -> Lis
     is_told(notice.describe(change), change.listing.channel, result, league)
   }
 
+  unplaced = schedule.unplaced()
   league.broadcasters.map(broadcaster => {
-    text =
-      notice.write(broadcaster, baseline, news, schedule.unplaced, schedule.was_cut_short, league)
+    text = notice.write(broadcaster, baseline, news, unplaced, schedule.was_cut_short, league)
     Output { name: "notice-{broadcaster.id}.txt", contents: text.into_bytes() }
   })
 }
@@ -256,7 +256,7 @@ spec fn are_logged(unplaced: [Listing], league: League) -> Bool {
 }
 
 spec fn Outcome.lacks_required_game(self) -> Bool {
-  any listing in @plan.unplaced { notice.is_required(listing, @league) }
+  any listing in @plan.unplaced() { notice.is_required(listing, @league) }
 }
 
 fn save(outputs: [Output], folder: Path) {
@@ -268,14 +268,14 @@ fn save(outputs: [Output], folder: Path) {
 }
 
 fn report(outcome: Outcome) -> u8 {
-  claim are_logged(outcome.plan.unplaced, outcome.league)
+  claim are_logged(outcome.plan.unplaced(), outcome.league)
   claim result == if outcome.lacks_required_game() { 1 } else { 0 }
 
   // The only other line on standard error is the warning that the search gave up.
   claim Log.line.calls.size
-    == outcome.plan.unplaced.size + if outcome.plan.was_cut_short { 1 } else { 0 }
+    == outcome.plan.unplaced().size + if outcome.plan.was_cut_short { 1 } else { 0 }
 
-  unplaced = outcome.plan.unplaced
+  unplaced = outcome.plan.unplaced()
   for listing in unplaced {
     Log.line(system.unquoted_line(notice.alert(listing, outcome.league)))
   }
@@ -296,7 +296,7 @@ fn main() -> u8 {
   claim after reconcile(options) returned outcome {
     (result == 3 and save failed _)
       or (are_saved(outcome.outputs, options.out.path())
-        and are_logged(outcome.plan.unplaced, outcome.league)
+        and are_logged(outcome.plan.unplaced(), outcome.league)
         and result == if outcome.lacks_required_game() { 1 } else { 0 })
   }
 

@@ -4,6 +4,15 @@ import ./booking { Booking, are_separate }
 import ./lineup { Lineup, collide }
 import ./listing { Listing, same_airing }
 
+// What became of a listing that isn't canceled. The first two count as placed.
+pub type Fate =
+  | given_channel  // It has a channel, where it may share an airing with other listings.
+  | airs_anyway    // It was given none, but its own channel has that game or show at its times.
+  | unplaced       // It has to be reported.
+
+// The listing is on the channel that it was given, or else as it was listed.
+pub data Placement { listing: Listing, fate: Fate }
+
 // The guide has the same game or show, from any listing, on this one's channel and at its times.
 pub spec fn is_carried(guide: [Listing], listing: Listing) -> Bool {
   any airing in guide {
@@ -54,23 +63,197 @@ pub spec fn was_offered(
     })
 }
 
-// Each of the first games is on the channel that `channels` gives it. If that's none, earlier games
+// The listing is the booking's game on a channel that it may use, or its pregame show with it.
+pub spec fn is_part_of(listing: Listing, booking: Booking, guide: [Listing]) -> Bool {
+  game = booking.game.on(listing.channel)
+  booking.channels.has(listing.channel)
+    and is_carried(guide, game)
+    and (listing == game or (booking.pregame is some(show) and listing == show.on(listing.channel)))
+}
+
+// The rival is surer to be played. Or it's as sure, and is pinned if the booking is.
+spec fn may_keep_out(rival: Booking, booking: Booking) -> Bool {
+  if rival.status == booking.status {
+    rival.is_pinned or not booking.is_pinned
+  } else {
+    rival.status == :certain
+  }
+}
+
+// A game that may keep this one out is using the channel at the booking's time.
+pub spec fn is_taken(
+  channel: Text,
+  booking: Booking,
+  bookings: [Booking],
+  guide: [Listing],
+) -> Bool {
+  any rival in bookings {
+    may_keep_out(rival, booking)
+      and is_carried(guide, rival.game.on(channel))
+      and collide(rival.game.on(channel), booking.game.on(channel))
+  }
+}
+
+pub spec fn has_no_channel(listing: Listing, placements: [Placement]) -> Bool {
+  any placement in placements {
+    placement.listing == listing and placement.fate != :given_channel
+  }
+}
+
+// The listing is on the air just if it counts as placed. With no channel, it's a game or a show
+// that isn't canceled, and it airs nowhere unless that's where it's listed.
+pub spec fn Placement.is_true_of(self, guide: [Listing], bookings: [Booking]) -> Bool {
+  is_carried(guide, @listing) == (@fate != :unplaced)
+    and (@fate == :given_channel
+      or (is_wanted(@listing, bookings) and not airs_elsewhere(guide, @listing)))
+}
+
+// It's a game or a show that isn't canceled, just as it was booked.
+pub spec fn is_wanted(listing: Listing, bookings: [Booking]) -> Bool {
+  any booking in bookings {
+    booking.status != :canceled and (listing == booking.game or listing == booking.pregame)
+  }
+}
+
+// Each booking may keep out all the later ones.
+pub spec fn are_by_priority(queue: [Booking]) -> Bool {
+  every j in 0..queue.size {
+    every i in 0..j { may_keep_out(queue[i], queue[j]) }
+  }
+}
+
+// These two gather what plan.make claims of one booking's game, and of its pregame show.
+pub spec fn is_game_settled(
+  booking: Booking,
+  queue: [Booking],
+  guide: [Listing],
+  placements: [Placement],
+) -> Bool {
+  (not is_carried(guide, booking.game) or guide.has(booking.game))
+    and if airs(guide, booking) {
+      not placements.has(Placement { listing: booking.game, fate: :unplaced })
+    } else {
+      has_no_channel(booking.game, placements)
+        and every channel in booking.channels { is_taken(channel, booking, queue, guide) }
+    }
+}
+
+pub spec fn is_show_settled(booking: Booking, guide: [Listing], placements: [Placement]) -> Bool {
+  show = booking.pregame else return true
+  was_offered(show, booking, guide, guide)
+    and (airs_with_game(show, booking, guide, guide) or has_no_channel(show, placements))
+}
+
+// Returns the games and shows that air, and what became of each listing. `choices` are only
+// proposals, so the claims hold whatever they are.
+pub fn place_all(queue: [Booking], choices: [Size?]) -> (Lineup, List<Placement>) {
+  proved require are_separate(queue) and are_by_priority(queue)
+  proved require every booking in queue { booking.status != :canceled }
+  claim every booking in queue { is_game_settled(booking, queue, result.0.listings, result.1) }
+  claim every booking in queue { is_show_settled(booking, result.0.listings, result.1) }
+  claim every placement in result.1 { placement.is_true_of(result.0.listings, queue) }
+  claim every listing in result.0.listings {
+    any booking in queue { is_part_of(listing, booking, result.0.listings) }
+  }
+
+  var games = Lineup.empty()
+  rooms = place_games(edit games, queue, choices)
+  var playoffs = copy games
+  given_to_shows = place_pregames(edit playoffs, games, queue, rooms)
+  of_games = placements_of_games(games, queue, rooms)
+  of_shows = placements_of_shows(playoffs, queue, rooms, given_to_shows)
+
+  prove are_placed(queue, rooms, playoffs.listings)
+  prove every at, booking in queue {
+    if rooms[at] is none {
+      every channel in booking.channels { is_taken(channel, booking, queue, playoffs.listings) }
+    }
+  }
+
+  prove every listing in playoffs.listings {
+    listing.tag?.part != :game or games.listings.has(listing)
+  }
+
+  prove every booking in queue {
+    airs(playoffs.listings, booking) == airs(games.listings, booking)
+  }
+
+  prove every at, booking in queue {
+    rooms[at] is not none or not airs_elsewhere(games.listings, booking.game)
+  }
+
+  prove every placement in of_games { placement.is_true_of(playoffs.listings, queue) }
+  prove every booking in queue { is_show_settled(booking, playoffs.listings, of_shows) } by {
+    adding_keeps_shows(booking, games.listings, playoffs.listings, playoffs.listings)
+  }
+
+  (playoffs, of_games + of_shows)
+}
+
+// What's true of a show stays true as anything but games is added.
+proof fn adding_keeps_shows(
+  booking: Booking,
+  games: [Listing],
+  playoffs: [Listing],
+  guide: [Listing],
+) {
+  require booking.game.tag?.part == :game
+  require every listing in games { guide.has(listing) }
+  require every listing in playoffs { guide.has(listing) }
+  require every listing in guide { listing.tag?.part != :game or games.has(listing) }
+  claim if booking.pregame is some(show) and was_offered(show, booking, games, playoffs) {
+    was_offered(show, booking, guide, guide)
+  }
+
+  claim if booking.pregame is some(show) and airs_with_game(show, booking, games, playoffs) {
+    airs_with_game(show, booking, guide, guide)
+  }
+}
+
+// All that `place_all` claims still holds of the whole guide, and among all the bookings.
+pub proof fn only_playoffs_count(
+  queue: [Booking],
+  bookings: [Booking],
+  placements: [Placement],
+  playoffs: [Listing],
+  guide: [Listing],
+) {
+  require are_separate(queue) and every booking in queue { bookings.has(booking) }
+  require every listing: Listing {
+    playoffs.has(listing) == (listing.tag is not none and guide.has(listing))
+  }
+
+  require every booking in queue { is_game_settled(booking, queue, playoffs, placements) }
+  require every booking in queue { is_show_settled(booking, playoffs, placements) }
+  require every placement in placements { placement.is_true_of(playoffs, queue) }
+  claim every booking in queue { is_game_settled(booking, bookings, guide, placements) }
+  claim every booking in queue { is_show_settled(booking, guide, placements) } by {
+    adding_keeps_shows(booking, playoffs, playoffs, guide)
+  }
+
+  claim every placement in placements { placement.is_true_of(guide, bookings) }
+
+  prove every booking in queue { airs(guide, booking) == airs(playoffs, booking) }
+  prove every placement in placements { placement.listing.tag is not none }
+}
+
+// Each of the first games is on the channel that `rooms` gives it. If that's none, earlier games
 // have all of its channels.
-pub spec fn are_placed(queue: [Booking], channels: [Text?], listings: [Listing]) -> Bool {
-  channels.size <= queue.size and every at in 0..channels.size {
-    if channels[at] is some(channel) {
+spec fn are_placed(queue: [Booking], rooms: [Text?], listings: [Listing]) -> Bool {
+  rooms.size <= queue.size and every at in 0..rooms.size {
+    if rooms[at] is some(channel) {
       queue[at].channels.has(channel) and is_carried(listings, queue[at].game.on(channel))
     } else {
       every channel in queue[at].channels {
         any rival in 0..at {
-          channels[rival] == channel and queue[rival].game.slot.overlaps(queue[at].game.slot)
+          rooms[rival] == channel and queue[rival].game.slot.overlaps(queue[at].game.slot)
         }
       }
     }
   }
 }
 
-pub fn carries(lineup: Lineup, listing: Listing) -> Bool {
+fn carries(lineup: Lineup, listing: Listing) -> Bool {
   claim result == is_carried(lineup.listings, listing)
 
   same_airing(lineup.listings, listing) is not none
@@ -97,29 +280,28 @@ spec fn stands_for(listing: Listing, game: Listing, queue: [Booking]) -> Bool {
     and every own in queue { listing == own.game or not listing.is_same_airing(own.game) }
 }
 
-spec fn is_placed_game(listing: Listing, queue: [Booking], channels: [Text?]) -> Bool {
-  any at in 0..min(queue.size, channels.size) {
-    channels[at] == listing.channel
-      and stands_for(listing, queue[at].game.on(listing.channel), queue)
+spec fn is_placed_game(listing: Listing, queue: [Booking], rooms: [Text?]) -> Bool {
+  any at in 0..min(queue.size, rooms.size) {
+    rooms[at] == listing.channel and stands_for(listing, queue[at].game.on(listing.channel), queue)
   }
 }
 
-// Returns the channel where each game has room.
-pub fn place_games(edit lineup: Lineup, queue: [Booking], choices: [Size?]) -> List<Text?> {
+// Returns each game's room, which is the channel where it was added, or none if it had no room.
+fn place_games(edit lineup: Lineup, queue: [Booking], choices: [Size?]) -> List<Text?> {
   require lineup.listings.is_empty()
   proved require are_separate(queue)
   claim result.size == queue.size and are_placed(queue, result, lineup.listings)
   claim every listing in lineup.listings { is_placed_game(listing, queue, result) }
 
-  var channels = List<Text?>()
+  var rooms = List<Text?>()
   for at, booking in queue {
-    invariant channels.size == at and are_placed(queue, channels, lineup.listings)
-    invariant every listing in lineup.listings { is_placed_game(listing, queue, channels) }
+    invariant rooms.size == at and are_placed(queue, rooms, lineup.listings)
+    invariant every listing in lineup.listings { is_placed_game(listing, queue, rooms) }
 
-    channels.push(place(edit lineup, booking, choices[at], queue))
+    rooms.push(place(edit lineup, booking, choices[at], queue))
   }
 
-  channels
+  rooms
 }
 
 // Adds the game on the proposed channel, or else on the first that has room for all of it.
@@ -163,40 +345,73 @@ spec fn can_air_on(channel: Text?, booking: Booking, games: Lineup) -> Bool {
   booking.channels.has(id) and is_carried(games.listings, booking.game.on(id))
 }
 
-// Each placed listing is on the channel that it got, and the others are as they were listed.
-pub data Fates { placed: List<Listing> = [], left_out: List<Listing> = [] }
-
-// With no room, a listing that only shares its own channel's airing hasn't gone anywhere.
-fn Fates.record(edit self, listing: Listing, channel: Text?, room: Text?) {
+// `channel` is where the listing counts as placed. If its game had no room and it only shares its
+// own channel's airing, it hasn't been given anything.
+fn placement_of(listing: Listing, channel: Text?, room: Text?, lineup: Lineup) -> Placement {
   if channel is some(found) and (room is not none or found != listing.channel) {
-    @placed.push(listing.on(found))
-  } else {
-    @left_out.push(listing)
+    return Placement { listing: listing.on(found), fate: :given_channel }
   }
+
+  Placement { listing, fate: if carries(lineup, listing) { :airs_anyway } else { :unplaced } }
 }
 
-pub fn fates_of_games(games: Lineup, queue: [Booking], channels: [Text?]) -> Fates {
-  require channels.size == queue.size
-  proved require every at, booking in queue { can_air_on(channels[at], booking, games) }
-  claim every game in result.placed { is_carried(games.listings, game) }
-  claim every booking in queue {
-    airs(games.listings, booking) or result.left_out.has(booking.game)
+fn placements_of_games(games: Lineup, queue: [Booking], rooms: [Text?]) -> List<Placement> {
+  require rooms.size == queue.size
+  proved require every at, booking in queue { can_air_on(rooms[at], booking, games) }
+  claim result.size == queue.size
+  claim every at, placement in result {
+    placement.listing.tag == queue[at].game.tag
+      and is_carried(games.listings, placement.listing) == (placement.fate != :unplaced)
+      and (placement.fate == :given_channel
+        or (placement.listing == queue[at].game and rooms[at] is none))
+      and (placement.fate == :airs_anyway
+        or airs(games.listings, queue[at]) == (placement.fate == :given_channel))
   }
 
-  claim every game in result.left_out {
-    any at, booking in queue {
-      game == booking.game
-        and channels[at] is none
-        and (is_carried(games.listings, game) or not airs(games.listings, booking))
-    }
-  }
-
-  var fates = Fates {}
+  var placements = List<Placement>()
   for at, booking in queue {
-    fates.record(booking.game, channel_of(booking, channels[at], games), channels[at])
+    channel = channel_of(booking, rooms[at], games)
+    placements.push(placement_of(booking.game, channel, rooms[at], games))
   }
 
-  fates
+  placements
+}
+
+// This has to wait until all the shows are placed, as a later one may air in an earlier one's
+// place.
+fn placements_of_shows(
+  playoffs: Lineup,
+  queue: [Booking],
+  rooms: [Text?],
+  given: [Text?],
+) -> List<Placement> {
+  require rooms.size == queue.size and given.size == queue.size
+  proved require every booking in queue { booking.status != :canceled }
+  proved require every at, booking in queue { is_show_on(given[at], booking, playoffs.listings) }
+  claim every placement in result { placement.is_true_of(playoffs.listings, queue) }
+  claim every placement in result {
+    any booking in queue { booking.pregame?.tag == placement.listing.tag }
+  }
+
+  claim every at, booking in queue {
+    if booking.pregame is some(show) and given[at] is none { has_no_channel(show, result) }
+  }
+
+  var placements = List<Placement>()
+  for at, booking in queue {
+    show = booking.pregame else continue
+    placements.push(placement_of(show, given[at], rooms[at], playoffs))
+  }
+
+  placements
+}
+
+// If there's a channel, it airs the booking's show. The listing has moved only if that's not its
+// own.
+spec fn is_show_on(channel: Text?, booking: Booking, guide: [Listing]) -> Bool {
+  show = booking.pregame else return true
+  id = channel else return not airs_elsewhere(guide, show)
+  is_carried(guide, show.on(id)) and (id != show.channel or not airs_elsewhere(guide, show))
 }
 
 // It's a booking's show, on a channel where that booking's game can air.
@@ -219,50 +434,48 @@ spec fn adds_only_pregames(
   }
 }
 
-pub fn place_pregames(
+// Returns the channel where each booking's show counts as placed, if it found one.
+fn place_pregames(
   edit lineup: Lineup,
   games: Lineup,
   queue: [Booking],
-  channels: [Text?],
-) -> Fates {
-  require channels.size == queue.size
+  rooms: [Text?],
+) -> List<Text?> {
+  require rooms.size == queue.size
   proved require are_separate(queue)
-  proved require every at, booking in queue { can_air_on(channels[at], booking, games) }
+  proved require every at, booking in queue { can_air_on(rooms[at], booking, games) }
   proved require every listing in lineup.listings { listing.tag?.part == :game }
   claim adds_only_pregames(lineup.listings, old lineup.listings, queue, games)
-  claim every show in result.placed { is_carried(lineup.listings, show) }
-  claim every show in result.left_out {
-    (any booking in queue { booking.pregame == show }) and not airs_elsewhere(lineup.listings, show)
+  claim result.size == queue.size and every at, booking in queue {
+    can_air_on(result[at], booking, games) and is_show_on(result[at], booking, lineup.listings)
   }
 
   claim every booking in queue {
     if booking.pregame is some(show) { was_offered(show, booking, games.listings, lineup.listings) }
   }
 
-  claim every booking in queue {
-    if booking.pregame is some(show) {
-      airs_with_game(show, booking, games.listings, lineup.listings) or result.left_out.has(show)
-    }
-  }
-
-  var fates = Fates {}
+  var given = List<Text?>()
   for at, booking in queue {
     invariant adds_only_pregames(lineup.listings, old lineup.listings, queue, games)
-    invariant every show in fates.left_out {
-      (any done in 0..at { queue[done].pregame == show })
-        and not airs_elsewhere(lineup.listings, show)
+    invariant given.size == at and every done in 0..at {
+      can_air_on(given[done], queue[done], games)
+        and is_show_on(given[done], queue[done], lineup.listings)
     }
 
     invariant every later in at..queue.size {
       if queue[later].pregame is some(show) { not airs_elsewhere(lineup.listings, show) }
     }
 
-    show = booking.pregame else continue
-    channel = place_pregame(edit lineup, show, booking, channels[at], games, queue)
-    fates.record(show, channel, channels[at])
+    given.push(
+      if booking.pregame is some(show) {
+        place_pregame(edit lineup, show, booking, rooms[at], games, queue)
+      } else {
+        none
+      }
+    )
   }
 
-  fates
+  given
 }
 
 // Adds the show where its game counts as placed. Failing that, it keeps any channel that its game

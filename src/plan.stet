@@ -6,51 +6,35 @@ import ./lineup { Lineup, collide }
 import ./listing { Listing }
 import ./patches { are_covered, is_patch_in }
 import ./placing {
-  airs, airs_elsewhere, airs_with_game, are_placed, carries, fates_of_games, is_carried,
-  place_games, place_pregames, was_offered,
+  Placement, airs, airs_with_game, has_no_channel, is_carried, is_part_of, is_taken, is_wanted,
+  airs_elsewhere, are_by_priority, place_all, was_offered,
 }
 import ./search
 import ./stretch { Stretch, are_disjoint, is_shared_out }
 
 pub data Plan {
   guide: Lineup,
-  placed: List<Listing>,     // Each game and show on the channel that it got, which it may share.
-  left_out: List<Listing>,   // Those that aren't canceled, but got none.
-  unplaced: List<Listing>,   // Those of them to report, as they don't air where they're listed.
+  // What became of each game and pregame show that isn't canceled.
+  placements: List<Placement>,
   displaced: List<Listing>,  // The regular programs that aren't in the guide whole.
   stretches: List<Stretch>,  // What the games and shows leave of their time.
   was_cut_short: Bool,       // The search gave up somewhere, so there may be a better plan.
 }
 
+// The games and pregame shows to report.
+pub fn Plan.unplaced(self) -> List<Listing> {
+  claim every listing: Listing {
+    result.has(listing) == any placement in @placements {
+      placement.listing == listing and placement.fate == :unplaced
+    }
+  }
+
+  @placements.filter(placement => placement.fate == :unplaced).map(placement => placement.listing)
+}
+
 pub spec fn airs_anywhere(guide: [Listing], listing: Listing) -> Bool {
   any airing in guide {
     airing.tag == listing.tag and airing.position == listing.position
-  }
-}
-
-// The listing is the booking's game on a channel that it may use, or its pregame show with it.
-spec fn is_part_of(listing: Listing, booking: Booking, guide: [Listing]) -> Bool {
-  game = booking.game.on(listing.channel)
-  booking.channels.has(listing.channel)
-    and is_carried(guide, game)
-    and (listing == game or (booking.pregame is some(show) and listing == show.on(listing.channel)))
-}
-
-// The rival is surer to be played. Or it's as sure, and is pinned if the booking is.
-spec fn may_keep_out(rival: Booking, booking: Booking) -> Bool {
-  if rival.status == booking.status {
-    rival.is_pinned or not booking.is_pinned
-  } else {
-    rival.status == :certain
-  }
-}
-
-// A game that may keep this one out is using the channel at the booking's time.
-spec fn is_taken(channel: Text, booking: Booking, bookings: [Booking], guide: [Listing]) -> Bool {
-  any rival in bookings {
-    may_keep_out(rival, booking)
-      and is_carried(guide, rival.game.on(channel))
-      and collide(rival.game.on(channel), booking.game.on(channel))
   }
 }
 
@@ -86,11 +70,11 @@ pub fn make(
   proved require are_separate(bookings)
   proved require every listing in regular.listings { listing.is_regular() }
 
-  // A game that isn't canceled airs whole, or else is left out.
+  // A game that isn't canceled airs whole, or else has no channel.
   claim every booking in bookings {
     booking.status == :canceled
       or airs(result.guide.listings, booking)
-      or result.left_out.has(booking.game)
+      or has_no_channel(booking.game, result.placements)
   }
 
   // It's left out only if other games have all of its channels, and never for a less certain one.
@@ -103,11 +87,11 @@ pub fn make(
       }
   }
 
-  // Its pregame show airs with it, or else is left out. It never gives way to a regular program.
+  // Its pregame show airs with it, or else has no channel. It never gives way to a regular program.
   claim every booking in bookings {
     if booking.status != :canceled and booking.pregame is some(show) {
       airs_with_game(show, booking, result.guide.listings, result.guide.listings)
-        or result.left_out.has(show)
+        or has_no_channel(show, result.placements)
     }
   }
 
@@ -124,30 +108,20 @@ pub fn make(
     }
   }
 
-  // What's called left out isn't canceled, and airs nowhere unless it's where it's listed.
-  claim every missing in result.left_out {
-    any booking in bookings {
-      booking.status != :canceled and (missing == booking.game or missing == booking.pregame)
-    }
+  // Each fate is true. So what has no channel is reported just if it doesn't air where it's listed.
+  claim every placement in result.placements {
+    placement.is_true_of(result.guide.listings, bookings)
   }
 
-  claim every missing in result.left_out { not airs_elsewhere(result.guide.listings, missing) }
-
-  // What's called placed is on the air, from its own listing or another.
-  claim every listing in result.placed { is_carried(result.guide.listings, listing) }
-
   // There are no false alarms, on a channel where the guide has it at those times or anywhere else.
-  claim every missing in result.unplaced {
-    result.left_out.has(missing) and not is_carried(result.guide.listings, missing)
+  claim every missing in result.unplaced() {
+    is_wanted(missing, bookings)
+      and not is_carried(result.guide.listings, missing)
+      and not airs_elsewhere(result.guide.listings, missing)
   }
 
   claim every booking in bookings {
-    if airs(result.guide.listings, booking) { not result.unplaced.has(booking.game) }
-  }
-
-  // All else that's left out is reported.
-  claim every missing in result.left_out {
-    result.unplaced.has(missing) or is_carried(result.guide.listings, missing)
+    if airs(result.guide.listings, booking) { not result.unplaced().has(booking.game) }
   }
 
   // Nothing of a canceled game airs, nor a pregame show without its game, and neither is cut short.
@@ -202,24 +176,17 @@ pub fn make(
 
   queue = by_priority(bookings)
   proposal = search.propose(queue, max_steps)
-  var games = Lineup.empty()
-  channels = place_games(edit games, queue, proposal.choices)
-  game_fates = fates_of_games(games, queue, channels)
-  prove every game in game_fates.left_out {
-    game.tag?.part == :game and not airs_elsewhere(games.listings, game)
-  }
-
-  var playoffs = copy games
-  show_fates = place_pregames(edit playoffs, games, queue, channels)
-  prove every show in show_fates.left_out { show.tag?.part == :pregame }
+  (playoffs, placements) = place_all(queue, proposal.choices)
   displaced = playoffs.shut_out(regular)
   stretches = stretch.find_all(displaced, playoffs)
   guide = merge(playoffs, regular, stretches, league)
-  prove every listing in playoffs.listings { listing.tag is not none }
+
+  // The claims follow from those of the calls above, as merging adds no game or show.
   prove every listing: Listing {
     playoffs_in(guide).has(listing) == playoffs.listings.has(listing)
   }
 
+  proof placing.only_playoffs_count(queue, bookings, placements, playoffs.listings, guide.listings)
   proof stretch.order_is_ignored(displaced, stretches, playoffs.listings, playoffs_in(guide))
   prove every program in displaced {
     if league.fill(program.channel) is not none { is_spanned(program, guide.listings) }
@@ -227,69 +194,7 @@ pub fn make(
     is_never_dark(program, playoffs, stretches, guide, league)
   }
 
-  prove are_placed(queue, channels, guide.listings)
-  prove every at, booking in queue {
-    if channels[at] is none {
-      every channel in booking.channels { is_taken(channel, booking, bookings, guide.listings) }
-    }
-  }
-
-  prove every listing in playoffs.listings {
-    any booking in queue { is_part_of(listing, booking, guide.listings) }
-  }
-
-  prove every listing in games.listings { guide.listings.has(listing) }
-  prove every listing in guide.listings { listing.tag is none or playoffs.listings.has(listing) }
-  prove every listing in guide.listings {
-    listing.tag?.part != :game or games.listings.has(listing)
-  }
-
-  prove every booking in queue {
-    airs(guide.listings, booking) == airs(games.listings, booking)
-  }
-
-  prove every booking in queue {
-    if booking.pregame is some(show) {
-      was_offered(show, booking, guide.listings, guide.listings)
-        and (airs_with_game(show, booking, guide.listings, guide.listings)
-          or show_fates.left_out.has(show))
-    }
-  } by {
-    if booking.pregame is some(show) {
-      merging_keeps_shows(show, booking, games.listings, playoffs.listings, guide.listings)
-    }
-  }
-
-  prove every game in game_fates.left_out { not airs_elsewhere(guide.listings, game) }
-  prove every show in show_fates.left_out { not airs_elsewhere(guide.listings, show) }
-
-  left_out = game_fates.left_out + show_fates.left_out
-  Plan {
-    guide,
-    placed: game_fates.placed + show_fates.placed,
-    left_out,
-    unplaced: not_carried(left_out, playoffs),
-    displaced,
-    stretches,
-    was_cut_short: proposal.was_cut_short,
-  }
-}
-
-proof fn merging_keeps_shows(
-  show: Listing,
-  booking: Booking,
-  games: [Listing],
-  playoffs: [Listing],
-  guide: [Listing],
-) {
-  require booking.game.tag?.part == :game
-  require every listing in games { guide.has(listing) }
-  require every listing in playoffs { guide.has(listing) }
-  require every listing in guide { listing.tag?.part != :game or games.has(listing) }
-  claim if was_offered(show, booking, games, playoffs) { was_offered(show, booking, guide, guide) }
-  claim if airs_with_game(show, booking, games, playoffs) {
-    airs_with_game(show, booking, guide, guide)
-  }
+  Plan { guide, placements, displaced, stretches, was_cut_short: proposal.was_cut_short }
 }
 
 // Each is a stretch that the playoffs leave of a regular program that they displace.
@@ -366,14 +271,6 @@ proof fn is_never_dark(
   claim is_spanned(program, guide.listings)
 }
 
-fn not_carried(left_out: [Listing], playoffs: Lineup) -> List<Listing> {
-  claim every listing: Listing {
-    result.has(listing) == (left_out.has(listing) and not is_carried(playoffs.listings, listing))
-  }
-
-  left_out.filter(listing => not carries(playoffs, listing))
-}
-
 // Certain games come before possible ones, then pinned before unpinned, then earlier before later,
 // then in the file's order. So a certain game moves aside for a possible one that's pinned, as it
 // would for any game with no other channel, but is never left out for it.
@@ -381,9 +278,7 @@ fn by_priority(bookings: [Booking]) -> List<Booking> {
   claim if are_separate(bookings) { are_separate(result) }
   claim every booking in bookings { booking.status == :canceled or result.has(booking) }
   claim every booking in result { booking.status != :canceled and bookings.has(booking) }
-  claim every j in 0..result.size {
-    every i in 0..j { may_keep_out(result[i], result[j]) }
-  }
+  claim are_by_priority(result)
 
   in_order = bookings.sorted_by(booking => (not booking.is_pinned, booking.game.slot.start))
   in_order.filter(booking => booking.status == :certain)

@@ -18,7 +18,7 @@ fn planned(
   bookings = book_all(xmltv.read(tv(games)).listings, league)
   plan = make(Lineup.of(xmltv.read(tv(regular)).listings), bookings, league)
   in_guide_order(plan.guide.listings).map(listing => "{listing.channel}: {plain_title(listing)}")
-    + plan.unplaced.map(listing => "no room: {plain_title(listing)}")
+    + plan.unplaced().map(listing => "no room: {plain_title(listing)}")
 }
 
 fn plain_title(listing: Listing) -> Text { listing.title().trim_suffix(" (if necessary)") }
@@ -245,7 +245,7 @@ test "if the search gives up, each game takes the first free channel, and the pl
   bookings[0].channels += List.filled_by(9, number => "feed {number}")
   plan = make(Lineup.empty(), bookings, league, max_steps: 0)
   expect plan.guide.listings == [bookings[0].game, bookings[1].game.on("two")]
-  expect plan.unplaced == [bookings[2].game] and plan.was_cut_short
+  expect plan.unplaced() == [bookings[2].game] and plan.was_cut_short
 }
 
 // Three games, each on up to three channels and often at the same times. Shows vary in length, and
@@ -320,7 +320,7 @@ test "drawn simulcasts have the plain model's listings, shows and reports" {
   plan = make(Lineup.empty(), bookings, league)
   (guide, reported) = shared_out(by_priority(bookings))
   expect in_guide_order(plan.guide.listings) == in_guide_order(guide)
-  expect plan.unplaced.sorted_by(listing => listing.position)
+  expect plan.unplaced().sorted_by(listing => listing.position)
     == reported.sorted_by(listing => listing.position)
 }
 
