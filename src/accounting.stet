@@ -3,21 +3,16 @@ import ./booking { Booking, are_bookings_of, are_separate }
 import ./league { League }
 import ./lineup { Lineup }
 import ./listing { Listing, are_numbered }
-import ./placing { airs_elsewhere, has_no_channel, is_carried }
-import ./plan { Plan, airs_anywhere, make }
+import ./on_air {
+  any_listing_airs, any_listing_airs_on, any_listing_airs_on_overflow, this_listing_airs_anywhere,
+  this_listing_airs_elsewhere,
+}
+import ./placing { has_no_channel }
+import ./plan { Plan, make }
 
 spec fn is_reported(listed: Listing, plan: Plan) -> Bool {
   any missing in plan.unplaced() {
     missing.tag == listed.tag and missing.position == listed.position
-  }
-}
-
-// The guide has the same game or show, at its times, on a channel that it may overflow to.
-spec fn airs_on_overflow(listed: Listing, guide: [Listing], league: League) -> Bool {
-  listed.tag is some(tag) and not league.is_pinned(tag.game) and any airing in guide {
-    airing.tag == tag
-      and airing.slot == listed.slot
-      and league.permits(listed.channel, airing.channel)
   }
 }
 
@@ -26,13 +21,15 @@ spec fn airs_on_overflow(listed: Listing, guide: [Listing], league: League) -> B
 // a game, and may for a show.
 pub spec fn is_accounted_for(listed: Listing, plan: Plan, league: League) -> Bool {
   tag = listed.tag else return false
-  airs = airs_anywhere(plan.guide.listings, listed) or is_carried(plan.guide.listings, listed)
+  guide = plan.guide.listings
+  is_on_air = this_listing_airs_anywhere(guide, listed) or any_listing_airs(guide, listed)
   if league.status(tag.game) == :canceled {
-    not airs and not is_reported(listed, plan)
+    not is_on_air and not is_reported(listed, plan)
   } else if is_reported(listed, plan) {
-    not airs and (tag.part == :pregame or not airs_on_overflow(listed, plan.guide.listings, league))
+    not is_on_air
+      and (tag.part == :pregame or not any_listing_airs_on_overflow(guide, listed, league))
   } else {
-    airs or airs_on_overflow(listed, plan.guide.listings, league)
+    is_on_air or any_listing_airs_on_overflow(guide, listed, league)
   }
 }
 
@@ -59,7 +56,7 @@ pub proof fn nothing_is_lost(
     guide = plan.guide.listings
     channels_are_the_leagues(listed, own, booking, listings, league, bookings, guide)
     prove booking.status == :canceled
-      or airs_on_any(booking.channels, own, guide)
+      or any_listing_airs_on(guide, own, booking.channels)
       or has_no_channel(own, plan.placements)
     prove every missing in plan.unplaced() {
       any other in bookings { missing == other.game or missing == other.pregame }
@@ -71,18 +68,14 @@ pub proof fn nothing_is_lost(
 
     prove is_reported(listed, plan) == plan.unplaced().has(own)
     prove if plan.unplaced().has(own) {
-      not is_carried(guide, own) and not airs_elsewhere(guide, own)
+      not any_listing_airs(guide, own) and not this_listing_airs_elsewhere(guide, own)
     }
 
-    prove if plan.unplaced().has(own) { not airs_anywhere(guide, listed) }
+    prove if plan.unplaced().has(own) { not this_listing_airs_anywhere(guide, listed) }
     prove if plan.unplaced().has(own) and tag.part == :game {
-      not airs_on_any(booking.channels, own, guide)
+      not any_listing_airs_on(guide, own, booking.channels)
     }
   }
-}
-
-spec fn airs_on_any(channels: [Text], listing: Listing, guide: [Listing]) -> Bool {
-  any channel in channels { is_carried(guide, listing.on(channel)) }
 }
 
 proof fn channels_are_the_leagues(
@@ -97,8 +90,8 @@ proof fn channels_are_the_leagues(
   require are_bookings_of(bookings, listings, league) and bookings.has(booking)
   require own.is_same_airing(listed) and own.channel == booking.game.channel
   require own.tag?.game == booking.game.tag?.game and booking.channels.has(own.channel)
-  claim airs_on_any(booking.channels, own, guide)
-    == (is_carried(guide, listed) or airs_on_overflow(listed, guide, league))
+  claim any_listing_airs_on(guide, own, booking.channels)
+    == (any_listing_airs(guide, listed) or any_listing_airs_on_overflow(guide, listed, league))
 }
 
 // If it's a pinned game or its pregame show, the games file lists it on this very channel.

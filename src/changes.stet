@@ -5,8 +5,9 @@ import ./lineup { Lineup, collide }
 import ./listing {
   Listing, ProgramId, have_broadcasters, patches_in, same_airing, says_if_necessary,
 }
+import ./on_air { any_listing_airs }
 import ./pairing { Pair, are_believable, is_from, is_listed_at, pair_by_game, pair_off }
-import ./placing { Placement, is_carried }
+import ./placing { Placement }
 import ./plan { Plan }
 
 pub type Event =
@@ -120,7 +121,7 @@ spec fn Change.is_departure(self, before: [Listing], plan: Plan, league: League)
     and (@event is :canceled) == (league.status(tag.game) == :canceled)
     and match @event {
       :canceled | :withdrawn => true
-      :moved_to(other) => other.tag == tag and is_carried(plan.guide.listings, other)
+      :moved_to(other) => other.tag == tag and any_listing_airs(plan.guide.listings, other)
       :no_room | :not_permitted => any placement in plan.placements {
         placement.listing.tag == tag and placement.fate != :given_channel
       }
@@ -163,7 +164,7 @@ spec fn Change.is_true_move(
 ) -> Bool {
   :moved_to(other) = @event else return true
   other.tag?.part != :game
-    or not is_carried(before, other)
+    or not any_listing_airs(before, other)
     or is_listed_at(other, @listing, bookings)
     or any rival in listed { rival.tag == other.tag and rival != other }
 }
@@ -198,7 +199,7 @@ spec fn Change.is_of_patch(self, before: [Listing], guide: [Listing]) -> Bool {
 // All that counts as placed is in the guide.
 spec fn are_on_air(plan: Plan) -> Bool {
   every placement in plan.placements {
-    placement.fate == :unplaced or is_carried(plan.guide.listings, placement.listing)
+    placement.fate == :unplaced or any_listing_airs(plan.guide.listings, placement.listing)
   }
 }
 
@@ -279,7 +280,7 @@ proof fn pairs_make_true_moves(
 
 // They're all on the air, and include each listing that was given a channel.
 spec fn are_destinations_in(listings: [Listing], plan: Plan) -> Bool {
-  (every listing in listings { is_carried(plan.guide.listings, listing) })
+  (every listing in listings { any_listing_airs(plan.guide.listings, listing) })
     and every placement in plan.placements {
       placement.fate != :given_channel or listings.has(placement.listing)
     }

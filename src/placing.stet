@@ -3,6 +3,10 @@
 import ./booking { Booking, are_separate }
 import ./lineup { Lineup, collide }
 import ./listing { Listing, same_airing }
+import ./on_air {
+  any_listing_airs, any_listing_airs_on, any_listing_airs_where_given, any_listing_airs_with_game,
+  this_listing_airs_elsewhere,
+}
 
 // What became of a listing that isn't canceled. The first two count as placed.
 pub type Fate =
@@ -12,37 +16,6 @@ pub type Fate =
 
 // The listing is on the channel that it was given, or else as it was listed.
 pub data Placement { listing: Listing, fate: Fate }
-
-// The guide has the same game or show, from any listing, on this one's channel and at its times.
-pub spec fn is_carried(guide: [Listing], listing: Listing) -> Bool {
-  any airing in guide {
-    airing.tag == listing.tag and airing.channel == listing.channel and airing.slot == listing.slot
-  }
-}
-
-// The game counts as placed: the guide has it, at its listed times, on a channel that it may use.
-pub spec fn airs(guide: [Listing], booking: Booking) -> Bool {
-  any channel in booking.channels { is_carried(guide, booking.game.on(channel)) }
-}
-
-// This very listing airs, and not just as it's listed.
-pub spec fn airs_elsewhere(guide: [Listing], listing: Listing) -> Bool {
-  any airing in guide {
-    airing.tag == listing.tag and airing.position == listing.position and airing != listing
-  }
-}
-
-// The guide has the show, at its listed times, on a channel where its game counts as placed.
-pub spec fn airs_with_game(
-  show: Listing,
-  booking: Booking,
-  games: [Listing],
-  guide: [Listing],
-) -> Bool {
-  any channel in booking.channels {
-    is_carried(games, booking.game.on(channel)) and is_carried(guide, show.on(channel))
-  }
-}
 
 // The show is in the guide, or else a game or another show is using its time.
 spec fn has_had_turn(show: Listing, guide: [Listing]) -> Bool {
@@ -57,17 +30,18 @@ pub spec fn was_offered(
   games: [Listing],
   guide: [Listing],
 ) -> Bool {
-  (not is_carried(games, booking.game) or has_had_turn(show, guide))
-    and (not airs(games, booking) or any channel in booking.channels {
-      is_carried(games, booking.game.on(channel)) and has_had_turn(show.on(channel), guide)
-    })
+  (not any_listing_airs(games, booking.game) or has_had_turn(show, guide))
+    and (not any_listing_airs_on(games, booking.game, booking.channels)
+      or any channel in booking.channels {
+        any_listing_airs(games, booking.game.on(channel)) and has_had_turn(show.on(channel), guide)
+      })
 }
 
 // The listing is the booking's game on a channel that it may use, or its pregame show with it.
 pub spec fn is_part_of(listing: Listing, booking: Booking, guide: [Listing]) -> Bool {
   game = booking.game.on(listing.channel)
   booking.channels.has(listing.channel)
-    and is_carried(guide, game)
+    and any_listing_airs(guide, game)
     and (listing == game or (booking.pregame is some(show) and listing == show.on(listing.channel)))
 }
 
@@ -89,7 +63,7 @@ pub spec fn is_taken(
 ) -> Bool {
   any rival in bookings {
     may_keep_out(rival, booking)
-      and is_carried(guide, rival.game.on(channel))
+      and any_listing_airs(guide, rival.game.on(channel))
       and collide(rival.game.on(channel), booking.game.on(channel))
   }
 }
@@ -103,9 +77,9 @@ pub spec fn has_no_channel(listing: Listing, placements: [Placement]) -> Bool {
 // The listing is on the air just if it counts as placed. With no channel, it's a game or a show
 // that isn't canceled, and it airs nowhere unless that's where it's listed.
 pub spec fn Placement.is_true_of(self, guide: [Listing], bookings: [Booking]) -> Bool {
-  is_carried(guide, @listing) == (@fate != :unplaced)
+  any_listing_airs(guide, @listing) == (@fate != :unplaced)
     and (@fate == :given_channel
-      or (is_wanted(@listing, bookings) and not airs_elsewhere(guide, @listing)))
+      or (is_wanted(@listing, bookings) and not this_listing_airs_elsewhere(guide, @listing)))
 }
 
 // It's a game or a show that isn't canceled, just as it was booked.
@@ -129,8 +103,8 @@ pub spec fn is_game_settled(
   guide: [Listing],
   placements: [Placement],
 ) -> Bool {
-  (not is_carried(guide, booking.game) or guide.has(booking.game))
-    and if airs(guide, booking) {
+  (not any_listing_airs(guide, booking.game) or guide.has(booking.game))
+    and if any_listing_airs_on(guide, booking.game, booking.channels) {
       not placements.has(Placement { listing: booking.game, fate: :unplaced })
     } else {
       has_no_channel(booking.game, placements)
@@ -141,7 +115,8 @@ pub spec fn is_game_settled(
 pub spec fn is_show_settled(booking: Booking, guide: [Listing], placements: [Placement]) -> Bool {
   show = booking.pregame else return true
   was_offered(show, booking, guide, guide)
-    and (airs_with_game(show, booking, guide, guide) or has_no_channel(show, placements))
+    and (any_listing_airs_with_game(show, booking, guide, guide)
+      or has_no_channel(show, placements))
 }
 
 // Returns the games and shows that air, and what became of each listing. `choices` are only
@@ -175,11 +150,12 @@ pub fn place_all(queue: [Booking], choices: [Size?]) -> (Lineup, List<Placement>
   }
 
   prove every booking in queue {
-    airs(playoffs.listings, booking) == airs(games.listings, booking)
+    any_listing_airs_on(playoffs.listings, booking.game, booking.channels)
+      == any_listing_airs_on(games.listings, booking.game, booking.channels)
   }
 
   prove every at, booking in queue {
-    rooms[at] is not none or not airs_elsewhere(games.listings, booking.game)
+    rooms[at] is not none or not this_listing_airs_elsewhere(games.listings, booking.game)
   }
 
   prove every placement in of_games { placement.is_true_of(playoffs.listings, queue) }
@@ -205,8 +181,9 @@ proof fn adding_keeps_shows(
     was_offered(show, booking, guide, guide)
   }
 
-  claim if booking.pregame is some(show) and airs_with_game(show, booking, games, playoffs) {
-    airs_with_game(show, booking, guide, guide)
+  claim if booking.pregame is some(show)
+      and any_listing_airs_with_game(show, booking, games, playoffs) {
+    any_listing_airs_with_game(show, booking, guide, guide)
   }
 }
 
@@ -233,7 +210,11 @@ pub proof fn only_playoffs_count(
 
   claim every placement in placements { placement.is_true_of(guide, bookings) }
 
-  prove every booking in queue { airs(guide, booking) == airs(playoffs, booking) }
+  prove every booking in queue {
+    any_listing_airs_on(guide, booking.game, booking.channels)
+      == any_listing_airs_on(playoffs, booking.game, booking.channels)
+  }
+
   prove every placement in placements { placement.listing.tag is not none }
 }
 
@@ -242,7 +223,7 @@ pub proof fn only_playoffs_count(
 spec fn are_placed(queue: [Booking], rooms: [Text?], listings: [Listing]) -> Bool {
   rooms.size <= queue.size and every at in 0..rooms.size {
     if rooms[at] is some(channel) {
-      queue[at].channels.has(channel) and is_carried(listings, queue[at].game.on(channel))
+      queue[at].channels.has(channel) and any_listing_airs(listings, queue[at].game.on(channel))
     } else {
       every channel in queue[at].channels {
         any rival in 0..at {
@@ -253,8 +234,8 @@ spec fn are_placed(queue: [Booking], rooms: [Text?], listings: [Listing]) -> Boo
   }
 }
 
-fn carries(lineup: Lineup, listing: Listing) -> Bool {
-  claim result == is_carried(lineup.listings, listing)
+fn has_same_airing(lineup: Lineup, listing: Listing) -> Bool {
+  claim result == any_listing_airs(lineup.listings, listing)
 
   same_airing(lineup.listings, listing) is not none
 }
@@ -332,17 +313,12 @@ fn place(edit lineup: Lineup, booking: Booking, choice: Size?, queue: [Booking])
 // Where the game counts as placed. That's where it had room, if its own listing airs there.
 // Otherwise it shares the first airing that's at its times and on one of its channels.
 fn channel_of(booking: Booking, room: Text?, games: Lineup) -> Text? {
-  proved require can_air_on(room, booking, games)
-  claim can_air_on(result, booking, games) and (result is none) != airs(games.listings, booking)
+  proved require any_listing_airs_where_given(games.listings, booking, room)
+  claim any_listing_airs_where_given(games.listings, booking, result)
+    and (result is none) != any_listing_airs_on(games.listings, booking.game, booking.channels)
 
   if room is some(channel) and games.listings.has(booking.game.on(channel)) { return channel }
-  booking.channels.first_where(channel => carries(games, booking.game.on(channel)))
-}
-
-// If there's a channel, the booking may use it, and its game airs there at its times.
-spec fn can_air_on(channel: Text?, booking: Booking, games: Lineup) -> Bool {
-  id = channel else return true
-  booking.channels.has(id) and is_carried(games.listings, booking.game.on(id))
+  booking.channels.first_where(channel => has_same_airing(games, booking.game.on(channel)))
 }
 
 // `channel` is where the listing counts as placed. If its game had no room and it only shares its
@@ -352,20 +328,27 @@ fn placement_of(listing: Listing, channel: Text?, room: Text?, lineup: Lineup) -
     return Placement { listing: listing.on(found), fate: :given_channel }
   }
 
-  Placement { listing, fate: if carries(lineup, listing) { :airs_anyway } else { :unplaced } }
+  Placement {
+    listing,
+    fate: if has_same_airing(lineup, listing) { :airs_anyway } else { :unplaced },
+  }
 }
 
 fn placements_of_games(games: Lineup, queue: [Booking], rooms: [Text?]) -> List<Placement> {
   require rooms.size == queue.size
-  proved require every at, booking in queue { can_air_on(rooms[at], booking, games) }
+  proved require every at, booking in queue {
+    any_listing_airs_where_given(games.listings, booking, rooms[at])
+  }
+
   claim result.size == queue.size
   claim every at, placement in result {
     placement.listing.tag == queue[at].game.tag
-      and is_carried(games.listings, placement.listing) == (placement.fate != :unplaced)
+      and any_listing_airs(games.listings, placement.listing) == (placement.fate != :unplaced)
       and (placement.fate == :given_channel
         or (placement.listing == queue[at].game and rooms[at] is none))
       and (placement.fate == :airs_anyway
-        or airs(games.listings, queue[at]) == (placement.fate == :given_channel))
+        or any_listing_airs_on(games.listings, queue[at].game, queue[at].channels)
+          == (placement.fate == :given_channel))
   }
 
   var placements = List<Placement>()
@@ -410,8 +393,9 @@ fn placements_of_shows(
 // own.
 spec fn is_show_on(channel: Text?, booking: Booking, guide: [Listing]) -> Bool {
   show = booking.pregame else return true
-  id = channel else return not airs_elsewhere(guide, show)
-  is_carried(guide, show.on(id)) and (id != show.channel or not airs_elsewhere(guide, show))
+  id = channel else return not this_listing_airs_elsewhere(guide, show)
+  any_listing_airs(guide, show.on(id))
+    and (id != show.channel or not this_listing_airs_elsewhere(guide, show))
 }
 
 // It's a booking's show, on a channel where that booking's game can air.
@@ -419,7 +403,7 @@ spec fn is_placed_pregame(listing: Listing, queue: [Booking], games: Lineup) -> 
   any booking in queue {
     booking.pregame is some(show)
       and listing == show.on(listing.channel)
-      and can_air_on(listing.channel, booking, games)
+      and any_listing_airs_where_given(games.listings, booking, listing.channel)
   }
 }
 
@@ -443,11 +427,15 @@ fn place_pregames(
 ) -> List<Text?> {
   require rooms.size == queue.size
   proved require are_separate(queue)
-  proved require every at, booking in queue { can_air_on(rooms[at], booking, games) }
+  proved require every at, booking in queue {
+    any_listing_airs_where_given(games.listings, booking, rooms[at])
+  }
+
   proved require every listing in lineup.listings { listing.tag?.part == :game }
   claim adds_only_pregames(lineup.listings, old lineup.listings, queue, games)
   claim result.size == queue.size and every at, booking in queue {
-    can_air_on(result[at], booking, games) and is_show_on(result[at], booking, lineup.listings)
+    any_listing_airs_where_given(games.listings, booking, result[at])
+      and is_show_on(result[at], booking, lineup.listings)
   }
 
   claim every booking in queue {
@@ -458,12 +446,14 @@ fn place_pregames(
   for at, booking in queue {
     invariant adds_only_pregames(lineup.listings, old lineup.listings, queue, games)
     invariant given.size == at and every done in 0..at {
-      can_air_on(given[done], queue[done], games)
+      any_listing_airs_where_given(games.listings, queue[done], given[done])
         and is_show_on(given[done], queue[done], lineup.listings)
     }
 
     invariant every later in at..queue.size {
-      if queue[later].pregame is some(show) { not airs_elsewhere(lineup.listings, show) }
+      if queue[later].pregame is some(show) {
+        not this_listing_airs_elsewhere(lineup.listings, show)
+      }
     }
 
     given.push(
@@ -489,12 +479,13 @@ fn place_pregame(
   queue: [Booking],
 ) -> Text? {
   proved require are_separate(queue) and queue.has(booking) and booking.pregame == show
-  proved require can_air_on(room, booking, games)
+  proved require any_listing_airs_where_given(games.listings, booking, room)
   proved require every listing in lineup.listings { listing.tag is not none }
   claim adds_only_pregames(lineup.listings, old lineup.listings, queue, games)
   claim was_offered(show, booking, games.listings, lineup.listings)
   claim if result is some(channel) {
-    can_air_on(channel, booking, games) and is_carried(lineup.listings, show.on(channel))
+    any_listing_airs_where_given(games.listings, booking, channel)
+      and any_listing_airs(lineup.listings, show.on(channel))
   }
 
   claim every listing in lineup.listings {
@@ -504,7 +495,7 @@ fn place_pregame(
   }
 
   // Its own channel has it too, if that airs the game though the listing has gone to overflow.
-  if carries(games, booking.game) { _ = lineup.add(show) }
+  if has_same_airing(games, booking.game) { _ = lineup.add(show) }
 
   channel = try channel_of(booking, room, games)
   if join(edit lineup, show, booking.game.on(channel), queue) { return channel }
@@ -521,10 +512,10 @@ fn join(edit lineup: Lineup, show: Listing, airing: Listing, queue: [Booking]) -
       or (result and listing == show.on(airing.channel))
   }
 
-  claim result == is_carried(lineup.listings, show.on(airing.channel))
+  claim result == any_listing_airs(lineup.listings, show.on(airing.channel))
   claim any other in lineup.listings { collide(other, show.on(airing.channel)) }
 
   if host(airing, queue)?.pregame is some(own) { _ = lineup.add(own) }
   moved = show.on(airing.channel)
-  lineup.add(moved) or carries(lineup, moved)
+  lineup.add(moved) or has_same_airing(lineup, moved)
 }

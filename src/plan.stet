@@ -4,10 +4,13 @@ import ./booking { Booking, are_separate }
 import ./league { League }
 import ./lineup { Lineup, collide }
 import ./listing { Listing }
+import ./on_air {
+  any_listing_airs, any_listing_airs_on, any_listing_airs_with_game, this_listing_airs_elsewhere,
+}
 import ./patches { are_covered, is_patch_in }
 import ./placing {
-  Placement, airs, airs_with_game, has_no_channel, is_carried, is_part_of, is_taken, is_wanted,
-  airs_elsewhere, are_by_priority, place_all, was_offered,
+  Placement, are_by_priority, has_no_channel, is_part_of, is_taken, is_wanted, place_all,
+  was_offered,
 }
 import ./search
 import ./stretch { Stretch, are_disjoint, is_shared_out }
@@ -30,12 +33,6 @@ pub fn Plan.unplaced(self) -> List<Listing> {
   }
 
   @placements.filter(placement => placement.fate == :unplaced).map(placement => placement.listing)
-}
-
-pub spec fn airs_anywhere(guide: [Listing], listing: Listing) -> Bool {
-  any airing in guide {
-    airing.tag == listing.tag and airing.position == listing.position
-  }
 }
 
 spec fn has_program(listings: [Listing], channel: Text, moment: Moment) -> Bool {
@@ -73,7 +70,7 @@ pub fn make(
   // A game that isn't canceled airs whole, or else has no channel.
   claim every booking in bookings {
     booking.status == :canceled
-      or airs(result.guide.listings, booking)
+      or any_listing_airs_on(result.guide.listings, booking.game, booking.channels)
       or has_no_channel(booking.game, result.placements)
   }
 
@@ -81,7 +78,7 @@ pub fn make(
   // A pinned game is left out for an unpinned one only if that's required and it's just possible.
   claim every booking in bookings {
     booking.status == :canceled
-      or airs(result.guide.listings, booking)
+      or any_listing_airs_on(result.guide.listings, booking.game, booking.channels)
       or every channel in booking.channels {
         is_taken(channel, booking, bookings, result.guide.listings)
       }
@@ -90,7 +87,7 @@ pub fn make(
   // Its pregame show airs with it, or else has no channel. It never gives way to a regular program.
   claim every booking in bookings {
     if booking.status != :canceled and booking.pregame is some(show) {
-      airs_with_game(show, booking, result.guide.listings, result.guide.listings)
+      any_listing_airs_with_game(show, booking, result.guide.listings, result.guide.listings)
         or has_no_channel(show, result.placements)
     }
   }
@@ -103,7 +100,7 @@ pub fn make(
 
   // A channel that airs a game at the times that it lists it has its own listing.
   claim every booking in bookings {
-    if booking.status != :canceled and is_carried(result.guide.listings, booking.game) {
+    if booking.status != :canceled and any_listing_airs(result.guide.listings, booking.game) {
       result.guide.listings.has(booking.game)
     }
   }
@@ -116,12 +113,14 @@ pub fn make(
   // There are no false alarms, on a channel where the guide has it at those times or anywhere else.
   claim every missing in result.unplaced() {
     is_wanted(missing, bookings)
-      and not is_carried(result.guide.listings, missing)
-      and not airs_elsewhere(result.guide.listings, missing)
+      and not any_listing_airs(result.guide.listings, missing)
+      and not this_listing_airs_elsewhere(result.guide.listings, missing)
   }
 
   claim every booking in bookings {
-    if airs(result.guide.listings, booking) { not result.unplaced().has(booking.game) }
+    if any_listing_airs_on(result.guide.listings, booking.game, booking.channels) {
+      not result.unplaced().has(booking.game)
+    }
   }
 
   // Nothing of a canceled game airs, nor a pregame show without its game, and neither is cut short.
