@@ -27,7 +27,7 @@ pub spec fn is_accounted_for(listed: Listing, plan: Plan, league: League) -> Boo
     not is_on_air and not is_reported(listed, plan)
   } else if is_reported(listed, plan) {
     not is_on_air
-      and (tag.part == :pregame or not any_listing_airs_on_overflow(guide, listed, league))
+      and (tag.role == :pregame or not any_listing_airs_on_overflow(guide, listed, league))
   } else {
     is_on_air or any_listing_airs_on_overflow(guide, listed, league)
   }
@@ -72,7 +72,7 @@ pub proof fn nothing_is_lost(
     }
 
     prove if plan.unplaced().has(own) { not this_listing_airs_anywhere(guide, listed) }
-    prove if plan.unplaced().has(own) and tag.part == :game {
+    prove if plan.unplaced().has(own) and tag.role == :game {
       not any_listing_airs_on(guide, own, booking.channels)
     }
   }

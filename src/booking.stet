@@ -27,7 +27,7 @@ pub spec fn Booking.has_show(self, listed: Listing) -> Bool {
 // unless it's pinned.
 spec fn is_faithful(booking: Booking, listings: [Listing], league: League) -> Bool {
   tag = booking.game.tag else return false
-  tag.part == :game
+  tag.role == :game
     and league.status(tag.game) == booking.status
     and league.is_pinned(tag.game) == booking.is_pinned
     and (every channel: Text {
@@ -40,13 +40,13 @@ spec fn is_faithful(booking: Booking, listings: [Listing], league: League) -> Bo
     })
     and (every channel in booking.channels { league.has_broadcaster(channel) })
     and (every listed in listings {
-      if listed.tag == Tag { game: tag.game, part: :pregame }
+      if listed.tag == Tag { game: tag.game, role: :pregame }
           and listed.channel == booking.game.channel {
         booking.has_show(listed)
       }
     })
     and if booking.pregame is some(show) {
-      show.tag == Tag { game: tag.game, part: :pregame }
+      show.tag == Tag { game: tag.game, role: :pregame }
         and show.channel == booking.game.channel
         and any listed in listings { booking.has_show(listed) }
     } else {
@@ -64,8 +64,8 @@ pub spec fn are_separate(bookings: [Booking]) -> Bool {
 }
 
 spec fn is_tagged(booking: Booking) -> Bool {
-  booking.game.tag?.part == :game
-    and (booking.pregame is none or booking.pregame?.tag?.part == :pregame)
+  booking.game.tag?.role == :game
+    and (booking.pregame is none or booking.pregame?.tag?.role == :pregame)
 }
 
 spec fn has_own_channel(booking: Booking) -> Bool {
@@ -89,7 +89,7 @@ spec fn is_only_one(listing: Listing, listings: [Listing]) -> Bool {
 // The listing is a game, or a pregame show whose game is listed on its channel.
 spec fn has_game(listing: Listing, listings: [Listing]) -> Bool {
   listing.tag is some(tag) and any game in listings {
-    game.tag == Tag { ..tag, part: :game } and game.channel == listing.channel
+    game.tag == Tag { ..tag, role: :game } and game.channel == listing.channel
   }
 }
 
@@ -114,7 +114,7 @@ pub fn book_all(listings: [Listing], league: League) -> List<Booking> {
   var bookings = List<Booking>()
   for at, listing in listings {
     invariant every listed in listings[..at] {
-      if listed.tag?.part == :game {
+      if listed.tag?.role == :game {
         any booking in bookings { booking.is_of(listed) }
       }
     }
@@ -124,7 +124,7 @@ pub fn book_all(listings: [Listing], league: League) -> List<Booking> {
         and any listed in listings[..at] { booking.is_of(listed) }
     }
 
-    if listing.tag is some(Tag { game: id, part: :game }) {
+    if listing.tag is some(Tag { game: id, role: :game }) {
       bookings.push(book(listing, id, listings, league))
     }
   }
@@ -133,7 +133,7 @@ pub fn book_all(listings: [Listing], league: League) -> List<Booking> {
 }
 
 fn book(game: Listing, id: GameId, listings: [Listing], league: League) -> Booking {
-  require game.tag == Tag { game: id, part: :game }
+  require game.tag == Tag { game: id, role: :game }
   proved require every listing in listings { is_only_one(listing, listings) }
   claim if succeeds { result.is_of(game) and is_faithful(result, listings, league) }
 
@@ -141,7 +141,7 @@ fn book(game: Listing, id: GameId, listings: [Listing], league: League) -> Booki
   channels = league.permitted_channels(game.channel)
     else fail Problem("{game} is on a channel that belongs to no broadcaster")
 
-  pregame = find(listings, Tag { game: id, part: :pregame }, game.channel)
+  pregame = find(listings, Tag { game: id, role: :pregame }, game.channel)
   if pregame is some(show) and show.slot.stop > game.slot.start {
     fail Problem("{show} is a pregame show, but doesn't stop by the time that its game starts")
   }
@@ -171,7 +171,7 @@ fn check(listing: Listing, listings: [Listing]) {
     fail Problem("{listing} lists {tag} a second time on its channel")
   }
 
-  if find(listings, Tag { ..tag, part: :game }, listing.channel) is none {
+  if find(listings, Tag { ..tag, role: :game }, listing.channel) is none {
     fail Problem("{listing} is a pregame show, but {tag.game} isn't listed on its channel")
   }
 }

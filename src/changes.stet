@@ -163,7 +163,7 @@ spec fn Change.is_true_move(
   bookings: [Booking],
 ) -> Bool {
   :moved_to(other) = @event else return true
-  other.tag?.part != :game
+  other.tag?.role != :game
     or not any_listing_airs(before, other)
     or is_listed_at(other, @listing, bookings)
     or any rival in listed { rival.tag == other.tag and rival != other }
@@ -272,7 +272,7 @@ proof fn pairs_make_true_moves(
   require change.is_departure(before, plan, league) and change.follows(pairs, bookings)
   claim change.is_true_move(before, listed_in(plan), bookings)
 
-  if change.event is :moved_to(other) and other.tag?.part == :game {
+  if change.event is :moved_to(other) and other.tag?.role == :game {
     // Only a show can move without a pair of its own.
     prove pairs.has(Pair { earlier: change.listing, later: other })
   }

@@ -9,17 +9,17 @@ pub fn Slot.length(self) -> Duration { @stop - @start }
 
 pub fn Slot.overlaps(self, other: Slot) -> Bool { @start < other.stop and other.start < @stop }
 
-pub table Part | system: Str {
+pub table Role | system: Str {
   game         | "playoff-game"
   pregame      | "playoff-pregame"
 }
 
 // What a playoff listing is, from <episode-num system="playoff-game">east/5</episode-num>.
-pub data Tag { game: GameId, part: Part }
+pub data Tag { game: GameId, role: Role }
 
 pub Tag is Shown {
   fn text(self) -> Text {
-    match @part {
+    match @role {
       :game => "{@game}"
       :pregame => "{@game} pregame"
     }

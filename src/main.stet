@@ -91,7 +91,7 @@ fn reconcile(options: Options) -> Outcome {
   }
 
   // So is the warning, if the search gave up.
-  claim if succeeds and result.plan.was_cut_short {
+  claim if succeeds and result.plan.search_gave_up {
     every missing in result.plan.unplaced() {
       is_told(notice.warning, missing.channel, result.outputs, result.league)
     }
@@ -205,7 +205,7 @@ fn notices(league: League, baseline: Str, news: [Change], schedule: Plan) -> Lis
   }
 
   claim every missing in schedule.unplaced() {
-    if schedule.was_cut_short { is_told(notice.warning, missing.channel, result, league) }
+    if schedule.search_gave_up { is_told(notice.warning, missing.channel, result, league) }
   }
 
   claim every change in news {
@@ -214,7 +214,7 @@ fn notices(league: League, baseline: Str, news: [Change], schedule: Plan) -> Lis
 
   unplaced = schedule.unplaced()
   league.broadcasters.map(broadcaster => {
-    text = notice.write(broadcaster, baseline, news, unplaced, schedule.was_cut_short, league)
+    text = notice.write(broadcaster, baseline, news, unplaced, schedule.search_gave_up, league)
     Output { name: "notice-{broadcaster.id}.txt", contents: text.into_bytes() }
   })
 }
@@ -273,14 +273,14 @@ fn report(outcome: Outcome) -> u8 {
 
   // The only other line on standard error is the warning that the search gave up.
   claim Log.line.calls.size
-    == outcome.plan.unplaced().size + if outcome.plan.was_cut_short { 1 } else { 0 }
+    == outcome.plan.unplaced().size + if outcome.plan.search_gave_up { 1 } else { 0 }
 
   unplaced = outcome.plan.unplaced()
   for listing in unplaced {
     Log.line(system.unquoted_line(notice.alert(listing, outcome.league)))
   }
 
-  if outcome.plan.was_cut_short { Log.line(notice.warning) }
+  if outcome.plan.search_gave_up { Log.line(notice.warning) }
 
   for line in outcome.league.standings() + summary.lines(outcome.plan, outcome.league) {
     Console.print(printf.replace_control_chars(line))

@@ -20,7 +20,7 @@ pub fn write(
   baseline: Str,
   changes: [Change],
   unplaced: [Listing],
-  was_cut_short: Bool,
+  search_gave_up: Bool,
   league: League,
 ) -> Text {
   // It has a line for each change on the broadcaster's channels, and for all that isn't placed
@@ -31,11 +31,11 @@ pub fn write(
 
   claim every listing in unplaced {
     if broadcaster.has_channel(listing.channel) {
-      has_line(result, alert(listing, league)) and (not was_cut_short or has_line(result, warning))
+      has_line(result, alert(listing, league)) and (not search_gave_up or has_line(result, warning))
     }
   }
 
-  to_text(lines_for(broadcaster, baseline, changes, unplaced, was_cut_short, league))
+  to_text(lines_for(broadcaster, baseline, changes, unplaced, search_gave_up, league))
 }
 
 fn lines_for(
@@ -43,7 +43,7 @@ fn lines_for(
   baseline: Str,
   changes: [Change],
   unplaced: [Listing],
-  was_cut_short: Bool,
+  search_gave_up: Bool,
   league: League,
 ) -> List<Text> {
   claim every change in changes {
@@ -52,7 +52,7 @@ fn lines_for(
 
   claim every listing in unplaced {
     if broadcaster.has_channel(listing.channel) {
-      result.has(alert(listing, league)) and (not was_cut_short or result.has(warning))
+      result.has(alert(listing, league)) and (not search_gave_up or result.has(warning))
     }
   }
 
@@ -60,7 +60,7 @@ fn lines_for(
   own_alerts = alerts(broadcaster, unplaced, league)
   if not own_alerts.is_empty() {
     lines += [""] + own_alerts
-    if was_cut_short { lines.push(warning) }
+    if search_gave_up { lines.push(warning) }
   }
 
   spec top = lines
@@ -114,14 +114,14 @@ fn owns(broadcaster: Broadcaster, listing: Listing) -> Bool {
 }
 
 pub spec fn is_required(listing: Listing, league: League) -> Bool {
-  listing.tag is some(Tag { game, part: :game }) and league.status(game) == :certain
+  listing.tag is some(Tag { game, role: :game }) and league.status(game) == :certain
 }
 
 pub fn is_required_game(listing: Listing, league: League) -> Bool {
   claim result == is_required(listing, league)
 
   tag = listing.playoff_tag()
-  tag.part == :game and league.requires(tag.game)
+  tag.role == :game and league.requires(tag.game)
 }
 
 pub fn alert(unplaced: Listing, league: League) -> Text {
@@ -138,7 +138,7 @@ fn heading(unplaced: Listing, league: League) -> Text {
     result.starts_with("P")
   }
 
-  match unplaced.playoff_tag().part {
+  match unplaced.playoff_tag().role {
     :game if is_required_game(unplaced, league) => "REQUIRED GAME NOT PLACED: "
     :game => "Possible game not placed: "
     :pregame => "Pregame show not placed: "

@@ -7,10 +7,10 @@ fn listed(element: Text) -> Listing { xmltv.read(tv([element])).listings[0] }
 fn north_notice(
   changes: [Change],
   unplaced: [Listing] = [],
-  was_cut_short: Bool = false,
+  search_gave_up: Bool = false,
 ) -> List<Text> {
   league = League.parse(league_json)
-  text = write(league.broadcasters[0], "Monday", changes, unplaced, was_cut_short, league)
+  text = write(league.broadcasters[0], "Monday", changes, unplaced, search_gave_up, league)
   text.lines()[2..].map(line => "{line}")
 }
 
@@ -69,8 +69,8 @@ test "the search's warning comes straight after the reports, and only in a notic
   own = [listed(game("one", "1900-2100", "east/1")), listed(game("two", "1900-2100", "east/3"))]
   var wanted = north_notice([], own)
   wanted.insert(3, warning)
-  expect north_notice([], own, was_cut_short: true) == wanted
+  expect north_notice([], own, search_gave_up: true) == wanted
 
   rival = [listed(game("solo", "1900-2100", "west/1"))]
-  expect north_notice([], rival, was_cut_short: true) == north_notice([])
+  expect north_notice([], rival, search_gave_up: true) == north_notice([])
 }

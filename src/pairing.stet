@@ -89,7 +89,7 @@ pub spec fn Pair.goes_with_game(self, pairs: [Pair], bookings: [Booking]) -> Boo
 // `twin` had the very same show where it's listed, and this airing was with that listing's game.
 fn is_second_airing(show: Listing, twin: Pair, pairs: [Pair], bookings: [Booking]) -> Bool {
   first = twin.earlier
-  if show.tag?.part != :pregame { return false }
+  if show.tag?.role != :pregame { return false }
   if first.tag != show.tag or first.slot != show.slot or first.titles != show.titles {
     return false
   }

@@ -38,7 +38,7 @@ pub spec fn was_offered(
 }
 
 // The listing is the booking's game on a channel that it may use, or its pregame show with it.
-pub spec fn is_part_of(listing: Listing, booking: Booking, guide: [Listing]) -> Bool {
+pub spec fn is_game_or_show_of(listing: Listing, booking: Booking, guide: [Listing]) -> Bool {
   game = booking.game.on(listing.channel)
   booking.channels.has(listing.channel)
     and any_listing_airs(guide, game)
@@ -128,7 +128,7 @@ pub fn place_all(queue: [Booking], choices: [Size?]) -> (Lineup, List<Placement>
   claim every booking in queue { is_show_settled(booking, result.0.listings, result.1) }
   claim every placement in result.1 { placement.is_true_of(result.0.listings, queue) }
   claim every listing in result.0.listings {
-    any booking in queue { is_part_of(listing, booking, result.0.listings) }
+    any booking in queue { is_game_or_show_of(listing, booking, result.0.listings) }
   }
 
   var games = Lineup.empty()
@@ -146,7 +146,7 @@ pub fn place_all(queue: [Booking], choices: [Size?]) -> (Lineup, List<Placement>
   }
 
   prove every listing in playoffs.listings {
-    listing.tag?.part != :game or games.listings.has(listing)
+    listing.tag?.role != :game or games.listings.has(listing)
   }
 
   prove every booking in queue {
@@ -173,10 +173,10 @@ proof fn adding_keeps_shows(
   playoffs: [Listing],
   guide: [Listing],
 ) {
-  require booking.game.tag?.part == :game
+  require booking.game.tag?.role == :game
   require every listing in games { guide.has(listing) }
   require every listing in playoffs { guide.has(listing) }
-  require every listing in guide { listing.tag?.part != :game or games.has(listing) }
+  require every listing in guide { listing.tag?.role != :game or games.has(listing) }
   claim if booking.pregame is some(show) and was_offered(show, booking, games, playoffs) {
     was_offered(show, booking, guide, guide)
   }
@@ -431,7 +431,7 @@ fn place_pregames(
     any_listing_airs_where_given(games.listings, booking, rooms[at])
   }
 
-  proved require every listing in lineup.listings { listing.tag?.part == :game }
+  proved require every listing in lineup.listings { listing.tag?.role == :game }
   claim adds_only_pregames(lineup.listings, old lineup.listings, queue, games)
   claim result.size == queue.size and every at, booking in queue {
     any_listing_airs_where_given(games.listings, booking, result[at])

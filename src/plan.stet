@@ -9,7 +9,7 @@ import ./on_air {
 }
 import ./patches { are_covered, is_patch_in }
 import ./placing {
-  Placement, are_by_priority, has_no_channel, is_part_of, is_taken, is_wanted, place_all,
+  Placement, are_by_priority, has_no_channel, is_game_or_show_of, is_taken, is_wanted, place_all,
   was_offered,
 }
 import ./search
@@ -21,7 +21,7 @@ pub data Plan {
   placements: List<Placement>,
   displaced: List<Listing>,  // The regular programs that aren't in the guide whole.
   stretches: List<Stretch>,  // What the games and shows leave of their time.
-  was_cut_short: Bool,       // The search gave up somewhere, so there may be a better plan.
+  search_gave_up: Bool,      // The search gave up somewhere, so there may be a better plan.
 }
 
 // The games and pregame shows to report.
@@ -126,7 +126,7 @@ pub fn make(
   // Nothing of a canceled game airs, nor a pregame show without its game, and neither is cut short.
   claim every listing in result.guide.listings {
     regular.listings.has(listing) or listing.patch is not none or any booking in bookings {
-      booking.status != :canceled and is_part_of(listing, booking, result.guide.listings)
+      booking.status != :canceled and is_game_or_show_of(listing, booking, result.guide.listings)
     }
   }
 
@@ -193,7 +193,7 @@ pub fn make(
     is_never_dark(program, playoffs, stretches, guide, league)
   }
 
-  Plan { guide, placements, displaced, stretches, was_cut_short: proposal.was_cut_short }
+  Plan { guide, placements, displaced, stretches, search_gave_up: proposal.gave_up }
 }
 
 // Each is a stretch that the playoffs leave of a regular program that they displace.

@@ -245,7 +245,7 @@ test "if the search gives up, each game takes the first free channel, and the pl
   bookings[0].channels += List.filled_by(9, number => "feed {number}")
   plan = make(Lineup.empty(), bookings, league, max_steps: 0)
   expect plan.guide.listings == [bookings[0].game, bookings[1].game.on("two")]
-  expect plan.unplaced() == [bookings[2].game] and plan.was_cut_short
+  expect plan.unplaced() == [bookings[2].game] and plan.search_gave_up
 }
 
 // Three games, each on up to three channels and often at the same times. Shows vary in length, and

@@ -20,7 +20,7 @@ pub const default_max_steps = 2_000
 
 pub data Proposal {
   choices: List<Size?>,  // For each booking, a position in its `channels`.
-  was_cut_short: Bool,   // If so, there may be a better arrangement.
+  gave_up: Bool,         // If so, there may be a better arrangement.
 }
 
 // Channels are numbered here.
@@ -38,7 +38,7 @@ type Search {
   max_steps: Size,
   steps_left: Size = 0,
   has_run_out: Bool = false,  // The current attempt needed more steps than it had.
-  was_cut_short: Bool = false,
+  gave_up: Bool = false,
 }
 
 // `queue` has the most important booking first.
@@ -54,8 +54,8 @@ pub fn propose(queue: [Booking], max_steps: Size) -> Proposal {
     _ = search.grant(at, listed[at].slots + [show.slot], listed[at].options)
   }
 
-  displaced = seated.filter(at => not search.confine(at, listed[at].options[0]))
-  for at in displaced {
+  moved = seated.filter(at => not search.confine(at, listed[at].options[0]))
+  for at in moved {
     for channel in listed[at].options[1..] {
       if search.confine(at, channel) { break }
     }
@@ -64,7 +64,7 @@ pub fn propose(queue: [Booking], max_steps: Size) -> Proposal {
   Proposal {
     choices: range_of(queue.size)
       .map(at => listed[at].options.find(try search.broadcasts[at].channel)),
-    was_cut_short: search.was_cut_short,
+    gave_up: search.gave_up,
   }
 }
 
@@ -118,7 +118,7 @@ fn Search.rearrange(edit self, at: Size) -> Bool {
   match answer {
     :fits(channels) => for rank, other in tangle { @broadcasts[other].channel = channels[rank] }
     :no_way => {}
-    :unsettled => @was_cut_short = true
+    :unsettled => @gave_up = true
   }
 
   answer is :fits(_)

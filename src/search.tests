@@ -70,7 +70,7 @@ fn regret(picks: [Pick]) -> List<Int> {
 
 fn best_proposal(queue: [Booking]) -> Proposal {
   best = arrangements(queue).min_by(picks => regret(picks)) else panic("nothing has to air")
-  Proposal { choices: best.map(pick => pick.choice), was_cut_short: false }
+  Proposal { choices: best.map(pick => pick.choice), gave_up: false }
 }
 
 test "the search finds the best of all arrangements" {
@@ -110,7 +110,7 @@ test "on a full day that has room for everything, the search finds room for ever
   var rng = random.new(each(0..30))
   queue = day_that_fits(edit rng)
   proposal = propose(queue, default_max_steps)
-  expect not proposal.was_cut_short
+  expect not proposal.gave_up
 
   var picks = List<Pick>()
   for at, booking in queue {
@@ -124,19 +124,19 @@ test "on a full day that has room for everything, the search finds room for ever
 test "a full evening on many channels is seen to be full" {
   channels = feeds(20)
   proposal = propose(List.filled_by(25, at => booking_at(at, at + 30, channels)), default_max_steps)
-  expect proposal.choices.count(choice => choice is none) == 5 and not proposal.was_cut_short
+  expect proposal.choices.count(choice => choice is none) == 5 and not proposal.gave_up
 }
 
 test "a search that runs out of steps on more than eight channels says so" {
   queue = [booking_at(0, 4, feeds(9)), booking_at(0, 4, feeds(1))]
-  expect propose(queue, 2) == Proposal { choices: [1, 0], was_cut_short: false }
-  expect propose(queue, 1) == Proposal { choices: [0, none], was_cut_short: true }
+  expect propose(queue, 2) == Proposal { choices: [1, 0], gave_up: false }
+  expect propose(queue, 1) == Proposal { choices: [0, none], gave_up: true }
 }
 
 test "so does one that has a gap between a show and its game" {
   queue = [booking_at(4, 8, ["a", "b"], listing_at(0, 1)), booking_at(0, 2, ["a"])]
-  expect propose(queue, 2) == Proposal { choices: [1, 0], was_cut_short: false }
-  expect propose(queue, 0).was_cut_short
+  expect propose(queue, 2) == Proposal { choices: [1, 0], gave_up: false }
+  expect propose(queue, 0).gave_up
 }
 
 test "channels that are used only at other times, or only by other games, don't count" {
@@ -147,5 +147,5 @@ test "channels that are used only at other times, or only by other games, don't 
     booking_at(4, 8, ["late", "feed 0"]),
   ]
 
-  expect propose(queue, 0) == Proposal { choices: [1, 0, 0, 0], was_cut_short: false }
+  expect propose(queue, 0) == Proposal { choices: [1, 0, 0, 0], gave_up: false }
 }

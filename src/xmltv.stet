@@ -1,7 +1,7 @@
 // Turns XMLTV into listings, and listings back into XMLTV.
 import ./element_tree { ElementTree, Entry, PatchRecord, Programme }
 import ./league { GameId }
-import ./listing { Ending, Listing, Part, Patch, ProgramId, Slot, Tag, are_numbered }
+import ./listing { Ending, Listing, Role, Patch, ProgramId, Slot, Tag, are_numbered }
 import ./problem { Problem }
 import ./xmltv_time { Stamp }
 
@@ -89,11 +89,11 @@ fn to_stamp(text: Str) -> Stamp {
 fn to_tag(programme: Programme) -> Tag? {
   var tag: Tag? = none
   for episode in programme.episode_numbers {
-    part = Part.all.first_where(part => part.system == episode.system) else continue
+    role = Role.all.first_where(role => role.system == episode.system) else continue
     if tag is not none { fail Problem("has two playoff episode numbers") }
     game =
       parse_game(episode.text) else fail Problem("has \"{episode.text}\" for a game like east/5")
-    tag = Tag { game, part }
+    tag = Tag { game, role }
   }
 
   tag

@@ -19,7 +19,7 @@ test "programs, games and pregame shows are told apart" {
   east = GameId { series: "east", number: 3 }
   expect file.channels == Set.of(["one", "two"])
   expect file.listings.map(listing => listing.tag)
-    == [none, Tag { game: east, part: :pregame }, Tag { game: east, part: :game }]
+    == [none, Tag { game: east, role: :pregame }, Tag { game: east, role: :game }]
   expect file.listings[0].title() == "Q & A"
   expect file.listings[2].slot.stop - file.listings[2].slot.start == 150m
 }

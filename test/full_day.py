@@ -33,7 +33,7 @@ def draw_day(rng):
     return games, overflow
 
 
-def parts(game):
+def slots_by_role(game):
     show = [("pregame", game.opening, game.start)] if game.opening < game.start else []
     return [("game", game.start, game.stop), *show]
 
@@ -44,10 +44,10 @@ def write_inputs(games, overflow):
 
     listings = [
         f'<programme start="{stamp(start)}" stop="{stamp(stop)}" channel="{game.channels[0]}">'
-        f"<title>{game.series} {part}</title>"
-        f'<episode-num system="playoff-{part}">{game.series}/{3 if game.is_possible else 1}</episode-num></programme>'
+        f"<title>{game.series} {role}</title>"
+        f'<episode-num system="playoff-{role}">{game.series}/{3 if game.is_possible else 1}</episode-num></programme>'
         for game in games
-        for part, start, stop in parts(game)
+        for role, start, stop in slots_by_role(game)
     ]
     channels = [{"id": id, "overflow": targets} for id, targets in overflow.items()]
     series = [{"id": game.series, "best_of": 3, "teams": ["A", "B"]} for game in games]
@@ -103,9 +103,9 @@ def best_plan(games):
     for game in moved:
         assert any(grant(game, needs[game.series][0], [channel]) for channel in game.channels[1:])
     return {
-        f"{game.series} {part}": needs[game.series][2][0]
+        f"{game.series} {role}": needs[game.series][2][0]
         for game in airing
-        for part, start, _ in parts(game)
+        for role, start, _ in slots_by_role(game)
         if start >= needs[game.series][0]
     }
 

@@ -54,9 +54,9 @@ def write_inputs():
         for number in range(1, 8):
             channel = f"c{rng.randrange(BROADCASTERS) * FEEDS + rng.randrange(3)}"
             at = (2 * number - rng.randint(1, 2)) * 1440 + rng.randrange(16 * 60, 21 * 60, 10)
-            for part, start, stop in [("pregame", at - 30, at), ("game", at, at + 150)]:
-                tag = f'<episode-num system="playoff-{part}">{entry["id"]}/{number}</episode-num>'
-                games.append(programme(channel, start, stop, f"{entry['id']} {number} {part}", tag, EASTERN))
+            for role, start, stop in [("pregame", at - 30, at), ("game", at, at + 150)]:
+                tag = f'<episode-num system="playoff-{role}">{entry["id"]}/{number}</episode-num>'
+                games.append(programme(channel, start, stop, f"{entry['id']} {number} {role}", tag, EASTERN))
     save("games.xml", f"<tv>{''.join(games)}</tv>")
     return permitted
 
@@ -94,13 +94,13 @@ def check(guide, run, results):
 
     airings, lacks_game = defaultdict(list), False
     for title, (channel, start, stop) in games.items():
-        series, number, part = title.split()
+        series, number, role = title.split()
         played = outcomes(results[series], int(number))
         mark = " (if necessary)" if len(played) == 2 else ""
         airing = guide.get(title + mark)
-        name = f"{series} game {number}" + (" pregame" if part == "pregame" else "")
-        is_required = played == {True} and part == "game"
-        heading = "Possible game not placed" if part == "game" else "Pregame show not placed"
+        name = f"{series} game {number}" + (" pregame" if role == "pregame" else "")
+        is_required = played == {True} and role == "game"
+        heading = "Possible game not placed" if role == "game" else "Pregame show not placed"
         alert = f"{'REQUIRED GAME NOT PLACED' if is_required else heading}: {name},"
         assert (alert in run.stderr) == (True in played and not airing), title
         lacks_game |= is_required and not airing
