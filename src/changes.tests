@@ -1,7 +1,6 @@
-import json
 import random
 import ./booking { book_all }
-import ./fixtures { game, league_json, pregame, programme, tv, with_fill, with_pins }
+import ./fixtures { game, league_json, pregame, programme, tv, with_fill, with_overflow, with_pins }
 import ./placing { Fate }
 import ./xmltv
 
@@ -37,11 +36,13 @@ fn in_words(changes: [Change]) -> List<Text> {
 }
 
 fn Day.league(self) -> League {
-  fill = `{ "title": "Extra", "min_minutes": 45 }`
-  var file = (if @has_fill { with_fill("one", fill) } else { league_json })
-    .replace(`["two"]`, json.encode(@overflow.one))
-    .replace(`"id": "two"`, `"id": "two", "overflow": ` + json.encode(@overflow.two))
-    .replace(`"id": "solo"`, `"id": "solo", "overflow": ` + json.encode(@overflow.solo))
+  var file = with_overflow("one", @overflow.one)
+  file = with_overflow("two", @overflow.two, file)
+  file = with_overflow("solo", @overflow.solo, file)
+  if @has_fill {
+    file = with_fill("one", `{ "title": "Extra", "min_minutes": 45 }`, file)
+  }
+
   for series in @pinned { file = with_pins(series, "[1, 2, 3]", file) }
   var league = League.parse(file)
   league.record_results("series,game,winner\n{@results}")
@@ -303,18 +304,28 @@ test "each broadcast that a pin brings back has moved from its own overflow chan
   }
 }
 
+// Unless it's skipped, the game starts on one of so many hours from 17:00, and may have a show.
+fn random_broadcast(
+  edit rng: random.Rng,
+  channel: Str,
+  id: Str,
+  hours: Size,
+  skip_one_in: Size,
+) -> List<Text> {
+  hour = 17 + rng.below(hours)
+  if rng.below(skip_one_in) == 0 { return [] }
+  var listings: List<Text> = [game(channel, "{hour}00-{hour + 2}00", id)]
+  if rng.below(2) == 0 { listings.push(pregame(channel, "{hour - 1}30-{hour}00", id)) }
+  listings
+}
+
 fn random_day(edit rng: random.Rng) -> Day {
   var day = Day { games: [] }
   for (series, teams) in [("east", ["Hawks", "Owls"]), ("west", ["Bears", "Wolves"])] {
     for number in 1..=rng.below(3) { day.results.add("{series},{number},{teams[rng.below(2)]}\n") }
     for channel in ["one", "two", "solo"] {
       id = "{series}/{2 + rng.below(2)}"
-      hour = 17 + rng.below(5)
-      if rng.below(4) == 0 { continue }
-      day.games.push(game(channel, "{hour}00-{hour + 2}00", id))
-      if rng.below(2) == 0 {
-        day.games.push(pregame(channel, "{hour - 1}30-{hour}00", id))
-      }
+      day.games += random_broadcast(edit rng, channel, id, hours: 5, skip_one_in: 4)
     }
   }
 
@@ -354,12 +365,7 @@ fn crowded_day(edit rng: random.Rng) -> Day {
   var day = Day { games: [], overflow: random_overflow(edit rng) }
   for id in ["east/1", "west/1"] {
     for channel in ["one", "two", "solo"] {
-      hour = 17 + rng.below(3)
-      if rng.below(3) == 0 { continue }
-      day.games.push(game(channel, "{hour}00-{hour + 2}00", id))
-      if rng.below(2) == 0 {
-        day.games.push(pregame(channel, "{hour - 1}30-{hour}00", id))
-      }
+      day.games += random_broadcast(edit rng, channel, id, hours: 3, skip_one_in: 3)
     }
   }
 

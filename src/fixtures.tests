@@ -1,4 +1,5 @@
 // Inputs that the tests of several modules share.
+import json
 
 pub const league_json = """
   \{
@@ -10,7 +11,7 @@ pub const league_json = """
       \{
         "id": "north",
         "name": "North TV",
-        "channels": [\{ "id": "one", "overflow": ["two"] }, \{ "id": "two" }]
+        "channels": [\{ "overflow": ["two"], "id": "one" }, \{ "id": "two" }]
       },
       \{ "id": "south", "name": "South TV", "channels": [\{ "id": "solo" }] }
     ]
@@ -19,19 +20,32 @@ pub const league_json = """
 
 pub const playoff_extra = `{ "title": "Playoff Extra", "min_minutes": 15 }`
 
+// Adds a field to the channel or the series that has this id. `value` is JSON.
+fn with_field(id: Str, name: Str, value: Str, league: Str) -> Text {
+  league.replace("\"id\": \"{id}\"", "\"id\": \"{id}\", \"{name}\": {value}")
+}
+
+// Gives one of the league's channels this overflow, in place of any that `league_json` gives it.
+pub fn with_overflow(channel: Str, targets: [Text], league: Str = league_json) -> Text {
+  id = "\"id\": \"{channel}\""
+  without = league.replace(`"overflow": ["two"], ` + id, id)
+  with_field(channel, "overflow", json.encode(targets), without)
+}
+
 // Gives one of the league's channels a fill setting.
 pub fn with_fill(channel: Str, fill: Str = playoff_extra, league: Str = league_json) -> Text {
-  league.replace("\"id\": \"{channel}\"", "\"id\": \"{channel}\", \"fill\": {fill}")
+  with_field(channel, "fill", fill, league)
 }
 
 // Gives one of the league's series a "pinned" field, such as "[1, 3]".
 pub fn with_pins(series: Str, pinned: Str, league: Str = league_json) -> Text {
-  league.replace("\"id\": \"{series}\"", "\"id\": \"{series}\", \"pinned\": {pinned}")
+  with_field(series, "pinned", pinned, league)
 }
 
 pub fn tv(elements: [Text]) -> Text { "<tv>{elements.join("")}</tv>" }
 
 // `times` are on 18 May 2027 in UTC, as in "1900-2130" or "190015-213045", or "1900" with no stop.
+// 2400 is the midnight that ends that day.
 pub fn programme(channel: Str, times: Str, title: Str, more: Str = "") -> Text {
   (start, stop) = times.cut('-')
   stop_attribute = if stop is some(clock) { " stop=\"{stamp(clock)}\"" } else { "" }
@@ -39,7 +53,9 @@ pub fn programme(channel: Str, times: Str, title: Str, more: Str = "") -> Text {
     + "<title>{title}</title>{more}</programme>"
 }
 
-fn stamp(clock: Str) -> Text { "20270518{clock.pad_end(6, '0')} +0000" }
+fn stamp(clock: Str) -> Text {
+  if clock == "2400" { "20270519000000 +0000" } else { "20270518{clock.pad_end(6, '0')} +0000" }
+}
 
 // `id` is a series and a number, as in "east/3".
 pub fn game(channel: Str, times: Str, id: Str) -> Text {

@@ -2,7 +2,7 @@
 import json
 import random
 import server/scenarios { CommandResult, check_concurrent, read_file, run_command, write_file }
-import ./fixtures { game, league_json, pregame, programme, tv, with_fill, with_pins }
+import ./fixtures { game, league_json, pregame, programme, tv, with_fill, with_overflow, with_pins }
 
 const command = "--regular regular.xml --games games.xml --league league.json --results results.csv"
 
@@ -199,7 +199,7 @@ test "a listing with no room is placed if its game airs on its channel at its ti
       and not notice.contains("NOT PLACED")
 
     // With no overflow, the game airs on two alone, and that's no help to one.
-    write_file("league.json", league_json.replace(`["two"]`, "[]"))
+    write_file("league.json", with_overflow("one", []))
     apart = run_command("{command} --out apart")
     expect apart.exit_code == 1 and guide_in("apart") == guide_in("out")
     expect apart.stderr
@@ -236,7 +236,7 @@ test "a channel keeps its own game and show when another's listing shares them" 
   )
 
   with_desk(() => {
-    write_file("league.json", league_json.replace(`["two"]`, `["solo"]`))
+    write_file("league.json", with_overflow("one", ["solo"]))
     write_file("games.xml", tv(shows + each(north + south, south + north)))
     set_regular([programme("solo", "1800-1900", "Quiz")])
     expect run_command("{command} --out out")
@@ -255,10 +255,7 @@ test "a channel keeps its own game and show when another's listing shares them" 
 
 test "it keeps them even if they've also moved to its own overflow" with scenarios {
   with_desk(() => {
-    write_file(
-      "league.json",
-      league_json.replace(`"id": "two"`, `"id": "two", "overflow": ["solo"]`),
-    )
+    write_file("league.json", with_overflow("two", ["solo"]))
     write_file("games.xml", tv([
       game("one", "1800-2030", "west/1"),
       game("one", "1900-2130", "east/1"),
@@ -279,10 +276,7 @@ test "it keeps them even if they've also moved to its own overflow" with scenari
 
 test "a game and show that air on two channels displace the programs of both" with scenarios {
   with_desk(() => {
-    write_file(
-      "league.json",
-      league_json.replace(`"id": "two"`, `"id": "two", "overflow": ["solo"]`),
-    )
+    write_file("league.json", with_overflow("two", ["solo"]))
     write_file("games.xml", tv([
       game("one", "1800-2030", "west/1"),
       game("one", "1900-2130", "east/1"),
@@ -686,7 +680,7 @@ test "earlier notices are replaced if the previous guide beside them has another
 
 test "a game that overflows to another broadcaster's channel is in both notices" with scenarios {
   with_desk(() => {
-    write_file("league.json", league_json.replace(`["two"]`, `["solo"]`))
+    write_file("league.json", with_overflow("one", ["solo"]))
     write_file("regular.xml", tv([programme("solo", "2100-2300", "Opera")]))
     expect run_command("{command} --out out").exit_code == 0
     west = "Game west/3 (if necessary) [west game 3]"
@@ -703,7 +697,7 @@ test "a game that overflows to another broadcaster's channel is in both notices"
 test "each channel goes by its own fill, even under a game that has moved there" with scenarios {
   with_desk(() => {
     league = with_fill("solo", `{ "title": "Shorts", "min_minutes": 45 }`, with_fill("one"))
-    write_file("league.json", league.replace(`["two"]`, `["two", "solo"]`))
+    write_file("league.json", with_overflow("one", ["two", "solo"], league))
     set_regular(["one", "two", "solo"].map(channel => programme(channel, "1830-2230", "Film")))
     write_file("games.xml", tv([
       game("one", "1900-2130", "east/1"),
@@ -949,14 +943,7 @@ test "filler is refused as a regular program, or if nobody could be told that it
 fn set_pinned_day(games: [Text], league: Str) {
   write_file("league.json", league)
   write_file("games.xml", tv(games))
-  write_file(
-    "regular.xml",
-    tv(
-      [("one", "Golf"), ("two", "Darts")].map(
-        ((channel, title)) => programme(channel, "1200-2359", title).replace("05182359", "05190000")
-      )
-    ),
-  )
+  set_regular([programme("one", "1200-2400", "Golf"), programme("two", "1200-2400", "Darts")])
 }
 
 fn clash_with_show() -> List<Text> {
@@ -1004,7 +991,7 @@ test "a pin that's lifted or added is told of as any other move is" with scenari
 }
 
 test "a game that has no room because of a pin is reported as any other is" with scenarios {
-  no_overflow = league_json.replace(`["two"]`, "[]")
+  no_overflow = with_overflow("one", [])
   (games, league, exit_code, minutes, alert): (List<Text>, Text, u8, Int, Str) = each(
     (
       clash_with_show(),
@@ -1048,7 +1035,7 @@ test "a required game with no overflow airs in place of an earlier pinned one th
     with scenarios {
   with_desk(() => {
     games = [game("one", "1800-2000", "west/3"), game("one", "1900-2130", "east/1")]
-    set_pinned_day(games, with_pins("west", "[3]", league_json.replace(`["two"]`, "[]")))
+    set_pinned_day(games, with_pins("west", "[3]", with_overflow("one", [])))
     expect run_command("{command} --out out") == CommandResult {
       stdout: "{opening_standings}one: 570 min of dead air\n",
       stderr: "Possible game not placed: west game 3, on one, Tue 2027-05-18 18:00 to 20:00 +0000\n",

@@ -1,6 +1,6 @@
 import random
 import ./booking { book_all }
-import ./fixtures { game, league_json, pregame, programme, tv, with_pins }
+import ./fixtures { game, league_json, pregame, programme, tv, with_overflow, with_pins }
 import ./league { League }
 import ./lineup { in_guide_order }
 import ./listing { same_airing }
@@ -127,7 +127,7 @@ test "a show goes to the first airing that its game may share, or else keeps the
     game("solo", "1900-2130", "east/1"),
   ]
 
-  league_file = league_json.replace(`["two"]`, `["two", "solo"]`)
+  league_file = with_overflow("one", ["two", "solo"])
   expect planned(each(games, games.reversed()), league_file: league_file)
     == ["one: Game west/1", "solo: Game east/1", "two: Pre east/1", "two: Game east/1"]
   expect planned(games + [game("two", "1700-1900", "west/2")], league_file: league_file) == [
@@ -177,7 +177,7 @@ test "a required game moves for a possible one that's pinned, but is never left 
   games = [game("one", times, "east/1"), game("one", "2000-2200", "west/3")]
   league_file = pins(west: "[3]")
   expect planned(games, league_file: league_file) == ["one: Game west/3", "two: Game east/1"]
-  expect planned(games, league_file: league_file.replace(`["two"]`, "[]"))
+  expect planned(games, league_file: with_overflow("one", [], league_file))
     == ["one: Game east/1", "no room: Game west/3"]
 
   // The overflow channel goes to a required game before a possible one, but not before another.
@@ -207,7 +207,7 @@ test "a pinned game's show doesn't move it, and gives way to any game" {
 
   without_show: List<Text> = ["one: Game east/3", "one: Game west/1", "no room: Pre west/1"]
   expect planned(games, league_file: pins("[3]", "[1]")) == without_show
-  expect planned(games, league_file: pins(west: "[1]").replace(`["two"]`, "[]")) == without_show
+  expect planned(games, league_file: with_overflow("one", [], pins(west: "[1]"))) == without_show
   expect planned(games, league_file: pins(west: "[1]"))
     == ["one: Pre west/1", "one: Game west/1", "two: Game east/3"]
 }
@@ -312,9 +312,10 @@ fn shared_out(queue: [Booking]) -> (List<Listing>, List<Listing>) {
 
 test "drawn simulcasts have the plain model's listings, shows and reports" {
   var rng = random.new(each(0..500)), file = pins(west: ["[]", "[]", "[1]", "[3]"][rng.below(4)])
-  file = file.replace(`["two"]`, [`["two"]`, `["two", "solo"]`, `["solo", "two"]`][rng.below(3)])
-  overflow = ["[]", `["one"]`, `["solo"]`][rng.below(3)]
-  league = League.parse(file.replace(`"id": "two"`, `"id": "two", "overflow": ` + overflow))
+  from_one: List<List<Text>> = [["two"], ["two", "solo"], ["solo", "two"]]
+  from_two: List<List<Text>> = [[], ["one"], ["solo"]]
+  file = with_overflow("one", from_one[rng.below(3)], file)
+  league = League.parse(with_overflow("two", from_two[rng.below(3)], file))
   bookings = simulcasts(edit rng, league)
 
   plan = make(Lineup.empty(), bookings, league)
