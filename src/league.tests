@@ -89,7 +89,7 @@ test "a fill that isn't valid is refused, with the name of its field" {
   }
 }
 
-test "so is one that isn't an object with just those two fields" {
+test "a fill that isn't an object with just a title and minutes is refused" {
   fill = each("null", "true", "[]", `{"title": "Extra", "min_minutes": 15, "max_minutes": 20}`)
   expect league_problem(`"id": "two"`, `"id": "two", "fill": ` + fill).contains("channels[1].fill")
 }
@@ -111,7 +111,7 @@ test "a pin that isn't one of its series' games is refused" {
     == "the series west has {number} in \"pinned\", but its games are 1 to 3"
 }
 
-test "so are pins that aren't a list of whole numbers" {
+test "pins that aren't a list of whole numbers are refused" {
   pinned = each("null", "1", `"1"`, "\{}", "[null]", "[1.5]", "[1e30]", `["1"]`, "[true]", "[[1]]")
   expect league_problem(`"id": "west"`, `"id": "west", "pinned": ` + pinned)
     .contains("series[1].pinned")

@@ -253,7 +253,8 @@ test "a channel keeps its own game and show when another's listing shares them" 
   })
 }
 
-test "it keeps them even if they've also moved to its own overflow" with scenarios {
+test "a channel keeps its own game and show even if they've also moved to its overflow"
+    with scenarios {
   with_desk(() => {
     write_file("league.json", with_overflow("two", ["solo"]))
     write_file("games.xml", tv([
@@ -343,7 +344,7 @@ test "a bad input is named, and nothing is written" with scenarios {
   })
 }
 
-test "so is the field of a fill that isn't valid" with scenarios {
+test "a bad fill's field is named, and nothing is written" with scenarios {
   (from, to, field) = each(("15", "0", "min_minutes"), ("Playoff Extra", " ", "title"))
   with_desk(() => {
     write_file("league.json", with_fill("one").replace(from, to))
@@ -353,7 +354,7 @@ test "so is the field of a fill that isn't valid" with scenarios {
   })
 }
 
-test "so is a pin that isn't valid" with scenarios {
+test "a bad pin is named, and nothing is written" with scenarios {
   with_desk(() => {
     write_file("league.json", with_pins("west", each("[4]", "null")))
     run = run_command("{command} --out out")
@@ -387,7 +388,7 @@ test "a command line without all of the files is refused" with scenarios {
   with_desk(() => { expect run_command(command).exit_code == 2 })
 }
 
-test "so is one that gives an option twice, even with the same value" with scenarios {
+test "an option that's given twice is refused, even with the same value" with scenarios {
   (option, value) = each(
     ("--games", "west.xml"),
     ("--games", "games.xml"),
@@ -637,7 +638,8 @@ test "a channel can't be dropped while the previous guide has a game or a show o
   })
 }
 
-test "after one more run it can be, though it has regular programs" with scenarios {
+test "a channel can be dropped a run after its last game, though it has regular programs"
+    with scenarios {
   with_desk(() => {
     write_file("sent.xml", tv([game("solo", "2000-2230", "west/1")]))
     set_regular([programme("solo", "1800-1900", "Opera")])
@@ -855,7 +857,7 @@ test "a displaced program that's shortened out of a game's way is restored, once
   })
 }
 
-test "so is any program in a part's or a filler's time, but other edits get no line"
+test "any program in a part's or a filler's time is restored, but other edits get no line"
     with scenarios {
   with_desk(() => {
     send_filled_guide()

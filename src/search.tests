@@ -79,7 +79,7 @@ test "the search finds the best of all arrangements" {
   expect propose(queue, default_max_steps) == best_proposal(queue)
 }
 
-test "so does the sweep, alone or after a few steps, if each show ends as its game starts" {
+test "the sweep finds the best arrangement, alone or after a few steps, if shows leave no gap" {
   var rng = random.new(each(0..400))
   queue = List.filled_by(2 + rng.below(6), _ => random_booking(edit rng, max_gap: 0))
   expect propose(queue, rng.below(3)) == best_proposal(queue)
@@ -133,13 +133,13 @@ test "a search that runs out of steps on more than eight channels says so" {
   expect propose(queue, 1) == Proposal { choices: [0, none], gave_up: true }
 }
 
-test "so does one that has a gap between a show and its game" {
+test "a search that runs out of steps with a gap between a show and its game says so" {
   queue = [booking_at(4, 8, ["a", "b"], listing_at(0, 1)), booking_at(0, 2, ["a"])]
   expect propose(queue, 2) == Proposal { choices: [1, 0], gave_up: false }
   expect propose(queue, 0).gave_up
 }
 
-test "channels that are used only at other times, or only by other games, don't count" {
+test "the limit of eight leaves out channels used only at other times, or only by other games" {
   queue = [
     booking_at(0, 4, feeds(8)),
     booking_at(0, 4, feeds(1)),

@@ -78,7 +78,7 @@ test "wherever a listing is put, and however it's spelled, it's read or the file
   expect file.listings.size == source.count(" start=")
 }
 
-test "other elements are accepted, even those of a programme that have a time" {
+test "elements that aren't listings are accepted, even those of a programme that have a time" {
   rerun = `<previously-shown start="20260518180000" channel="two"/>`
   file = read(tv([`<source name="desk"/>`, programme("one", "1800", "News", rerun)]))
   expect file.listings.size == 1
@@ -207,7 +207,7 @@ test "a guide that differs from the plan is never returned" {
   expect tasks.isolated(() => write(games.listings, [], games, games)) fails tasks.StopReport { .. }
 }
 
-test "nor is one that has lost its record of a displaced program" {
+test "a guide that has lost its record of a displaced program is never returned" {
   regular = read(tv([programme("one", "1800", "News")]))
   ElementTree.merge.answer_next(tv([]).into_bytes())
   sim.allow_panics(1)
@@ -216,7 +216,7 @@ test "nor is one that has lost its record of a displaced program" {
   ) fails tasks.StopReport { .. }
 }
 
-test "or its record of a part" {
+test "a guide that has lost its record of a part is never returned" {
   regular = read(tv([programme("one", "1800-1900", "News")]))
   part = Listing { ..regular.listings[0], patch: :cut_short }
   ElementTree.merge.answer_next(regular.source)
