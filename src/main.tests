@@ -1,12 +1,17 @@
-// These tests run the real main, and the real Python, on a simulated machine.
+// These tests run the real main, and the real Python, on a simulated machine. So do those in runs/,
+// which has a file for each subject and shares the helpers here.
 import json
 import random
-import server/scenarios { CommandResult, check_concurrent, read_file, run_command, write_file }
+import server/scenarios { CommandResult, read_file, run_command, write_file }
 import ./fixtures { game, league_json, pregame, programme, tv, with_fill, with_overflow, with_pins }
 
-const command = "--regular regular.xml --games games.xml --league league.json --results results.csv"
+pub const command =
+  "--regular regular.xml --games games.xml --league league.json --results results.csv"
 
-fn with_desk(scene: fn()) {
+pub const opening_standings = "east: Hawks 0, Owls 0; certain 1-2; possible 3\n"
+  + "west: Bears 0, Wolves 0; certain 1-2; possible 3\n"
+
+pub fn with_desk(scene: fn()) {
   regular = tv([
     programme("one", "1800-1830", "News"),
     programme("one", "1830-2200", "Film"),
@@ -29,13 +34,32 @@ fn with_desk(scene: fn()) {
   scenarios.run(main, autostart: false, files: files, scene)
 }
 
-fn set_results(rows: Str) { write_file("results.csv", "series,game,winner\n{rows}") }
+pub fn set_regular(programs: [Text]) {
+  write_file("regular.xml", tv([`<channel id="two"/>`] + programs))
+}
 
-fn text_of(path: Str) -> Text { read_file(path) else panic("{path} wasn't written") }
+pub fn set_results(rows: Str) { write_file("results.csv", "series,game,winner\n{rows}") }
 
-fn guide_in(folder: Str) -> List<Text> {
+// Runs the command, which has to succeed, and returns what it prints after the standings.
+pub fn summary_of(options: Str) -> List<Text> {
+  run = run_command("{command} {options}")
+  expect run.exit_code == 0 and run.stderr == ""
+  run.stdout.lines()[2..].map(line => "{line}")
+}
+
+pub fn text_of(path: Str) -> Text { read_file(path) else panic("{path} wasn't written") }
+
+pub fn guide_in(folder: Str) -> List<Text> {
   listings = xmltv.read(text_of("{folder}/guide.xml")).listings
   listings.map(listing => "{listing.channel}: {listing.title()}")
+}
+
+// The lines under `one` in North TV's notice.
+pub fn told_of_one(folder: Str) -> List<Text> {
+  notice = text_of("{folder}/notice-north.txt")
+  lines = notice.lines().map(line => "{line}")
+  start = (lines.find("one") else panic("each channel has a heading")) + 1
+  copy lines[start..(lines.find("two") else panic("each channel has a heading")) - 1]
 }
 
 test "the guide follows the results" with scenarios {
@@ -315,120 +339,6 @@ test "a withdrawn listing can be told as a move if another only shares an airing
   })
 }
 
-test "a bad input is named, and nothing is written" with scenarios {
-  (path, contents, message): (Str, Text, Str) = each(
-    (
-      "results.csv",
-      "series,game,winner\neast,2,Owls",
-      "results.csv: east game 2 has a result, but",
-    ),
-    ("league.json", "[]", "league.json: "),
-    ("games.xml", "<tv>", "games.xml: it isn't XMLTV: "),
-    (
-      "regular.xml",
-      "<tv/>",
-      "games.xml: programme 2 (\"Game east/3 (if necessary)\" on one) may overflow",
-    ),
-    (
-      "regular.xml",
-      tv([programme("one", "1800-2000", "Film"), programme("one", "1959-2100", "Quiz")]),
-      `regular.xml: programme 1 ("Film" on one) overlaps programme 2 ("Quiz" on one)`,
-    ),
-  )
-
-  with_desk(() => {
-    write_file(path, contents)
-    run = run_command("{command} --out out")
-    expect run.exit_code == 2 and run.stderr.starts_with("reconcile: {message}")
-    expect read_file("out/guide.xml") is none
-  })
-}
-
-test "a bad fill's field is named, and nothing is written" with scenarios {
-  (from, to, field) = each(("15", "0", "min_minutes"), ("Playoff Extra", " ", "title"))
-  with_desk(() => {
-    write_file("league.json", with_fill("one").replace(from, to))
-    run = run_command("{command} --out out")
-    expect run.exit_code == 2 and run.stdout == "" and run.stderr.contains("fill.{field}")
-    expect read_file("out/guide.xml") is none
-  })
-}
-
-test "a bad pin is named, and nothing is written" with scenarios {
-  with_desk(() => {
-    write_file("league.json", with_pins("west", each("[4]", "null")))
-    run = run_command("{command} --out out")
-    expect run.exit_code == 2 and run.stdout == "" and run.stderr.contains("pinned")
-    expect read_file("out/guide.xml") is none
-  })
-}
-
-test "a games file with another pasted inside it is refused" with scenarios {
-  with_desk(() => {
-    pasted = tv([game("solo", "1900-2100", "west/1")])
-    write_file("games.xml", tv([game("one", "1900-2100", "east/1"), pasted]))
-    run = run_command("{command} --out out")
-    expect run.exit_code == 2 and run.stderr.starts_with("reconcile: games.xml: it isn't XMLTV: ")
-    expect read_file("out/guide.xml") is none
-  })
-}
-
-// Taking it for an empty guide would leave the broadcasters untold of what's been canceled.
-test "a previous guide that's missing or cut off is refused" with scenarios {
-  with_desk(() => {
-    write_file("cut.xml", "<tv>")
-    name = each("cut.xml", "none.xml")
-    run = run_command("{command} --previous {name} --out out")
-    expect run.exit_code == 2 and run.stderr.contains(name)
-    expect read_file("out/guide.xml") is none
-  })
-}
-
-test "a command line without all of the files is refused" with scenarios {
-  with_desk(() => { expect run_command(command).exit_code == 2 })
-}
-
-test "an option that's given twice is refused, even with the same value" with scenarios {
-  (option, value) = each(
-    ("--games", "west.xml"),
-    ("--games", "games.xml"),
-    ("--regular", "regular.xml"),
-    ("--league", "league.json"),
-    ("--results", "results.csv"),
-    ("--previous", "west.xml"),
-    ("--out", "out"),
-  )
-
-  with_desk(() => {
-    write_file("west.xml", tv([game("two", "1900-2130", "west/1")]))
-    run = run_command("{command} --previous west.xml --out out {option}{each(" ", "=")}{value}")
-    expect run.exit_code == 2 and run.stdout == "" and read_file("out/guide.xml") is none
-    expect run.stderr.contains("{option} was given twice")
-  })
-}
-
-test "a merged guide is neither taken for regular listings nor overwritten as an input"
-    with scenarios {
-  with_desk(() => {
-    expect run_command("{command} --out out").exit_code == 0
-    from_guide = command.replace("regular.xml", "out/guide.xml")
-    expect run_command("{from_guide} --out later").stderr.contains("is a playoff listing")
-
-    write_file("out/guide.xml", text_of("regular.xml"))
-    expect run_command("{from_guide} --out out").stderr.contains("would be overwritten")
-    expect text_of("out/guide.xml") == text_of("regular.xml")
-  })
-}
-
-test "a missing input and an output that can't be written have their own exit codes"
-    with scenarios {
-  with_desk(() => {
-    expect run_command("{command.replace("games.xml", "none.xml")} --out out")
-      == CommandResult { exit_code: 2, stderr: "reconcile: \"none.xml\": no such file or folder\n" }
-    expect run_command("{command} --out league.json").exit_code == 3
-  })
-}
-
 test "each broadcaster is told what differs from the listings as given" with scenarios {
   with_desk(() => {
     set_results("east,1,Owls\neast,2,Hawks\n")
@@ -478,16 +388,6 @@ test "a title can't add a line to a notice" with scenarios {
   })
 }
 
-test "two runs into one folder don't mix their files" with scenarios {
-  with_desk(() => {
-    write_file("swept.csv", "series,game,winner\neast,1,Owls\neast,2,Owls\n")
-    check_concurrent(
-      "{command} --out out",
-      "{command.replace("results.csv", "swept.csv")} --out out",
-    )
-  })
-}
-
 test "with a previous guide, a notice has only what's new" with scenarios {
   with_desk(() => {
     expect run_command("{command} --out monday").exit_code == 0
@@ -512,25 +412,6 @@ test "with a previous guide, a notice has only what's new" with scenarios {
     expect text_of("wednesday/notice-north.txt").count("No changes.") == 2
     expect text_of("wednesday/guide.xml") == text_of("tuesday/guide.xml")
   })
-}
-
-// The lines under `one` in North TV's notice.
-fn told_of_one(folder: Str) -> List<Text> {
-  notice = text_of("{folder}/notice-north.txt")
-  lines = notice.lines().map(line => "{line}")
-  start = (lines.find("one") else panic("each channel has a heading")) + 1
-  copy lines[start..(lines.find("two") else panic("each channel has a heading")) - 1]
-}
-
-fn set_regular(programs: [Text]) {
-  write_file("regular.xml", tv([`<channel id="two"/>`] + programs))
-}
-
-// Runs the command, which has to succeed, and returns what it prints after the standings.
-fn summary_of(options: Str) -> List<Text> {
-  run = run_command("{command} {options}")
-  expect run.exit_code == 0 and run.stderr == ""
-  run.stdout.lines()[2..].map(line => "{line}")
 }
 
 test "dead air is added up before it's rounded, and printed in the league file's order"
@@ -623,60 +504,6 @@ test "however the listings change, a program is told of just when it's newly dis
       previous = "--previous day{day}/guide.xml"
       were_displaced = displaced
     }
-  })
-}
-
-test "a channel can't be dropped while the previous guide has a game or a show on it"
-    with scenarios {
-  with_desk(() => {
-    airing = each(game("city", "2000-2230", "west/1"), pregame("city", "1930-2000", "west/1"))
-    write_file("sent.xml", tv([game("one", "1900-2130", "east/1"), airing]))
-    run = run_command("{command} --previous sent.xml --out out")
-    expect run.exit_code == 2 and run.stdout == "" and read_file("out/guide.xml") is none
-    expect run.stderr.starts_with("reconcile: sent.xml: ")
-      and run.stderr.ends_with("so keep city in the league file for one more run\n")
-  })
-}
-
-test "a channel can be dropped a run after its last game, though it has regular programs"
-    with scenarios {
-  with_desk(() => {
-    write_file("sent.xml", tv([game("solo", "2000-2230", "west/1")]))
-    set_regular([programme("solo", "1800-1900", "Opera")])
-    expect run_command("{command} --previous sent.xml --out monday").exit_code == 0
-    expect text_of("monday/notice-south.txt").contains("Removed    Game west/1")
-
-    write_file("league.json", league_json.replace("solo", "other"))
-    expect run_command("{command} --previous monday/guide.xml --out tuesday").exit_code == 0
-  })
-}
-
-// A second run would otherwise replace notices that nobody had sent with empty ones.
-test "the previous guide is never overwritten" with scenarios {
-  with_desk(() => {
-    expect run_command("{command} --out out").exit_code == 0
-    sent = outputs_in("out")
-    expect run_command("{command} --previous out/guide.xml --out out") == CommandResult {
-      exit_code: 2,
-      stderr: "reconcile: out/guide.xml would be overwritten, so choose another folder for --out\n",
-    }
-
-    expect outputs_in("out") == sent
-  })
-}
-
-// README.md gives this as a limit.
-test "earlier notices are replaced if the previous guide beside them has another name"
-    with scenarios {
-  with_desk(() => {
-    write_file("games.xml", tv([game("one", "1900-2130", "east/1")]))
-    set_regular([programme("one", "1800-2000", "Film")])
-    write_file("sent/monday.xml", text_of("games.xml"))
-    write_file("sent/notice-north.txt", "Monday's notice")
-    expect summary_of("--previous sent/monday.xml --out sent") == ["one: 60 min of dead air"]
-    expect guide_in("sent") == ["one: Game east/1"]
-    expect text_of("sent/notice-north.txt").starts_with("Change notice for North TV")
-    expect text_of("sent/monday.xml") == text_of("games.xml")
   })
 }
 
@@ -784,16 +611,6 @@ test "a channel's last program leaves nothing to fill if it has no stop" with sc
       programme("solo", "1800", "Opera"),
     ])
     expect summary_of("--out out") == ["one: cut short 0, joined 0, filler 1; 15 min covered"]
-  })
-}
-
-test "a part whose stop can't be written in its zone is refused" with scenarios {
-  with_desk(() => {
-    write_file("league.json", with_fill("one"))
-    times = `start="20270518 +0100" stop="99991231235959"`
-    set_regular(["<programme {times} channel=\"one\"><title>Loop</title></programme>"])
-    run = run_command("{command} --out out")
-    expect run.exit_code == 2 and run.stderr.contains("would run past the year 9999")
   })
 }
 
@@ -928,19 +745,6 @@ test "a regular program that looks like a part or filler isn't taken for one" wi
   })
 }
 
-test "filler is refused as a regular program, or if nobody could be told that it's gone"
-    with scenarios {
-  with_desk(() => {
-    record = `<?playoff-patch start="202705181800" channel="city" title="Extra" kind="filler"?>`
-    write_file("sent.xml", tv([programme("city", "1800-1810", "Extra"), record]))
-    dropped = run_command("{command} --previous sent.xml --out out")
-    expect dropped.exit_code == 2 and dropped.stderr.contains("keep city in the league file")
-
-    reused = run_command("{command.replace("regular.xml", "sent.xml")} --out out")
-    expect reused.exit_code == 2 and reused.stderr.contains("is a playoff listing")
-  })
-}
-
 // Golf is on one and Darts is on two, from noon to midnight.
 fn set_pinned_day(games: [Text], league: Str) {
   write_file("league.json", league)
@@ -955,9 +759,6 @@ fn clash_with_show() -> List<Text> {
     game("one", "2000-2200", "west/1"),
   ]
 }
-
-const opening_standings = "east: Hawks 0, Owls 0; certain 1-2; possible 3\n"
-  + "west: Bears 0, Wolves 0; certain 1-2; possible 3\n"
 
 test "a pin that's lifted or added is told of as any other move is" with scenarios {
   with_desk(() => {
@@ -1094,37 +895,5 @@ test "a show is reported if another pinned game has its time" with scenarios {
         + "west: Bears 2, Wolves 0; certain 1-2; canceled 3\none: 450 min of dead air\n",
       stderr: "Pregame show not placed: east game 2 pregame, on one, Tue 2027-05-18 19:00 to 19:30 +0000\n",
     }
-  })
-}
-
-test "a pin doesn't hide an overflow channel that neither XMLTV file has" with scenarios {
-  with_desk(() => {
-    set_pinned_day([game("one", "1900-2130", "east/1")], with_pins("east", "[1]"))
-    write_file("regular.xml", "<tv/>")
-    run = run_command("{command} --out out")
-    expect run.exit_code == 2 and run.stderr.contains("two, which neither XMLTV file has")
-  })
-}
-
-const output_names = ["notice-north.txt", "notice-south.txt", "guide.xml"]
-
-fn outputs_in(folder: Str) -> List<Text> { output_names.map(name => text_of("{folder}/{name}")) }
-
-test "whatever fails, each file is whole, and a new guide has its notices" with scenarios {
-  with_desk(() => {
-    expect run_command("{command} --out out").exit_code == 0
-    stale = outputs_in("out")
-    write_file("games.xml", tv([game("solo", "1900-2100", "east/1")]))
-    expect run_command("{command} --out wanted").exit_code == 0
-    wanted = outputs_in("wanted")
-
-    var exit_code = 0
-    simulate(() => { exit_code = run_command("{command} --out out").exit_code })
-    found = outputs_in("out")
-    for at, text in found { expect text == stale[at] or text == wanted[at] }
-    if exit_code == 0 or found.last() != stale.last() { expect found == wanted }
-
-    expect run_command("{command} --out out").exit_code == 0
-    expect outputs_in("out") == wanted
   })
 }
