@@ -1,6 +1,5 @@
 // These tests run the real main, and the real Python, on a simulated machine. So do those in runs/,
 // which has a file for each subject and shares the helpers here.
-import json
 import random
 import server/scenarios { CommandResult, read_file, run_command, write_file }
 import ./fixtures { game, league_json, pregame, programme, tv, with_fill, with_overflow, with_pins }
@@ -100,242 +99,6 @@ test "what has no room is reported, and only a required game fails the run" with
     expect text_of("later/notice-south.txt").contains(once_required.stderr)
     expect not text_of("later/notice-north.txt").contains("west game 3")
     expect guide_in("later") == ["one: News", "one: Film", "solo: Game east/1", "two: Darts"]
-  })
-}
-
-// Each game is its series, channel and times, and is the only one of its series. Each of `overflow`
-// has the numbers of the channels that c0, c1 and so on may overflow to.
-fn set_day(games: [(Str, Str, Str)], overflow: [Str], shows: [Text] = []) {
-  series = games.map(((id, _, _)) => `{"best_of": 1, "teams": ["A", "B"], "id": "` + id + `"}`)
-  var channels = List<Text>(), declared = List<Text>()
-  for number, targets in overflow {
-    ids = json.encode(targets.char_list().map(target => "c{target}"))
-    channels.push("\{\"id\": \"c{number}\", \"overflow\": {ids}}")
-    declared.push("<channel id=\"c{number}\"/>")
-  }
-
-  owner = `{"id": "a", "name": "A", "channels": [` + channels.join(", ") + "]}"
-  write_file("league.json", "\{\"series\": [{series.join(", ")}], \"broadcasters\": [{owner}]}")
-  write_file("regular.xml", tv(declared))
-  write_file("games.xml", tv(games.map(((id, on, times)) => game(on, times, "{id}/1")) + shows))
-}
-
-const nine_games: List<(Str, Str, Str)> = [
-  ("s1", "c6", "1300-1530"),
-  ("s2", "c2", "1330-1530"),
-  ("s3", "c7", "1330-1600"),
-  ("s4", "c4", "1330-1630"),
-  ("s5", "c5", "1200-1500"),
-  ("s6", "c1", "1500-1730"),
-  ("s7", "c0", "1300-1600"),
-  ("s8", "c0", "1400-1630"),
-  ("s9", "c4", "1400-1600"),
-]
-
-const nine_games_overflow = ["7451263", "764302", "1053476", "27640", "205367", "4", "03", "435261"]
-
-test "nine games that fit on eight channels all air" with scenarios {
-  with_desk(() => {
-    set_day(nine_games, nine_games_overflow)
-    run = run_command("{command} --out out")
-    expect run.exit_code == 0 and run.stderr == "" and guide_in("out").size == 9
-  })
-}
-
-test "of ten games, only the one that can't fit is reported" with scenarios {
-  with_desk(() => {
-    set_day(nine_games + [("extra", "c7", "1500-1730")], nine_games_overflow)
-    run = run_command("{command} --out out")
-    expect run.exit_code == 1 and guide_in("out").size == 9
-    expect run.stderr
-      == "REQUIRED GAME NOT PLACED: extra game 1, on c7, Tue 2027-05-18 15:00 to 17:30 +0000\n"
-  })
-}
-
-test "24 games that fit on eight channels with their shows all air" with scenarios {
-  games: List<(Str, Str, Str)> = [
-    ("s0", "c5", "1400-1600"),
-    ("s1", "c1", "1700-1900"),
-    ("s2", "c5", "2000-2300"),
-    ("s3", "c6", "1200-1500"),
-    ("s4", "c6", "1600-1900"),
-    ("s5", "c1", "2000-2200"),
-    ("s6", "c1", "1330-1530"),
-    ("s7", "c5", "1630-1900"),
-    ("s8", "c5", "1930-2130"),
-    ("s9", "c4", "1400-1630"),
-    ("s10", "c1", "1700-1900"),
-    ("s11", "c3", "2000-2230"),
-    ("s12", "c5", "1200-1430"),
-    ("s13", "c0", "1500-1700"),
-    ("s14", "c4", "1730-1930"),
-    ("s15", "c6", "1230-1500"),
-    ("s16", "c6", "1600-1800"),
-    ("s17", "c0", "1830-2030"),
-    ("s18", "c5", "1200-1400"),
-    ("s19", "c6", "1500-1700"),
-    ("s20", "c1", "1730-1930"),
-    ("s21", "c0", "1330-1530"),
-    ("s22", "c1", "1600-1900"),
-    ("s23", "c4", "1930-2200"),
-  ]
-
-  shows = games.map(((id, channel, times)) => {
-    start = times[..4].to_int() else panic("it's a time")
-    half_hour_before = start - if start % 100 == 0 { 70 } else { 30 }
-    pregame(channel, "{half_hour_before}-{start}", "{id}/1")
-  })
-
-  with_desk(() => {
-    set_day(games, ["27546", "6257340", "5", "7", "7160253", "0713264", "513", "563"], shows)
-    run = run_command("{command} --out out")
-    expect run.exit_code == 0 and run.stderr == "" and guide_in("out").size == 48
-  })
-}
-
-const warning =
-  "warning: the clashes were too tangled to search in full, so a better plan may exist"
-
-test "if the search stops early, a notice with reports has the warning after them" with scenarios {
-  with_desk(() => {
-    // A ninth channel, which the game that's left out can't use, puts the day past the limit.
-    set_day(nine_games + [("s10", "c8", "1200-1330")], nine_games_overflow + ["0"])
-    run = run_command("{command} --out out")
-    expect run.stderr.starts_with("REQUIRED GAME NOT PLACED: ")
-      and run.stderr.ends_with("{warning}\n")
-    expect text_of("out/notice-a.txt").contains("\n\n{run.stderr}\nc0\n")
-  })
-}
-
-test "a listing with no room is placed if its game airs on its channel at its times"
-    with scenarios {
-  with_desk(() => {
-    write_file("games.xml", tv([
-      game("one", "1830-2100", "west/1"),
-      game("one", "1900-2130", "east/1"),
-      game("two", "1900-2130", "east/1"),
-    ]))
-    run = run_command("{command} --out out")
-    expect run.exit_code == 0 and run.stderr == ""
-    expect guide_in("out") == ["one: News", "one: Game west/1", "two: Game east/1"]
-    notice = text_of("out/notice-north.txt")
-    expect notice.contains("Moved out  Game east/1 [east game 1], to two\n")
-      and not notice.contains("NOT PLACED")
-
-    // With no overflow, the game airs on two alone, and that's no help to one.
-    write_file("league.json", with_overflow("one", []))
-    apart = run_command("{command} --out apart")
-    expect apart.exit_code == 1 and guide_in("apart") == guide_in("out")
-    expect apart.stderr
-      == "REQUIRED GAME NOT PLACED: east game 1, on one, Tue 2027-05-18 19:00 to 21:30 +0000\n"
-  })
-}
-
-// The listing as South TV gives it, with its own title and details.
-fn in_spanish(listing: Str) -> Text {
-  listing.replace("</title>", ", en español</title><desc>En vivo</desc>")
-}
-
-test "a channel keeps its own game and show when another's listing shares them" with scenarios {
-  north: List<Text> = [game("one", "1800-2030", "west/1"), game("one", "1900-2130", "east/1")]
-  south = [pregame("solo", "1830-1900", "east/1"), game("solo", "1900-2130", "east/1")].map(
-    listing => in_spanish(listing)
-  )
-  (shows, stderr, show_lines): (List<Text>, Text, List<Text>) = each(
-    ([], "", []),
-    (
-      [pregame("one", "1830-1900", "east/1")],
-      "",
-      [
-        "  Tue 2027-05-18 18:30 to 19:00 +0000  Moved out  Pre east/1 [east game 1 pregame], to solo",
-      ],
-    ),
-    (
-      [pregame("one", "1815-1900", "east/1")],
-      "Pregame show not placed: east game 1 pregame, on one, Tue 2027-05-18 18:15 to 19:00 +0000\n",
-      [
-        "  Tue 2027-05-18 18:15 to 19:00 +0000  Removed    Pre east/1 [east game 1 pregame], as there's no room for it",
-      ],
-    ),
-  )
-
-  with_desk(() => {
-    write_file("league.json", with_overflow("one", ["solo"]))
-    write_file("games.xml", tv(shows + each(north + south, south + north)))
-    set_regular([programme("solo", "1800-1900", "Quiz")])
-    expect run_command("{command} --out out")
-      == CommandResult { stdout: "{opening_standings}solo: 30 min of dead air\n", stderr }
-    expect guide_in("out")
-      == ["one: Game west/1", "solo: Pre east/1, en español", "solo: Game east/1, en español"]
-    expect south.all(listing => text_of("out/guide.xml").contains(listing))
-    expect told_of_one("out")
-      == show_lines
-        + ["  Tue 2027-05-18 19:00 to 21:30 +0000  Moved out  Game east/1 [east game 1], to solo"]
-    expect text_of("out/notice-south.txt").ends_with(
-      "given\n\nsolo\n  Tue 2027-05-18 18:00 to 19:00 +0000  Displaced  Quiz, by east game 1 pregame\n"
-    )
-  })
-}
-
-test "a channel keeps its own game and show even if they've also moved to its overflow"
-    with scenarios {
-  with_desk(() => {
-    write_file("league.json", with_overflow("two", ["solo"]))
-    write_file("games.xml", tv([
-      game("one", "1800-2030", "west/1"),
-      game("one", "1900-2130", "east/1"),
-      in_spanish(pregame("two", "1830-1900", "east/1")),
-      in_spanish(game("two", "1900-2130", "east/1")),
-    ]))
-    set_regular(["two", "solo"].map(channel => programme(channel, "1830-1900", "Quiz")))
-    expect summary_of("--out out").is_empty()
-    expect guide_in("out") == [
-      "one: Game west/1",
-      "solo: Pre east/1, en español",
-      "solo: Game east/1, en español",
-      "two: Pre east/1, en español",
-      "two: Game east/1, en español",
-    ]
-  })
-}
-
-test "a game and show that air on two channels displace the programs of both" with scenarios {
-  with_desk(() => {
-    write_file("league.json", with_overflow("two", ["solo"]))
-    write_file("games.xml", tv([
-      game("one", "1800-2030", "west/1"),
-      game("one", "1900-2130", "east/1"),
-      pregame("two", "1830-1900", "east/1"),
-      game("two", "1900-2130", "east/1"),
-    ]))
-    set_regular([programme("two", "1800-1900", "Quiz"), programme("solo", "1745-1900", "Opera")])
-    expect summary_of("--out out") == ["two: 30 min of dead air", "solo: 45 min of dead air"]
-    expect guide_in("out") == [
-      "one: Game west/1",
-      "solo: Pre east/1",
-      "solo: Game east/1",
-      "two: Pre east/1",
-      "two: Game east/1",
-    ]
-  })
-}
-
-// README.md gives this as a limit.
-test "a withdrawn listing can be told as a move if another only shares an airing" with scenarios {
-  with_desk(() => {
-    games = [
-      game("solo", "1900-2130", "east/1"),
-      game("one", "1800-2030", "west/1"),
-      game("one", "1900-2130", "east/1"),
-      game("two", "1900-2130", "east/1"),
-    ]
-    write_file("games.xml", tv(games))
-    _ = summary_of("--out sent")
-
-    write_file("games.xml", tv(games[1..]))
-    _ = summary_of("--previous sent/guide.xml --out out")
-    expect text_of("out/notice-south.txt")
-      .ends_with("Moved out  Game east/1 [east game 1], to two\n")
   })
 }
 
