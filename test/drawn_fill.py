@@ -4,20 +4,17 @@
 Its parts, fillers, their lines in the notice and its standard output have to be those of a plain
 model, which goes through the time second by second. An argument sets the number of runs.
 """
-import json
-import os
 import random
-import subprocess
 import sys
-import xml.etree.ElementTree as ET
 from collections import namedtuple
 from datetime import datetime, timedelta, timezone
 from itertools import groupby
 
+from harness import playoff_tag, programme, read_tv, reconcile, write_league, write_results, write_tv
+
 RUNS = int(sys.argv[1]) if len(sys.argv) > 1 else 60
 CHANNELS = ["two", "one", "city"]
 OPENING = datetime(2027, 5, 19, 23, tzinfo=timezone.utc)
-FORMAT = "%Y%m%d%H%M%S %z"
 rng = random.Random(1)
 
 # Times are in seconds from OPENING, and the zone is in minutes.
@@ -48,25 +45,15 @@ def draw_fills():
 
 
 def write_inputs(regular, games, fills):
-    def programme(listing, more=""):
-        start, stop = [local(at, listing.zone).strftime(FORMAT) for at in (listing.start, listing.stop)]
-        attributes = f'start="{start}" stop="{stop}" channel="{listing.channel}"'
-        return f"<programme {attributes}><title>{listing.title}</title>{more}</programme>"
+    def element(listing, more=""):
+        start, stop = [local(at, listing.zone) for at in (listing.start, listing.stop)]
+        return programme(listing.channel, start, stop, listing.title, more)
 
-    tag = '<episode-num system="playoff-game">east/{}</episode-num>'
+    write_tv("regular.xml", map(element, regular))
+    write_tv("games.xml", [element(game, playoff_tag("east", at)) for at, game in enumerate(games, 1)])
     channels = [{"id": id, "fill": fills[id]} if id in fills else {"id": id} for id in CHANNELS]
-    league = {
-        "series": [{"id": "east", "best_of": 99, "teams": ["A", "B"]}],
-        "broadcasters": [{"id": "a", "name": "A", "channels": channels}],
-    }
-    for path, text in {
-        "regular.xml": f"<tv>{''.join(map(programme, regular))}</tv>",
-        "games.xml": f"<tv>{''.join(programme(game, tag.format(at)) for at, game in enumerate(games, 1))}</tv>",
-        "league.json": json.dumps(league),
-        "results.csv": "series,game,winner\n",
-    }.items():
-        with open(path, "w") as file:
-            file.write(text)
+    write_league([{"id": "east", "best_of": 99}], {"a": channels})
+    write_results({})
 
 
 def stretches_on(channel, regular, games):
@@ -102,12 +89,11 @@ def model(channel, regular, games, fill):
 
 
 def read_guide(path):
-    for element in ET.parse(path).findall("programme"):
-        start, stop = [datetime.strptime(element.get(name), FORMAT) for name in ("start", "stop")]
+    for channel, start, stop, title in read_tv(path):
         assert start.utcoffset() == stop.utcoffset()
         times = [int((at - OPENING).total_seconds()) for at in (start, stop)]
         zone = start.utcoffset() // timedelta(minutes=1)
-        yield Listing(element.get("channel"), *times, element.findtext("title"), zone)
+        yield Listing(channel, *times, title, zone)
 
 
 def lines_for(channel, earlier, patches):
@@ -120,16 +106,15 @@ def lines_for(channel, earlier, patches):
     return [line for _, line in sorted(lines, key=lambda line: line[0])]
 
 
-regular, games, fills, earlier, previous = [], [], {}, [], []
+regular, games, fills, earlier, previous = [], [], {}, [], None
 for number in range(RUNS):
     # Each input often stays as it was, so that some parts and fillers do too.
     regular = rng.choice([regular, draw_listings(["Film", "Film (cut short)", "Extra"], 0.9)])
     games = rng.choice([games, games[1:], draw_listings(["Game"], 0.5)])
     fills = rng.choice([fills, draw_fills()])
     write_inputs(regular, games, fills)
-    inputs = "--regular regular.xml --games games.xml --league league.json --results results.csv".split()
     out = f"out-{number % 2}"
-    run = subprocess.run([os.environ["PROGRAM"], *inputs, *previous, "--out", out], capture_output=True, text=True)
+    run = reconcile(out, previous)
     assert run.returncode == 0 and not run.stderr, f"run {number}: {run.stderr}"
 
     wanted = [model(channel, regular, games, fills.get(channel)) for channel in CHANNELS]
@@ -148,4 +133,4 @@ for number in range(RUNS):
     for channel, section in zip(CHANNELS, sections, strict=True):
         told = [line for line in section if ("  Added  " in line or "  Removed  " in line) and "[east" not in line]
         assert told == lines_for(channel, earlier, patches), f"run {number}"
-    earlier, previous = patches, ["--previous", f"{out}/guide.xml"]
+    earlier, previous = patches, f"{out}/guide.xml"

@@ -4,14 +4,13 @@
 Each has to get the plan that a plain model finds, within 10 seconds and with no warning, first with
 no pins and then with some. An argument sets the number of days.
 """
-import json
-import os
 import random
-import subprocess
 import sys
-import xml.etree.ElementTree as ET
 from collections import namedtuple
+from datetime import datetime, timedelta
 from functools import cache
+
+from harness import playoff_tag, programme, read_tv, reconcile, write_league, write_results, write_tv
 
 DAYS = int(sys.argv[1]) if len(sys.argv) > 1 else 12
 CHANNELS = [f"c{number}" for number in range(8)]
@@ -39,33 +38,21 @@ def slots_by_role(game):
 
 
 def write_inputs(games, overflow):
-    def stamp(minutes):
-        return f"20270519{minutes // 60:02}{minutes % 60:02}"
-
-    listings = [
-        f'<programme start="{stamp(start)}" stop="{stamp(stop)}" channel="{game.channels[0]}">'
-        f"<title>{game.series} {role}</title>"
-        f'<episode-num system="playoff-{role}">{game.series}/{3 if game.is_possible else 1}</episode-num></programme>'
-        for game in games
-        for role, start, stop in slots_by_role(game)
-    ]
-    channels = [{"id": id, "overflow": targets} for id, targets in overflow.items()]
-    series = [{"id": game.series, "best_of": 3, "teams": ["A", "B"]} for game in games]
-    for game, entry in zip(games, series):
+    listings, series = [], []
+    for game in games:
+        number = 3 if game.is_possible else 1
+        series.append({"id": game.series, "best_of": 3})
         if game.is_pinned:
-            entry["pinned"] = [3 if game.is_possible else 1]
-    league = {
-        "series": series,
-        "broadcasters": [{"id": "a", "name": "A", "channels": channels}],
-    }
-    for path, text in {
-        "regular.xml": "<tv>" + "".join(f'<channel id="{id}"/>' for id in CHANNELS) + "</tv>",
-        "games.xml": f"<tv>{''.join(listings)}</tv>",
-        "league.json": json.dumps(league),
-        "results.csv": "series,game,winner\n",
-    }.items():
-        with open(path, "w") as file:
-            file.write(text)
+            series[-1]["pinned"] = [number]
+        for role, *slot in slots_by_role(game):
+            start, stop = [datetime(2027, 5, 19) + timedelta(minutes=at) for at in slot]
+            tag = playoff_tag(game.series, number, role)
+            listings.append(programme(game.channels[0], start, stop, f"{game.series} {role}", tag))
+
+    write_tv("regular.xml", [f'<channel id="{id}"/>' for id in CHANNELS])
+    write_tv("games.xml", listings)
+    write_league(series, {"a": [{"id": id, "overflow": targets} for id, targets in overflow.items()]})
+    write_results({})
 
 
 def have_room(needs):
@@ -113,13 +100,9 @@ def best_plan(games):
 def check(day, games, overflow):
     """Returns the series whose required games air."""
     write_inputs(games, overflow)
-    options = "--regular regular.xml --games games.xml --league league.json --results results.csv --out out".split()
-    run = subprocess.run([os.environ["PROGRAM"], *options], capture_output=True, text=True, timeout=10)
+    run = reconcile("out", timeout=10)
     assert run.returncode in (0, 1) and "warning" not in run.stderr, f"day {day}: {run.stderr}"
-    guide = {
-        element.findtext("title").removesuffix(" (if necessary)"): element.get("channel")
-        for element in ET.parse("out/guide.xml").findall("programme")
-    }
+    guide = {airing.title.removesuffix(" (if necessary)"): airing.channel for airing in read_tv("out/guide.xml")}
     assert guide == best_plan(games), f"day {day}"
     return {game.series for game in games if not game.is_possible and f"{game.series} game" in guide}
 

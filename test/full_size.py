@@ -3,75 +3,65 @@
 
 An argument sets the number of regular channels.
 """
-import json
-import os
 import random
 import re
-import subprocess
 import sys
-import xml.etree.ElementTree as ET
 from collections import Counter, defaultdict
 from datetime import datetime, timedelta, timezone
 
+from harness import playoff_tag, programme, read_tv, reconcile, write_league, write_results, write_tv
+
 CHANNELS = int(sys.argv[1]) if len(sys.argv) > 1 else 60
-DAYS, SERIES, BROADCASTERS, FEEDS = 14, 64, 3, 5
+DAYS, BROADCASTERS, FEEDS = 14, 3, 5
+SERIES = [f"s{number}" for number in range(64)]
 OPENING = datetime(2027, 5, 1, tzinfo=timezone.utc)
 EASTERN = timezone(timedelta(hours=-4))
-FORMAT = "%Y%m%d%H%M%S %z"
 rng = random.Random(1)
 
 
-def programme(channel, start, stop, title, more="", zone=timezone.utc):
-    start, stop = [(OPENING + timedelta(minutes=at)).astimezone(zone).strftime(FORMAT) for at in (start, stop)]
-    return f'<programme start="{start}" stop="{stop}" channel="{channel}"><title>{title}</title>{more}</programme>'
+def moment(minutes, zone=timezone.utc):
+    return (OPENING + timedelta(minutes=minutes)).astimezone(zone)
 
 
-def save(path, text):
-    with open(path, "w") as file:
-        file.write(text)
+def set_league(**settings):
+    """Gives every channel these settings, and returns each one's permitted channels.
 
-
-def write_inputs():
-    """Returns each channel's permitted channels. A broadcaster's first two overflow to its others."""
-    permitted, broadcasters = {}, []
+    A broadcaster's first two overflow to its others.
+    """
+    permitted, broadcasters = {}, {}
     for number in range(BROADCASTERS):
         own = [f"c{number * FEEDS + feed}" for feed in range(FEEDS)]
-        channels = [{"id": id, "overflow": own[2:] if id in own[:2] else []} for id in own]
+        channels = [{"id": id, "overflow": own[2:] if id in own[:2] else [], **settings} for id in own]
         permitted.update({channel["id"]: [channel["id"], *channel["overflow"]] for channel in channels})
-        broadcasters.append({"id": f"b{number}", "name": f"Network {number}", "channels": channels})
-    series = [{"id": f"s{number}", "best_of": 7, "teams": ["A", "B"]} for number in range(SERIES)]
-    save("league.json", json.dumps({"series": series, "broadcasters": broadcasters}))
+        broadcasters[f"b{number}"] = channels
+    write_league([{"id": id, "best_of": 7} for id in SERIES], broadcasters)
+    return permitted
 
+
+def write_listings():
     regular = [
-        programme(f"c{channel}", at, at + 30, f"Show {channel}-{at}", "<desc>Something to watch.</desc>")
+        programme(f"c{channel}", moment(at), moment(at + 30), f"Show {channel}-{at}", "<desc>Something to watch.</desc>")
         for channel in range(CHANNELS)
         for at in range(0, DAYS * 1440, 30)
     ]
-    save("regular.xml", f"<tv>{''.join(regular)}</tv>")
+    write_tv("regular.xml", regular)
 
     games = []
-    for entry in series:
+    for series in SERIES:
         for number in range(1, 8):
             channel = f"c{rng.randrange(BROADCASTERS) * FEEDS + rng.randrange(3)}"
             at = (2 * number - rng.randint(1, 2)) * 1440 + rng.randrange(16 * 60, 21 * 60, 10)
             for role, start, stop in [("pregame", at - 30, at), ("game", at, at + 150)]:
-                tag = f'<episode-num system="playoff-{role}">{entry["id"]}/{number}</episode-num>'
-                games.append(programme(channel, start, stop, f"{entry['id']} {number} {role}", tag, EASTERN))
-    save("games.xml", f"<tv>{''.join(games)}</tv>")
-    return permitted
+                times = moment(start, EASTERN), moment(stop, EASTERN)
+                games.append(programme(channel, *times, f"{series} {number} {role}", playoff_tag(series, number, role)))
+    write_tv("games.xml", games)
 
 
 def read(path):
     """Maps each title, which is unique, to its channel, start and stop."""
-    elements = ET.parse(path).findall("programme")
-    listings = {
-        element.findtext("title"): (
-            element.get("channel"),
-            *[datetime.strptime(element.get(name), FORMAT) for name in ("start", "stop")],
-        )
-        for element in elements
-    }
-    assert len(listings) == len(elements), f"{path} repeats a program"
+    programmes = list(read_tv(path))
+    listings = {title: (channel, start, stop) for channel, start, stop, title in programmes}
+    assert len(listings) == len(programmes), f"{path} repeats a program"
     return listings
 
 
@@ -145,41 +135,37 @@ def check_notices(folder, run, earlier, guide):
 def minutes_on_air(path):
     """Counts the programs on each of the league's channels, at every tenth minute."""
     counts = Counter()
-    for element in ET.parse(path).findall("programme"):
-        if element.get("channel") in permitted:
-            times = [datetime.strptime(element.get(name), FORMAT) for name in ("start", "stop")]
+    for channel, *times, _ in read_tv(path):
+        if channel in permitted:
             start, stop = [(at - OPENING) // timedelta(minutes=1) for at in times]
-            counts.update((element.get("channel"), at) for at in range(start, stop, 10))
+            counts.update((channel, at) for at in range(start, stop, 10))
     return counts
 
 
-def check_with_fill(options, run, unfilled):
+def check_with_fill(previous, run, unfilled):
     """With fill on every channel, one program airs wherever there was a regular one or a game."""
-    with open("league.json") as file:
-        league = file.read()
-    save("league.json", league.replace('"overflow"', '"fill": {"title": "Extra", "min_minutes": 15}, "overflow"'))
-    filled = subprocess.run([os.environ["PROGRAM"], *options, "--out", "filled"], capture_output=True, text=True)
+    set_league(fill={"title": "Extra", "min_minutes": 15})
+    filled = reconcile("filled", previous)
     assert (filled.returncode, filled.stderr) == (run.returncode, run.stderr), filled.stderr
     assert minutes_on_air("filled/guide.xml") == minutes_on_air("regular.xml") | minutes_on_air(unfilled)
 
 
-permitted = write_inputs()
+permitted = set_league()
+write_listings()
 regular, games = read("regular.xml"), read("games.xml")
-results, previous = {f"s{number}": "" for number in range(SERIES)}, []
+results, previous = {id: "" for id in SERIES}, None
 for games_played in (0, 4, 7):
     for series in results:
         while len(results[series]) < games_played and True in outcomes(results[series], len(results[series]) + 1):
             results[series] += rng.choice("AB")
-    rows = [f"{id},{at},{winner}\n" for id, winners in results.items() for at, winner in enumerate(winners, 1)]
-    save("results.csv", "series,game,winner\n" + "".join(rows))
+    write_results(results)
 
     out = f"after-{games_played}"
-    inputs = "--regular regular.xml --games games.xml --league league.json --results results.csv".split()
-    run = subprocess.run([os.environ["PROGRAM"], *inputs, *previous, "--out", out], capture_output=True, text=True)
+    run = reconcile(out, previous)
     assert run.returncode in (0, 1), run.stderr
     guide = read(f"{out}/guide.xml")
     check(guide, run, results)
     if previous:
         check_notices(out, run, earlier, guide)
-    previous, earlier = ["--previous", f"{out}/guide.xml"], guide
-check_with_fill([*inputs, *previous], run, f"{out}/guide.xml")
+    previous, earlier = f"{out}/guide.xml", guide
+check_with_fill(previous, run, f"{out}/guide.xml")
