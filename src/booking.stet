@@ -1,4 +1,5 @@
 // Pairs each provisional game with its pregame show, its status and the channels that it may use.
+import ./if_necessary { is_retitled, retitled }
 import ./league { GameId, League }
 import ./listing { Listing, Tag, are_numbered }
 import ./problem { Problem }
@@ -15,12 +16,12 @@ pub data Booking {
 
 // The booking is of this listing, whose titles say "(if necessary)" just if the game is possible.
 pub spec fn Booking.is_of(self, listed: Listing) -> Bool {
-  @game.is_retitled(listed, @status == :possible)
+  is_retitled(@game, listed, @status == :possible)
 }
 
 // The booking has this listing for its pregame show, marked as its game is.
 pub spec fn Booking.has_show(self, listed: Listing) -> Bool {
-  @pregame is some(show) and show.is_retitled(listed, @status == :possible)
+  @pregame is some(show) and is_retitled(show, listed, @status == :possible)
 }
 
 // The booking has its own game's status, pin and pregame show, and its own channel's overflow
@@ -149,8 +150,8 @@ fn book(game: Listing, id: GameId, listings: [Listing], league: League) -> Booki
   is_possible = status == :possible
   is_pinned = league.is_pinned(id)
   Booking {
-    game: game.marked_if_necessary(is_possible),
-    pregame: pregame.map(show => show.marked_if_necessary(is_possible)),
+    game: retitled(game, is_possible),
+    pregame: pregame.map(show => retitled(show, is_possible)),
     status,
     is_pinned,
     channels: if is_pinned { [game.channel] } else { channels },

@@ -1,10 +1,9 @@
 // What differs between the listings that the broadcasters had and a new plan.
 import ./booking { Booking }
+import ./if_necessary { has_mark, says_if_necessary }
 import ./league { League }
 import ./lineup { Lineup, collide }
-import ./listing {
-  Listing, ProgramId, have_broadcasters, patches_in, same_airing, says_if_necessary,
-}
+import ./listing { Listing, ProgramId, have_broadcasters, patches_in, same_airing }
 import ./on_air { any_listing_airs }
 import ./pairing { Pair, are_believable, is_from, is_listed_at, pair_by_game, pair_off }
 import ./placing { Placement }
@@ -39,12 +38,10 @@ spec fn is_only_in(listing: Listing, listings: [Listing], others: [Listing]) -> 
     and every other in others { not is_same_airing(other, listing) }
 }
 
-spec fn is_marked(listing: Listing) -> Bool { says_if_necessary(listing.titles[0]) }
-
 // `before` has the same airing, with or without "(if necessary)".
 spec fn was_listed(listing: Listing, before: [Listing], with_mark: Bool) -> Bool {
   any earlier in before {
-    is_same_airing(earlier, listing) and is_marked(earlier) == with_mark
+    is_same_airing(earlier, listing) and says_if_necessary(earlier.titles[0]) == with_mark
   }
 }
 
@@ -96,7 +93,7 @@ pub spec fn is_news(
 spec fn is_new_airing(listing: Listing, before: [Listing], guide: [Listing]) -> Bool {
   listing.tag is not none
     and guide.has(listing)
-    and not was_listed(listing, before, is_marked(listing))
+    and not was_listed(listing, before, says_if_necessary(listing.titles[0]))
 }
 
 spec fn has_changed_cover(
@@ -135,8 +132,8 @@ spec fn Change.is_arrival(self, before: [Listing], guide: [Listing]) -> Bool {
     :added => is_only_in(@listing, guide, before)
     :moved_from(other) =>
       is_only_in(@listing, guide, before) and other.tag == @listing.tag and before.has(other)
-    :now_certain => not is_marked(@listing) and was_listed(@listing, before, true)
-    :now_possible => is_marked(@listing) and was_listed(@listing, before, false)
+    :now_certain => not says_if_necessary(@listing.titles[0]) and was_listed(@listing, before, true)
+    :now_possible => says_if_necessary(@listing.titles[0]) and was_listed(@listing, before, false)
     else => false
   }
 }
@@ -401,8 +398,8 @@ fn arrival(airing: Listing, had: [Listing], pairs: [Pair]) -> Event? {
     return :moved_from(pair.earlier)
   }
 
-  if earlier.is_marked_if_necessary() == airing.is_marked_if_necessary() { return none }
-  if airing.is_marked_if_necessary() { :now_possible } else { :now_certain }
+  if has_mark(earlier.title()) == has_mark(airing.title()) { return none }
+  if has_mark(airing.title()) { :now_possible } else { :now_certain }
 }
 
 fn regular_changes(

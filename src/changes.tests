@@ -1,6 +1,7 @@
 import random
 import ./booking { book_all }
 import ./fixtures { game, league_json, pregame, programme, tv, with_fill, with_overflow, with_pins }
+import ./if_necessary { retitled }
 import ./placing { Fate }
 import ./xmltv
 
@@ -349,8 +350,8 @@ test "a broadcaster who follows the changes ends up with the new guide" {
         (listing, none)
       :patch_removed => (listing, none)
       :moved_from(_) | :added | :restored | :patch_added => (none, listing)
-      :now_certain => (listing.marked_if_necessary(true), listing)
-      :now_possible => (listing.marked_if_necessary(false), listing)
+      :now_certain => (retitled(listing, is_possible: true), listing)
+      :now_possible => (retitled(listing, is_possible: false), listing)
     }
 
     if removed is some(stale) { expect guide.swap_remove(as_seen(stale)) }

@@ -4,6 +4,7 @@ import printf
 import system
 import ./accounting { is_accounted_for, keeps_pin, nothing_is_lost, pins_are_kept }
 import ./changes { Change }
+import ./if_necessary { retitled }
 import ./inputs { Guide }
 import ./league { League }
 import ./lineup { in_guide_order }
@@ -226,7 +227,7 @@ fn as_first_listed(games: inputs.Games, unplayed: League) -> List<Listing> {
   }
 
   games.file.listings.map(listing => {
-    listing.marked_if_necessary(not unplayed.requires(listing.playoff_tag().game))
+    retitled(listing, is_possible: not unplayed.requires(listing.playoff_tag().game))
   })
 }
 

@@ -2,6 +2,7 @@
 import sim
 import tasks
 import ./fixtures { game, pregame, programme, tv }
+import ./if_necessary { retitled }
 
 fn problem_with(source: [u8]) -> Text {
   _ = read(source) catch e { return e.message }
@@ -114,7 +115,7 @@ test "a written guide keeps all that its listings held" {
   ]))
 
   games = read(tv([`<channel id="one"/><channel id="two"/>`, game("one", "1900-2100", "east/3")]))
-  listings = [regular.listings[0], games.listings[0].on("two").marked_if_necessary(true)]
+  listings = [regular.listings[0], retitled(games.listings[0].on("two"), is_possible: true)]
   expect write(listings, [regular.listings[1]], regular, games).utf8_lossy().lines() == [
     `<?xml version="1.0" encoding="UTF-8"?>`,
     `<!DOCTYPE tv SYSTEM "xmltv.dtd">`,
@@ -140,7 +141,7 @@ test "an odd title survives being marked and written" {
     "ééééééééx",
   )
   games = read(tv([game("one", "1900-2100", "east/3").replace("Game east/3", title)]))
-  listing = games.listings[0].marked_if_necessary(each(true, false))
+  listing = retitled(games.listings[0], is_possible: each(true, false))
   expect read(write([listing], [], read("<tv/>"), games)).listings == [listing]
 }
 

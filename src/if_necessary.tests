@@ -13,13 +13,14 @@ test "a certain game loses each mark, and a possible one keeps its title" {
   )
 
   title = listed.replace("_", "\u{a0}")
-  expect with_mark(title, false) == wanted.replace("_", "\u{a0}")
-  expect with_mark(title, true) == title
+  expect title_for(title, is_possible: false) == wanted.replace("_", "\u{a0}")
+  expect title_for(title, is_possible: true) == title
 }
 
 test "a title with no mark keeps even the spaces at its ends" {
   title = each("\u{a0}Game\u{a0}", "if necessary", "(if  necessary)", "(ifnecessary)")
-  expect with_mark(title, false) == title and with_mark(title, true) == "{title} (if necessary)"
+  expect title_for(title, is_possible: false) == title
+    and title_for(title, is_possible: true) == "{title} (if necessary)"
 }
 
 // Where the first mark starts, in characters.
@@ -42,7 +43,7 @@ test "however marks are nested and spaced, that's the same as taking them off on
   while first_mark(wanted) is some(at) {
     var before = wanted.first_chars(at)
     while is_gap(before.char_list().last()) { _ = before.next_back() }
-    wanted = before + wanted[wanted.first_chars(at + 14).size..]
+    wanted = before + wanted[wanted.first_chars(at + "(if necessary)".char_count()).size..]
   }
 
   var rest = wanted[..]
@@ -51,5 +52,5 @@ test "however marks are nested and spaced, that's the same as taking them off on
     while is_gap(rest.char_list().first()) { _ = rest.next_char() }
   }
 
-  expect with_mark(listed, false) == rest
+  expect title_for(listed, is_possible: false) == rest
 }
