@@ -138,17 +138,18 @@ spec fn Change.is_arrival(self, before: [Listing], guide: [Listing]) -> Bool {
   }
 }
 
-// If it's a move, its two ends are one of the pairs, or it's a show's second airing.
-spec fn Change.follows(self, pairs: [Pair], bookings: [Booking]) -> Bool {
-  match @event {
-    :moved_to(other) => {
-      move = Pair { earlier: @listing, later: other }
-      pairs.has(move) or move.goes_with_game(pairs, bookings)
-    }
-    :moved_from(other) => any pair in pairs {
-      pair.earlier == other and is_same_airing(pair.later, @listing)
-    }
-    else => true
+// If it's a move out, its two ends are one of the pairs, or it's a show's second airing.
+spec fn Change.leaves_by(self, pairs: [Pair], bookings: [Booking]) -> Bool {
+  :moved_to(other) = @event else return true
+  move = Pair { earlier: @listing, later: other }
+  pairs.has(move) or move.goes_with_game(pairs, bookings)
+}
+
+// If it's a move in, one of the pairs leads from where it was to this airing.
+spec fn Change.arrives_by(self, pairs: [Pair]) -> Bool {
+  :moved_from(other) = @event else return true
+  any pair in pairs {
+    pair.earlier == other and is_same_airing(pair.later, @listing)
   }
 }
 
@@ -229,7 +230,9 @@ pub fn since(
   claim any pairs: List<Pair> {
     (every pair in pairs { is_from(pair, playoffs_in(before), listed_in(plan)) })
       and are_believable(pairs, playoffs_in(before), listed_in(plan), bookings)
-      and every change in result { change.follows(pairs, bookings) }
+      and every change in result {
+        change.leaves_by(pairs, bookings) and change.arrives_by(pairs)
+      }
   }
 
   // So if a game has one listing left, and that airs where the game aired before, an airing that's
@@ -266,7 +269,7 @@ proof fn pairs_make_true_moves(
 ) {
   require every pair in pairs { is_from(pair, playoffs_in(before), listed_in(plan)) }
   require are_believable(pairs, playoffs_in(before), listed_in(plan), bookings)
-  require change.is_departure(before, plan, league) and change.follows(pairs, bookings)
+  require change.is_departure(before, plan, league) and change.leaves_by(pairs, bookings)
   claim change.is_true_move(before, listed_in(plan), bookings)
 
   if change.event is :moved_to(other) and other.tag?.role == :game {
@@ -322,7 +325,7 @@ fn departures(
   }
 
   claim every change in result {
-    change.is_departure(before, plan, league) and change.follows(pairs, bookings)
+    change.is_departure(before, plan, league) and change.leaves_by(pairs, bookings)
   }
 
   only_in(before, plan.guide.listings).map(listing => Change {
@@ -343,7 +346,7 @@ fn arrivals(before: [Listing], guide: [Listing], pairs: [Pair]) -> List<Change> 
   }
 
   claim every change in result {
-    change.is_arrival(before, guide) and change.follows(pairs, [])
+    change.is_arrival(before, guide) and change.arrives_by(pairs)
   }
 
   had = playoffs_in(before)

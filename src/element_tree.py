@@ -3,7 +3,7 @@ import copy
 import xml.etree.ElementTree as ET
 from types import SimpleNamespace
 
-from stet import Document, EpisodeNumber, PatchRecord, Programme
+from stet import Document, EpisodeNumber, PatchRecord, Programme, Source
 
 PROLOG = '<?xml version="1.0" encoding="UTF-8"?>\n<!DOCTYPE tv SYSTEM "xmltv.dtd">\n'
 DISPLACED = "playoff-displaced"
@@ -83,19 +83,19 @@ def from_instruction(target, text):
         raise ValueError(f"<?{target} {text}?> needs a start, a channel and a title") from None
 
 
-def merge(sources, entries, displaced):
-    roots = [read(source)[0] for source in sources]
+def merge(regular, games, entries, displaced):
+    roots = {Source.regular: read(regular)[0], Source.games: read(games)[0]}
     channels = {}
-    for root in roots:
+    for root in roots.values():
         for channel in root.findall("channel"):
             channels.setdefault(channel.get("id"), channel)
 
-    programmes = [root.findall("programme") for root in roots]
+    programmes = {source: root.findall("programme") for source, root in roots.items()}
     elements = [edited(element_for(entry, programmes), entry) for entry in entries]
-    guide = ET.Element("tv", roots[0].attrib)
+    guide = ET.Element("tv", roots[Source.regular].attrib)
     guide.extend(channels.values())
     guide.extend(elements)
-    guide.extend([to_instruction(DISPLACED, programmes[0][position]) for position in displaced])
+    guide.extend([to_instruction(DISPLACED, programmes[Source.regular][position]) for position in displaced])
     for element, entry in zip(elements, entries):
         if entry.patch is not None:
             guide.append(to_instruction(PATCH, element, kind=entry.patch))
@@ -110,21 +110,21 @@ def merge(sources, entries, displaced):
 
 def element_for(entry, programmes):
     if entry.position is None:
-        element = ET.Element("programme", start=entry.start, stop=entry.stop)
+        element = ET.Element("programme")
         ET.SubElement(element, "title")
         return element
     element = programmes[entry.source][entry.position]
     if entry.start is not None or entry.channel != element.get("channel"):
         element = copy.deepcopy(element)  # One programme may air in several parts, or on two channels.
-    if entry.start is not None:
-        element.set("start", entry.start)
     return element
 
 
 def edited(element, entry):
-    element.set("channel", entry.channel)
+    if entry.start is not None:
+        element.set("start", entry.start)
     if entry.stop is not None:
         element.set("stop", entry.stop)
+    element.set("channel", entry.channel)
     for title, text in zip(element.findall("title"), entry.titles, strict=True):
         if text_of(title) != text:
             title.text = text

@@ -1,5 +1,6 @@
-// XMLTV documents, as Python's xml.etree.ElementTree sees them. element_tree.py answers the port,
-// and knows nothing about playoffs.
+// XMLTV documents, as Python's xml.etree.ElementTree sees them. element_tree.py answers the port.
+// It reads and writes the records of displaced programs, parts and fillers, but decides nothing
+// about what airs.
 import glue
 
 pub data EpisodeNumber { system: Text, text: Text }
@@ -24,10 +25,12 @@ pub data Document {
   patches: List<PatchRecord>,
 }
 
+pub type Source = regular | games
+
 // A <programme> to copy from one of the sources, with what to change in it. With no position, it's
 // a new one that has just a title.
 pub data Entry {
-  source: Size,
+  source: Source,
   position: Size?,
   channel: Text,
   start: Text?,
@@ -39,8 +42,8 @@ pub data Entry {
 pub port ElementTree {
   parse(source: [u8]) readonly -> Document fails glue.LibraryError
 
-  // Writes a document that has the channels of all the sources, and then the entries. `displaced`
-  // has the positions in the first source that get a processing instruction.
-  merge(sources: [List<u8>], entries: [Entry], displaced: [Size]) readonly -> List<u8>
+  // Writes a document that has the channels of both sources, and then the entries. `displaced`
+  // has the positions in `regular` that get a processing instruction.
+  merge(regular: [u8], games: [u8], entries: [Entry], displaced: [Size]) readonly -> List<u8>
     fails glue.LibraryError
 }

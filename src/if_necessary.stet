@@ -1,5 +1,4 @@
-// Puts the mark "(if necessary)" on the titles of a possible game, and takes it off a certain
-// one's.
+// Adds the mark "(if necessary)" to a possible game's titles, and takes it off a certain one's.
 //
 // The spec functions come first. They share nothing with the code below them, not even the mark's
 // text, so that one slip can't change both.

@@ -135,7 +135,7 @@ fn heading(unplaced: Listing, league: League) -> Text {
   claim if is_required(unplaced, league) {
     result == "REQUIRED GAME NOT PLACED: "
   } else {
-    result.starts_with("P")
+    result == "Possible game not placed: " or result == "Pregame show not placed: "
   }
 
   match unplaced.playoff_tag().role {

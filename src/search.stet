@@ -9,7 +9,7 @@
 // sweep.stet rearranges all that are tangled with them, which always settles a day of up to 24
 // games on up to 8 channels, so long as each pregame show ends as its game starts.
 //
-// It only proposes. plan.stet keeps the rules, whatever it's given.
+// It only proposes. placing.stet takes its choices, and keeps the rules whatever they are.
 import graph
 import ./booking { Booking }
 import ./listing { Slot }

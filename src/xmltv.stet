@@ -126,7 +126,7 @@ fn imply_stops(edit listings: [Listing], programmes: [Programme]) {
 pub fn write(listings: [Listing], displaced: [Listing], regular: File, games: File) -> List<u8> {
   entries = listings.map(listing => to_entry(listing))
   positions = displaced.map(program => program.position)
-  guide = ElementTree.merge([regular.source, games.source], entries, positions) catch e {
+  guide = ElementTree.merge(regular.source, games.source, entries, positions) catch e {
     fail Problem("the listings can't be written as XML: {e}")
   }
 
@@ -142,7 +142,7 @@ pub fn write(listings: [Listing], displaced: [Listing], regular: File, games: Fi
 
 fn to_entry(listing: Listing) -> Entry {
   var entry = Entry {
-    source: if listing.tag is none { 0 } else { 1 },
+    source: if listing.tag is none { :regular } else { :games },
     position: if listing.patch == :filler { none } else { listing.position },
     channel: listing.channel,
     start: none,
