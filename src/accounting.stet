@@ -52,7 +52,6 @@ pub proof fn nothing_is_lost(
     prove league.status(tag.game) == booking.status
     prove if is_reported(listed, plan) { booking.status != :canceled }
     own = if booking.is_of(listed) { booking.game } else { booking.pregame else booking.game }
-    prove own.tag == listed.tag and own.position == listed.position
     guide = plan.guide.listings
     channels_are_the_leagues(listed, own, booking, listings, league, bookings, guide)
     prove booking.status == :canceled

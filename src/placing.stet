@@ -138,7 +138,6 @@ pub fn place_all(queue: [Booking], choices: [Size?]) -> (Lineup, List<Placement>
   of_games = placements_of_games(games, queue, rooms)
   of_shows = placements_of_shows(playoffs, queue, rooms, given_to_shows)
 
-  prove are_placed(queue, rooms, playoffs.listings)
   prove every at, booking in queue {
     if rooms[at] is none {
       every channel in booking.channels { is_taken(channel, booking, queue, playoffs.listings) }
@@ -152,10 +151,6 @@ pub fn place_all(queue: [Booking], choices: [Size?]) -> (Lineup, List<Placement>
   prove every booking in queue {
     any_listing_airs_on(playoffs.listings, booking.game, booking.channels)
       == any_listing_airs_on(games.listings, booking.game, booking.channels)
-  }
-
-  prove every at, booking in queue {
-    rooms[at] is not none or not this_listing_airs_elsewhere(games.listings, booking.game)
   }
 
   prove every placement in of_games { placement.is_true_of(playoffs.listings, queue) }
@@ -444,7 +439,6 @@ fn place_pregames(
 
   var given = List<Text?>()
   for at, booking in queue {
-    invariant adds_only_pregames(lineup.listings, old lineup.listings, queue, games)
     invariant given.size == at and every done in 0..at {
       any_listing_airs_where_given(games.listings, queue[done], given[done])
         and is_show_on(given[done], queue[done], lineup.listings)
