@@ -279,7 +279,7 @@ proof fn pairs_make_true_moves(
 }
 
 // They're all on the air, and include each listing that was given a channel.
-spec fn are_destinations_in(listings: [Listing], plan: Plan) -> Bool {
+spec fn are_destinations_in(listings: Set<Listing>, plan: Plan) -> Bool {
   (every listing in listings { any_listing_airs(plan.guide.listings, listing) })
     and every placement in plan.placements {
       placement.fate != :given_channel or listings.has(placement.listing)
@@ -287,14 +287,13 @@ spec fn are_destinations_in(listings: [Listing], plan: Plan) -> Bool {
 }
 
 // The listings that an earlier airing can be said to have moved to.
-fn destinations_in(plan: Plan, before: [Listing]) -> List<Listing> {
+fn destinations_in(plan: Plan, before: [Listing]) -> Set<Listing> {
   proved require are_on_air(plan)
   claim are_destinations_in(result, plan)
 
   new_airings = only_in(plan.guide.listings, before)
-  plan.placements
-    .filter(placement => is_destination(placement, new_airings))
-    .map(placement => placement.listing)
+  reached = plan.placements.filter(placement => is_destination(placement, new_airings))
+  Set.of(reached.map(placement => placement.listing))
 }
 
 fn is_destination(placement: Placement, new_airings: [Listing]) -> Bool {
@@ -310,7 +309,7 @@ fn departures(
   before: [Listing],
   plan: Plan,
   pairs: [Pair],
-  destinations: [Listing],
+  destinations: Set<Listing>,
   bookings: [Booking],
   league: League,
 ) -> List<Change> {
@@ -380,7 +379,7 @@ fn playoffs_in(listings: [Listing]) -> List<Listing> {
 fn departure(
   gone: Listing,
   pairs: [Pair],
-  destinations: [Listing],
+  destinations: Set<Listing>,
   bookings: [Booking],
   league: League,
 ) -> Event {
