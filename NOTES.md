@@ -18,7 +18,8 @@ None.
 12. A broadcaster is told of each playoff change on its channels. That includes every program that's displaced, every part and filler that comes or goes, and every regular program that airs where the previous guide had a part or a filler.
 
 ## Other rules
-- A series is best of an odd number of games. A game that has been played counts as certain.
+- An option that's given twice is refused, even with the same value.
+- A series is best of an odd number of games.
 - Results may be in any order. One that skips a game, repeats one, names another team or comes after the series ended is refused.
 - An id of a series or a broadcaster has only lower-case letters, digits, `-` and `_`.
 - Each channel with a game, and each overflow channel, belongs to exactly one broadcaster. An overflow channel may be another broadcaster's, and has to appear in one of the XMLTV files, even if all of the games that could use it are pinned.
@@ -27,7 +28,8 @@ None.
 - A listing that overflows onto a channel's own listing of the game shares as one with no room does, whatever the file's order: on its own channel if that airs the game, or else on the first overflow channel that does. If its show has no room there, it may still air on the channel that the listing overflowed onto.
 - If a listing has moved to overflow, and another then brings its game to its own channel, it airs on both. Its show airs on each that has room, and is reported only if neither has.
 - Shows that share an airing all air if their times don't overlap.
-- A tab or a line break counts as a space beside "(if necessary)", but not inside it. A title that loses a mark loses all the spaces at both its ends, and one that had no mark keeps any no-break spaces there.
+- Each title of a possible game or its show gains " (if necessary)", unless it has that mark already. The mark counts anywhere in a title and in any case. A no-break space counts as a space, and so does a tab or a line break beside the mark, but not inside it.
+- A certain game's titles lose each mark and the spaces before it, and then any spaces that are left at either end. A title that had no mark keeps any no-break spaces there.
 - A required game that isn't in the games file isn't reported, since the listings may cover only a few days.
 - A possible game that had no room is tried again on every run.
 - A game and its pregame show move together if that makes room for both. Otherwise the game airs and the show is reported.
@@ -42,9 +44,11 @@ None.
 - A time with no zone is in UTC. Zones with names other than UTC, GMT and Z are refused.
 - The guide is in UTF-8, by channel and then by time. It keeps all that a `<programme>` or a `<channel>` held, apart from comments and processing instructions. If both files declare a channel, the regular one's is used.
 - With no `--previous`, "(if necessary)" is compared with how each game stood before any was played, whatever its listed title says.
-- Notices cover what the playoffs change, and not new titles or other edits to the listings. Every broadcaster gets one, and what has no room is repeated in each until it's placed. If its game is canceled instead, the alert just stops, with no "Canceled" line unless the previous guide had it.
+- A notice doesn't tell of a game's or a show's new title or details. Every broadcaster gets one, and what has no room is repeated in each until it's placed. If its game is canceled instead, the alert just stops, with no "Canceled" line unless the previous guide had it.
 - A programme is a part or a filler only if its file has a `<?playoff-patch?>` with its channel, start and first title. One is refused in the regular listings, and in a previous guide on a channel that has no broadcaster, as a game is.
+- A program is recorded as displaced if a `<?playoff-displaced?>` has its channel, start and first title. A part or a filler is unchanged if its channel, times and first title are.
+- Among a notice's lines with the same start, the parts and fillers that are "Removed" come first, and those that are "Added" come last.
 - A file with a damaged `<?playoff-displaced?>` or `<?playoff-patch?>` is refused.
-- A game that leaves one channel and comes to another has moved, even if the desk or the league file moved it. It's "no longer listed" only if the games file has fewer listings of it than there were airings. If a game is on several channels, a notice goes by the likeliest match, since a guide doesn't say where a game was listed.
+- A game that leaves one channel and comes to another has moved, even if the desk or the league file moved it. It's "no longer listed" only if the games file has fewer listings of it than there were airings.
 - A game that was on overflow, and has no room on its own channel once it's pinned, is "Removed" from the overflow channel "as it may no longer use this channel".
 - Each file is saved whole, and the guide last. After exit code 3 some notices may be new, so run it again. Other files in the folder are left alone.
